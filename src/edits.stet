@@ -1,0 +1,76 @@
+// What one side does to the base document.
+//
+// A base of some size holds the items with ids 0 to size - 1, in that order. Gap n is the place
+// just before item n, and the last gap, whose number is the size, is the end. Edits name their
+// places by the base's gaps, so that the two sides' edits can be compared.
+
+import ./items { Item, first_version, letters_for }
+
+pub type Edit =
+  | keep
+  | insert(id: Size, gap: Size)
+  | delete(id: Size)
+  | change(id: Size, version: Size)
+  | move(id: Size, gap: Size)
+
+pub type EditKind = insert | delete | change | move | keep
+
+pub fn Edit.kind(self) -> EditKind {
+  match self {
+    :keep => :keep
+    :insert(_, _) => :insert
+    :delete(_) => :delete
+    :change(_, _) => :change
+    :move(_, _) => :move
+  }
+}
+
+// Whether this edit can be made to a base of this size.
+pub fn Edit.fits(self, size: Size) -> Bool {
+  match self {
+    :keep => true
+    // Each of the two sides may bring in one new item.
+    :insert(id, gap) => size <= id <= size + 1 and gap <= size
+    :delete(id) => id < size
+    :change(id, version) => id < size and version != first_version
+    // A move passes at least two items. If it passed just one, the documents wouldn't show which of
+    // the two had moved, and a merge would be graded on something that it can't know.
+    :move(id, gap) => id < size and gap <= size and (gap <= id - 2 or gap >= id + 3)
+  }
+}
+
+pub fn base_items(size: Size) -> List<Item> { List.filled_by(size, id => Item { id }) }
+
+// Returns the document that this edit makes of a base of this size.
+pub fn Edit.applied(self, size: Size) -> List<Item> {
+  require @fits(size)
+
+  var document = base_items(size)
+  match self {
+    :keep => {}
+    :insert(id, gap) => document.insert(gap, Item { id })
+    :delete(id) => _ = document.remove(id)
+    :change(id, version) => document[id].version = version
+    :move(id, gap) => {
+      item = document.remove(id)
+      document.insert(if gap > id { gap - 1 } else { gap }, item)
+    }
+  }
+
+  document
+}
+
+// Completes a sentence about one side, as in "ours moves A before D".
+pub fn Edit.description(self, size: Size) -> Text {
+  match self {
+    :keep => "changes nothing"
+    :insert(id, gap) => "inserts {letters_for(id)} {gap_description(gap, size, "at")}"
+    :delete(id) => "deletes {letters_for(id)}"
+    :change(id, version) => "changes {Item { id }} to {Item { id, version }}"
+    :move(id, gap) => "moves {letters_for(id)} {gap_description(gap, size, "to")}"
+  }
+}
+
+fn gap_description(gap: Size, size: Size, preposition: Str) -> Text {
+  if gap < size { "before {letters_for(gap)}" } else { "{preposition} the end" }
+}
