@@ -1,0 +1,81 @@
+// A pair of edits to one base, and what the two of them together are meant to produce.
+
+import ./edits { Edit, base_items }
+import ./items { Item, first_version }
+
+pub data Case { size: Size, ours: Edit, theirs: Edit } where ours.fits(size) and theirs.fits(size)
+
+// A position in the base that covers both its gaps and its items. Gap n is slot 2n and item n is
+// slot 2n + 1, so a right merge has its items in order of their slots. Two items can share a gap,
+// and then either may come first.
+type Slot = Int
+
+data Placement { version: Size, slot: Slot }
+
+pub fn Case.base_items(self) -> List<Item> { base_items(@size) }
+pub fn Case.our_items(self) -> List<Item> { @ours.applied(@size) }
+pub fn Case.their_items(self) -> List<Item> { @theirs.applied(@size) }
+
+// Whether no document could hold both edits, so that the only right answer is a conflict.
+pub fn Case.is_contradictory(self) -> Bool {
+  contradicts(@ours, @theirs) or contradicts(@theirs, @ours)
+}
+
+// Lists every document that a clean merge may return. There are none for contradictory edits, and
+// two if each side puts a different item in the same gap.
+pub fn Case.accepted(self) -> List<List<Item>> {
+  if @is_contradictory() { return [] }
+
+  survivors = @survivors()
+  one_way = survivors.sorted_by(item => @slot_of(item.id))
+  other_way = survivors.reversed().sorted_by(item => @slot_of(item.id))
+  if one_way == other_way { [one_way] } else { [one_way, other_way] }
+}
+
+// The items that a clean merge has to hold, in order of their ids.
+internal fn Case.survivors(self) -> List<Item> {
+  var survivors = List<Item>()
+  for id in 0..@size + 2 {
+    if @placement(id) is some(placement) { survivors.push(Item { id, version: placement.version }) }
+  }
+
+  survivors
+}
+
+fn Case.slot_of(self, id: Size) -> Slot {
+  @placement(id)?.slot else panic("only an item that survives has a slot")
+}
+
+// What becomes of an item after both edits, or none if it isn't in the merged document.
+fn Case.placement(self, id: Size) -> Placement? {
+  original = if id < @size {
+    Placement { version: first_version, slot: item_slot(id) }
+  } else {
+    none
+  }
+
+  placement_after(@theirs, id, placement_after(@ours, id, original))
+}
+
+fn placement_after(made: Edit, item_id: Size, before: Placement?) -> Placement? {
+  match made {
+    :insert(id, gap) if id == item_id => Placement { version: first_version, slot: gap_slot(gap) }
+    :delete(id) if id == item_id => none
+    :change(id, version) if id == item_id => Placement { ..try before, version }
+    :move(id, gap) if id == item_id => Placement { ..try before, slot: gap_slot(gap) }
+    else => before
+  }
+}
+
+fn gap_slot(gap: Size) -> Slot { 2 * gap }
+fn item_slot(id: Size) -> Slot { 2 * id + 1 }
+
+fn contradicts(one: Edit, other: Edit) -> Bool {
+  match (one, other) {
+    (:delete(a), :change(b, _)) | (:delete(a), :move(b, _)) => a == b
+    (:change(a, version), :change(b, other_version)) => a == b and version != other_version
+    (:move(a, gap), :move(b, other_gap)) => a == b and gap != other_gap
+    (:insert(a, gap), :insert(b, other_gap)) => a == b and gap != other_gap
+    else => false
+  }
+}

@@ -1,0 +1,43 @@
+import ./helpers { document }
+
+// The base is A1 B1 C1 D1, and the answer mustn't depend on which side made which edit.
+fn accepted(ours: Edit, theirs: Edit) -> List<List<Item>> {
+  found = Case { size: 4, ours, theirs }.accepted()
+  expect Case { size: 4, ours: theirs, theirs: ours }.accepted() == found
+  found
+}
+
+test "edits of different items are combined" {
+  expect accepted(:keep, :delete(0)) == [document("B1 C1 D1")]
+  expect accepted(:delete(1), :change(2, 2)) == [document("A1 C2 D1")]
+  expect accepted(:insert(4, 2), :delete(1)) == [document("A1 E1 C1 D1")]
+  expect accepted(:move(0, 3), :move(2, 0)) == [document("C1 B1 A1 D1")]
+}
+
+test "an inserted item stays where it was put when its neighbor moves away" {
+  expect accepted(:insert(4, 1), :move(0, 4)) == [document("E1 B1 C1 D1 A1")]
+}
+
+test "two items that arrive at one place may be in either order" {
+  expect accepted(:insert(4, 1), :insert(5, 1))
+    == [document("A1 E1 F1 B1 C1 D1"), document("A1 F1 E1 B1 C1 D1")]
+  expect accepted(:insert(4, 4), :move(0, 4))
+    == [document("B1 C1 D1 A1 E1"), document("B1 C1 D1 E1 A1")]
+}
+
+test "an edit that both sides made is applied once" {
+  made = each(Edit.keep, :insert(4, 2), :delete(1), :change(1, 2), :move(3, 0))
+  expect accepted(made, made) == [made.applied(4)]
+}
+
+test "an item that's both changed and moved has its new content in its new place" {
+  expect accepted(:change(0, 2), :move(0, 3)) == [document("B1 C1 A2 D1")]
+}
+
+test "contradictory edits have no right clean merge" {
+  expect accepted(:delete(0), :change(0, 2)).is_empty()
+  expect accepted(:delete(0), :move(0, 3)).is_empty()
+  expect accepted(:change(0, 2), :change(0, 3)).is_empty()
+  expect accepted(:move(0, 3), :move(0, 4)).is_empty()
+  expect accepted(:insert(4, 0), :insert(4, 3)).is_empty()
+}
