@@ -1,0 +1,45 @@
+// Scripts every pair of edits to small documents. Nothing is random, so grades can be compared.
+
+import ./cases { Case }
+import ./edits { Edit }
+import ./items { first_version }
+
+// The sizes of base document to try. A larger one lets edits be farther apart, but the number of
+// cases for one size grows with its fourth power.
+pub data Options { min_items: Size = 0, max_items: Size = 8 } where min_items <= max_items
+
+// Calls visit with each case, starting from the smallest base, and stops if it fails.
+pub fn each_case<E>(options: Options, visit: fn(Case) fails E) fails E {
+  for size in options.min_items..=options.max_items {
+    edits = all_edits(size)
+    for ours in edits {
+      for theirs in edits {
+        if ours is :keep and theirs is :keep { continue }
+        visit(Case { size, ours, theirs })
+        if rival(ours, theirs) is some(other) { visit(Case { size, ours, theirs: other }) }
+      }
+    }
+  }
+}
+
+fn all_edits(size: Size) -> List<Edit> {
+  var edits: List<Edit> = [:keep]
+  for gap in 0..=size { edits.push(:insert(size, gap)) }
+  for id in 0..size {
+    edits.push(:delete(id))
+    edits.push(:change(id, first_version + 1))
+    for gap in 0..=size { edits.push(:move(id, gap)) }
+  }
+
+  edits.filter(made => made.fits(size))
+}
+
+// Both sides draw on one list of edits, so they would always write the same new content. Where that
+// matters, this returns their edit with content of its own.
+fn rival(ours: Edit, theirs: Edit) -> Edit? {
+  match (ours, theirs) {
+    (:insert(_, _), :insert(id, gap)) => :insert(id + 1, gap)
+    (:change(ours_id, _), :change(id, version)) if id == ours_id => :change(id, version + 1)
+    else => none
+  }
+}
