@@ -42,6 +42,29 @@ internal fn Case.survivors(self) -> List<Item> {
   survivors
 }
 
+// Whether a clean merge has to hold this version of this item.
+internal fn Case.survives(self, item: Item) -> Bool {
+  @placement(item.id) is some(placement) and placement.version == item.version
+}
+
+// Whether both items survive, and a clean merge has to have them in this order.
+internal fn Case.must_precede(self, first: Item, second: Item) -> Bool {
+  @survives(first) and @survives(second) and @slot_of(first.id) < @slot_of(second.id)
+}
+
+// Whether the base has this version of this item.
+internal fn Case.is_original(self, item: Item) -> Bool {
+  item.id < @size and item.version == first_version
+}
+
+// Whether either side moves this item.
+internal fn Case.moves(self, id: Size) -> Bool {
+  (@ours is :move(ours, _) and ours == id) or (@theirs is :move(theirs, _) and theirs == id)
+}
+
+// Whether this item is in the base, and neither side moves it.
+internal fn Case.stays(self, id: Size) -> Bool { id < @size and not @moves(id) }
+
 fn Case.slot_of(self, id: Size) -> Slot {
   @placement(id)?.slot else panic("only an item that survives has a slot")
 }

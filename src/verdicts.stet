@@ -1,0 +1,106 @@
+// Judges a merge's answer to one case.
+
+import ./cases { Case }
+import ./items { Item, letters_for }
+
+// What a merge returned. A clean result is `:garbled` if it can't be read as a list of items.
+pub type Answer = conflict | clean(List<Item>) | garbled
+
+pub type Verdict =
+  // A clean merge that holds both edits, or a conflict over edits that contradict each other.
+  | correct
+  // A conflict over edits that could have been combined. It costs someone's time, but loses
+  // nothing.
+  | cautious
+  // A clean merge that's wrong, with each thing that's wrong with it.
+  | damaged(List<Damage>)
+
+pub type Damage =
+  | missed_conflict
+  | lost(Item)
+  | lost_move(Item)
+  | resurrected(Item)
+  | duplicated(Item)
+  | misordered(first: Item, second: Item)
+  | invented(Item)
+  | garbled
+
+pub Damage is Shown {
+  fn text(self) -> Text {
+    match self {
+      :missed_conflict => "contradictory edits were merged without a conflict"
+      :lost(item) => "{item} is missing"
+      :lost_move(item) => "{letters_for(item.id)} is back where it was before the move"
+      :resurrected(item) => "{item} was removed, but is back"
+      :duplicated(item) => "{item} appears more than once"
+      :misordered(first, second) => "{first} should come before {second}"
+      :invented(item) => "{item} is in none of the three documents"
+      :garbled => "the result isn't a well-formed document"
+    }
+  }
+}
+
+pub fn judge(case: Case, answer: Answer) -> Verdict {
+  if case.is_contradictory() {
+    return if answer is :conflict { :correct } else { :damaged([:missed_conflict]) }
+  }
+
+  match answer {
+    :conflict => :cautious
+    :garbled => :damaged([:garbled])
+    :clean(merged) => {
+      damage = missing_items(case, merged) + extra_items(case, merged) + broken_order(case, merged)
+      if damage.is_empty() { :correct } else { :damaged(damage) }
+    }
+  }
+}
+
+fn missing_items(case: Case, merged: [Item]) -> List<Damage> {
+  case.survivors().filter(item => not merged.has(item)).map(item => Damage.lost(item))
+}
+
+fn extra_items(case: Case, merged: [Item]) -> List<Damage> {
+  var found = List<Damage>()
+  for at, item in merged {
+    if not case.survives(item) {
+      found.push_unique(if case.is_original(item) { :resurrected(item) } else { :invented(item) })
+    } else if merged[..at].has(item) {
+      found.push_unique(:duplicated(item))
+    }
+  }
+
+  found
+}
+
+fn broken_order(case: Case, merged: [Item]) -> List<Damage> {
+  var found = List<Damage>()
+  for at, later in merged {
+    for earlier in merged[..at] {
+      // An item that's repeated has no one position, and has been reported already.
+      if case.must_precede(later, earlier)
+          and is_single(merged, earlier)
+          and is_single(merged, later) {
+        found.push_unique(order_damage(case, merged, later, earlier))
+      }
+    }
+  }
+
+  found
+}
+
+fn is_single(merged: [Item], item: Item) -> Bool { merged.count(other => other == item) == 1 }
+
+// Says why second came before first. A move that wasn't made is lost work, and not just disorder.
+fn order_damage(case: Case, merged: [Item], first: Item, second: Item) -> Damage {
+  if is_unmoved(case, merged, first) { return :lost_move(first) }
+  if is_unmoved(case, merged, second) { return :lost_move(second) }
+  :misordered(first, second)
+}
+
+// Whether an item that should have moved is still in its old place among those that shouldn't have.
+fn is_unmoved(case: Case, merged: [Item], item: Item) -> Bool {
+  at = merged.find(item) else return false
+  case.moves(item.id)
+    and merged[..at].all(other => not case.stays(other.id) or other.id < item.id)
+    and merged[at..].all(other => not case.stays(other.id) or other.id > item.id)
+}

@@ -1,0 +1,44 @@
+import ./edits { Edit }
+import ./helpers { document }
+
+// Returns what's wrong with a clean merge of two edits to A1 B1 C1 D1.
+fn damage(ours: Edit, theirs: Edit, merged: Str) -> Text {
+  match judge(Case { size: 4, ours, theirs }, :clean(document(merged))) {
+    :correct => ""
+    :cautious => panic("a clean merge isn't a conflict")
+    :damaged(found) => found.map(one => "{one}").join("; ")
+  }
+}
+
+test damage {
+  :delete(0), :change(3, 2), "B1 C1 D2"                => ""
+  :insert(4, 1), :insert(5, 1), "A1 E1 F1 B1 C1 D1"    => ""
+  :insert(4, 1), :insert(5, 1), "A1 F1 E1 B1 C1 D1"    => ""
+  :insert(4, 1), :insert(5, 1), "A1 E1 B1 C1 D1"       => "F1 is missing"
+  :insert(4, 1), :insert(5, 2), "A1 F1 E1 B1 C1 D1"    => "E1 should come before F1; B1 should come before F1"
+  :insert(4, 1), :insert(4, 1), "A1 E1 E1 E1 B1 C1 D1" => "E1 appears more than once"
+  :delete(0), :delete(1), "A1 C1 D1"                   => "A1 was removed, but is back"
+  :delete(0), :keep, "C1 D1"                           => "B1 is missing"
+  :change(0, 2), :keep, "A1 B1 C1 D1"                  => "A2 is missing; A1 was removed, but is back"
+  :change(0, 2), :move(0, 3), "B1 C1 A1 D1"            => "A2 is missing; A1 was removed, but is back"
+  :change(0, 2), :move(0, 3), "A2 B1 C1 D1"            => "A is back where it was before the move"
+  :move(0, 3), :move(2, 0), "B1 C1 A1 D1"              => "C is back where it was before the move"
+  :move(0, 3), :keep, "B1 C1 D1 A1"                    => "A1 should come before D1"
+  :move(0, 3), :keep, "A1 B1 C1 A1 D1"                 => "A1 appears more than once"
+  :delete(0), :keep, "B1 C1 D1 Q7"                     => "Q7 is in none of the three documents"
+}
+
+test "a conflict is right only when the edits contradict each other" {
+  expect judge(Case { size: 1, ours: :delete(0), theirs: :change(0, 2) }, :conflict) == :correct
+  expect judge(Case { size: 1, ours: :delete(0), theirs: :delete(0) }, :conflict) == :cautious
+}
+
+test "contradictory edits that are merged cleanly are reported, whatever the result" {
+  case = Case { size: 1, ours: :delete(0), theirs: :change(0, 2) }
+  answer = each(Answer.garbled, :clean([]), :clean(document("A1")), :clean(document("A2")))
+  expect judge(case, answer) == :damaged([:missed_conflict])
+}
+
+test "a result that can't be read is damage" {
+  expect judge(Case { size: 1, ours: :delete(0), theirs: :keep }, :garbled) == :damaged([:garbled])
+}
