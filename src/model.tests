@@ -1,0 +1,105 @@
+// Compares the judge with a model that's written from the spec. The model knows nothing of gaps or
+// slots. It looks at the three documents, and at which item each side touched and how.
+
+import ./cases { Case }
+import ./edits { Edit }
+import ./items { Item }
+import ./script { Options, each_case }
+import ./verdicts { judge }
+
+fn touched(made: Edit) -> Size? {
+  match made {
+    :keep => none
+    :insert(id, _) | :delete(id) | :change(id, _) | :move(id, _) => id
+  }
+}
+
+fn is_contradiction(case: Case) -> Bool {
+  kinds = [case.ours.kind(), case.theirs.kind()]
+  touched(case.ours) == touched(case.theirs)
+    and case.our_items() != case.their_items()
+    and not (kinds.has(:change) and kinds.has(:move))
+}
+
+// What both sides kept, and what either side added.
+fn wanted_items(case: Case) -> Set<Item> {
+  (base, ours, theirs) = (case.base_items(), case.our_items(), case.their_items())
+  Set.of(
+    (ours + theirs).filter(item => not base.has(item) or (ours.has(item) and theirs.has(item)))
+  )
+}
+
+// Whether the merge keeps one side's order, apart from an item that only the other side moved.
+fn keeps_order(merged: [Item], side: [Item], own: Edit, other: Edit) -> Bool {
+  exempt = if other.kind() == :move and other != own { touched(other) } else { none }
+  side_ids = side.map(item => item.id).filter(id => some(id) != exempt)
+  merged_ids = merged.map(item => item.id)
+  side_ids.filter(id => merged_ids.has(id)) == merged_ids.filter(id => side_ids.has(id))
+}
+
+fn is_right(case: Case, merged: [Item]) -> Bool {
+  wanted = wanted_items(case)
+  not is_contradiction(case)
+    and merged.size == wanted.size
+    and Set.of(merged) == wanted
+    and keeps_order(merged, case.our_items(), case.ours, case.theirs)
+    and keeps_order(merged, case.their_items(), case.theirs, case.ours)
+}
+
+fn permutations(items: [Item]) -> List<List<Item>> {
+  var found: List<List<Item>> = [[]]
+  for item in items {
+    var longer = List<List<Item>>()
+    for order in found {
+      for at in 0..=order.size { longer.push(order[..at] + [item] + order[at..]) }
+    }
+
+    found = longer
+  }
+
+  found
+}
+
+test "the model and the judge accept the same orders" {
+  set_time_limit(120s)
+  each_case(Options { max_items: 4 }, case => {
+    var right = Set<List<Item>>()
+    for merged in permutations(wanted_items(case).keys()) {
+      expect (judge(case, :clean(merged)) == :correct) == is_right(case, merged)
+      if is_right(case, merged) { right.add(merged) }
+    }
+
+    expect Set.of(case.accepted()) == right
+    expect right.is_empty() == is_contradiction(case)
+  })
+}
+
+test "the model and the judge agree on larger documents" {
+  set_time_limit(120s)
+  each_case(Options { min_items: 7, max_items: 7 }, case => {
+    expect judge(case, :conflict) == if is_contradiction(case) { :correct } else { :cautious }
+    expect case.accepted().is_empty() == is_contradiction(case)
+    for merged in case.accepted() + [case.base_items(), case.our_items(), case.their_items()] {
+      expect (judge(case, :clean(merged)) == :correct) == is_right(case, merged)
+    }
+
+    expect case.accepted().all(merged => is_right(case, merged))
+  })
+}
+
+test "a right merge is spoiled by dropping or adding any one item" {
+  each_case(Options { max_items: 4 }, case => {
+    known = Set.of(case.base_items() + case.our_items() + case.their_items() + [Item { id: 99 }])
+    for merged in case.accepted() {
+      for at, item in merged {
+        expect judge(case, :clean(merged[..at] + merged[at + 1..])) == :damaged([:lost(item)])
+      }
+
+      for item in known {
+        for at in 0..=merged.size {
+          expect judge(case, :clean(merged[..at] + [item] + merged[at..])) is :damaged([_])
+        }
+      }
+    }
+  })
+}
