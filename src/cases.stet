@@ -5,6 +5,31 @@ import ./items { Item, first_version }
 
 pub data Case { size: Size, ours: Edit, theirs: Edit } where ours.fits(size) and theirs.fits(size)
 
+// How close two edits come. `:apart(n)` has n of the base's items between them, so 0 is adjacent.
+pub type Distance = one_sided | same_item | same_place | apart(Size)
+
+pub Distance is Shown {
+  fn text(self) -> Text {
+    match self {
+      :one_sided => "one side only"
+      :same_item => "same item"
+      :same_place => "same place"
+      :apart(0) => "adjacent"
+      :apart(items) => "{items.with_noun("item", "items")} apart"
+    }
+  }
+}
+
+// Sorts distances from the nearest to the farthest, after the cases that have none.
+internal fn Distance.rank(self) -> Int {
+  match self {
+    :one_sided => -3
+    :same_item => -2
+    :same_place => -1
+    :apart(items) => items
+  }
+}
+
 // A position in the base that covers both its gaps and its items. Gap n is slot 2n and item n is
 // slot 2n + 1, so a right merge has its items in order of their slots. Two items can share a gap,
 // and then either may come first.
@@ -19,6 +44,17 @@ pub fn Case.their_items(self) -> List<Item> { @theirs.applied(@size) }
 // Whether no document could hold both edits, so that the only right answer is a conflict.
 pub fn Case.is_contradictory(self) -> Bool {
   contradicts(@ours, @theirs) or contradicts(@theirs, @ours)
+}
+
+// A move counts from where it starts or where it ends, whichever is closer to the other edit.
+pub fn Case.distance(self) -> Distance {
+  if @ours is :keep or @theirs is :keep { return :one_sided }
+  if @ours.item_id() == @theirs.item_id() { return :same_item }
+
+  their_slots = touched_slots(@theirs)
+  distances =
+    touched_slots(@ours).flat_map(ours => their_slots.map(theirs => slot_distance(ours, theirs)))
+  distances.min_by(distance => distance.rank()) else panic("an edit touches a slot")
 }
 
 // Lists every document that a clean merge may return. There are none for contradictory edits, and
@@ -92,6 +128,20 @@ fn placement_after(made: Edit, item_id: Size, before: Placement?) -> Placement? 
 
 fn gap_slot(gap: Size) -> Slot { 2 * gap }
 fn item_slot(id: Size) -> Slot { 2 * id + 1 }
+
+fn touched_slots(made: Edit) -> List<Slot> {
+  match made {
+    :keep => []
+    :insert(_, gap) => [gap_slot(gap)]
+    :delete(id) | :change(id, _) => [item_slot(id)]
+    :move(id, gap) => [item_slot(id), gap_slot(gap)]
+  }
+}
+
+fn slot_distance(one: Slot, other: Slot) -> Distance {
+  if one == other { return :same_place }
+  :apart(Size(max(one, other) / 2 - (min(one, other) + 1) / 2))
+}
 
 fn contradicts(one: Edit, other: Edit) -> Bool {
   match (one, other) {

@@ -41,3 +41,23 @@ test "contradictory edits have no right clean merge" {
   expect accepted(:move(0, 3), :move(0, 4)).is_empty()
   expect accepted(:insert(4, 0), :insert(4, 3)).is_empty()
 }
+
+fn distance(ours: Edit, theirs: Edit) -> Text {
+  found = Case { size: 6, ours, theirs }.distance()
+  expect Case { size: 6, ours: theirs, theirs: ours }.distance() == found
+  "{found}"
+}
+
+test distance {
+  :keep, :delete(0)            => "one side only"
+  :change(2, 2), :move(2, 0)   => "same item"
+  :insert(6, 2), :insert(7, 2) => "same place"
+  :insert(6, 2), :move(5, 2)   => "same place"
+  :insert(6, 2), :delete(1)    => "adjacent"
+  :insert(6, 2), :delete(2)    => "adjacent"
+  :delete(1), :change(2, 2)    => "adjacent"
+  :insert(6, 2), :insert(7, 3) => "1 item apart"
+  :move(0, 6), :delete(4)      => "1 item apart"
+  :move(0, 6), :delete(2)      => "1 item apart"
+  :delete(0), :delete(5)       => "4 items apart"
+}

@@ -25,6 +25,14 @@ pub fn Edit.kind(self) -> EditKind {
   }
 }
 
+// The id of the item that this edit touches.
+pub fn Edit.item_id(self) -> Size? {
+  match self {
+    :keep => none
+    :insert(id, _) | :delete(id) | :change(id, _) | :move(id, _) => id
+  }
+}
+
 // Whether this edit can be made to a base of this size.
 pub fn Edit.fits(self, size: Size) -> Bool {
   match self {
