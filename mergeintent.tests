@@ -1,0 +1,133 @@
+import ./src/script { each_case }
+
+type Items = List<Item>
+
+const small = Options { max_items: 4 }
+
+fn grade_lists(merge: fn(Items, Items, Items) -> Items?) -> Report<Items> {
+  grade(list => copy list, list => some(copy list), merge, small)
+}
+
+// The right answer to every case, looked up by nothing but its three documents.
+fn answer_key() -> Map<(Items, Items, Items), Items?> {
+  var key = Map<(Items, Items, Items), Items?>()
+  each_case(small, case => {
+    key[(case.base_items(), case.our_items(), case.their_items())] = case.accepted().last()
+  })
+
+  key
+}
+
+fn harms_found(tally: Tally) -> List<Harm> { Harm.all.filter(harm => tally.cases_with(harm) > 0) }
+
+test "a perfect grade is possible" {
+  key = answer_key()
+  report = grade_lists((base, ours, theirs) => key[(base, ours, theirs)])
+  expect report.total.correct == key.size and report.total.cases() == key.size
+  expect report.rows.size == 14 and report.rows.all(row => row.examples.is_empty())
+}
+
+test "a merge that always gives up is cautious, and does no damage" {
+  report = grade_lists((_, _, _) => none)
+  expect report.total.correct == answer_key().count((_, answer) => answer is none)
+  expect report.total.cautious == answer_key().count((_, answer) => answer is not none)
+  expect report.total.damaged == 0 and harms_found(report.total).is_empty()
+}
+
+test "a merge that takes one side loses the other's work" {
+  takes_ours = each(true, false)
+  report = grade_lists((_, ours, theirs) => if takes_ours { ours } else { theirs })
+  expect report.total.cautious == 0
+  expect report.row(:keep, :insert).map(row => harms_found(row.tally)) == some([:lost_work])
+  expect report.row(:move, :keep).map(row => harms_found(row.tally)) == some([:lost_work])
+  expect report.row(:delete, :delete).map(row => harms_found(row.tally)) == some([:resurrected])
+  expect report.total.cases_with(:missed_conflict)
+    == answer_key().count((_, answer) => answer is none)
+}
+
+test "each case is counted once, and each problem has the smallest example that shows it" (
+  seed: u8,
+) {
+  // This merge picks among right and wrong answers in a way that's arbitrary, but repeats.
+  key = answer_key()
+  var verdicts_seen = List<(Case, Verdict)>(), answers = Map<(Items, Items, Items), Items?>()
+  each_case(small, case => {
+    documents = (case.base_items(), case.our_items(), case.their_items())
+    choices = [none, key[documents], documents.0, documents.1.reversed(), documents.1 + documents.2]
+    merged = choices[(answers.size * answers.size / 7 + Int(seed)) % choices.size]
+    answers[documents] = merged
+    verdicts_seen.push(
+      (case, judge(case, if merged is some(list) { :clean(list) } else { :conflict }))
+    )
+  })
+
+  report = grade_lists((base, ours, theirs) => answers[(base, ours, theirs)])
+  expect report.rows.sum(row => row.tally.cases()) == key.size
+  for distance, tally in report.by_distance {
+    expect_tally(tally, verdicts_seen.filter(((case, _)) => case.distance() == distance))
+  }
+
+  expect report.by_distance.values().sum(tally => tally.cases()) == key.size
+  expect_tally(report.total, verdicts_seen)
+  for row in report.rows {
+    kinds = Set.of([row.kinds.0, row.kinds.1])
+    in_row =
+      verdicts_seen.filter(((case, _)) => Set.of([case.ours.kind(), case.theirs.kind()]) == kinds)
+    expect_tally(row.tally, in_row)
+    expect row.by_distance.values().sum(tally => tally.cases()) == in_row.size
+    for distance, tally in row.by_distance {
+      expect_tally(tally, in_row.filter(((case, _)) => case.distance() == distance))
+    }
+
+    examples = row.examples.map(trial => (trial.case, trial.verdict))
+    expect examples.all(example => in_row.has(example))
+    expect row.examples.all(
+      trial => answers[(trial.base, trial.ours, trial.theirs)] == trial.merged
+    )
+    expect smallest_problems(examples) == smallest_problems(in_row)
+  }
+}
+
+fn expect_tally(tally: Tally, judged: [(Case, Verdict)]) {
+  expect tally.correct == judged.count(((_, verdict)) => verdict is :correct)
+  expect tally.cautious == judged.count(((_, verdict)) => verdict is :cautious)
+  expect tally.damaged == judged.count(((_, verdict)) => verdict is :damaged(_))
+  for harm in Harm.all {
+    expect tally.cases_with(harm)
+      == judged.count(((_, verdict)) => tallies.harms_in(verdict).has(harm))
+  }
+}
+
+// The size of the smallest base that shows each problem.
+fn smallest_problems(judged: [(Case, Verdict)]) -> Map<Text, Size> {
+  var sizes = Map<Text, Size>()
+  for (case, verdict) in judged {
+    var problems: List<Text> = tallies.harms_in(verdict).map(harm => "{harm}")
+    if verdict is :cautious { problems.push("cautious") }
+    for problem in problems {
+      sizes[problem] = min(case.size, sizes.get(problem) else case.size)
+    }
+  }
+
+  sizes
+}
+
+test "a reader's mistake isn't blamed on the merge" {
+  expect grade(
+    list => copy list,
+    list => some(list.reversed()),
+    (_, _, _) => none,
+  ) fails Unreadable { .. }
+  failure = Unreadable { built_from: [Item { id: 0 }], read_back: some([]) }
+  expect "{failure}" == "the document that was built from [A1] reads back as []"
+}
+
+data ToolMissing {}
+
+test "a merge's own failure stops the run, and isn't taken for a conflict" {
+  expect grade(
+    list => copy list,
+    list => some(copy list),
+    (_, _, _) => fail ToolMissing {},
+  ) fails ToolMissing {}
+}

@@ -1,0 +1,53 @@
+// Runs a merge function on each scripted case.
+
+import ./items { Item }
+import ./reports { Report, Trial }
+import ./script { Options, each_case }
+import ./verdicts { Answer, judge }
+
+// A document that was built from these items didn't read back as them. The mistake is in the
+// builder or the reader, and grading any further would blame it on the merge.
+pub data Unreadable { built_from: List<Item>, read_back: List<Item>? }
+
+pub Unreadable is Shown {
+  fn text(self) -> Text {
+    outcome = if @read_back is some(items) { "reads back as {items}" } else { "can't be read back" }
+    "the document that was built from {@built_from} {outcome}"
+  }
+}
+
+pub fn grade<Doc: Owned, E>(
+  build: fn([Item]) -> Doc fails E,
+  read_items: fn(Doc) -> List<Item>? fails E,
+  merge: fn(Doc, Doc, Doc) -> Doc? fails E,
+  options: Options,
+) -> Report<Doc> fails E | Unreadable {
+  var report = Report<Doc>.new()
+  each_case(options, case => {
+    base = readable_document(case.base_items(), build, read_items)
+    ours = readable_document(case.our_items(), build, read_items)
+    theirs = readable_document(case.their_items(), build, read_items)
+    merged = merge(base, ours, theirs)
+    answer: Answer = if merged is some(document) {
+      if read_items(document) is some(items) { :clean(items) } else { :garbled }
+    } else {
+      :conflict
+    }
+
+    verdict = judge(case, answer)
+    report.record(Trial { case, base, ours, theirs, merged, answer, verdict })
+  })
+
+  report
+}
+
+fn readable_document<Doc: Owned, E>(
+  items: [Item],
+  build: fn([Item]) -> Doc fails E,
+  read_items: fn(Doc) -> List<Item>? fails E,
+) -> Doc fails E | Unreadable {
+  document = build(items)
+  read_back = read_items(document)
+  if read_back is some(found) and found == items { return document }
+  fail Unreadable { built_from: items, read_back }
+}
