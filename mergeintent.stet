@@ -30,6 +30,31 @@ pub type Row<Doc: Owned> = reports.Row<Doc>
 pub type Report<Doc: Owned> = reports.Report<Doc>
 pub type Unreadable = grading.Unreadable
 
+// Grades a merge of text.
+//
+// `build` has to write each item's `marker()` exactly once, in order, and may put any other text
+// around them. `merge` is given the base, ours and theirs, and returns none for a conflict. If
+// either of them fails, so does this call.
+//
+// A clean result is garbled unless it's just what `build` writes for the markers in it, which
+// catches a lost brace or comma. So `build` is also given lists with repeated or unknown items. If
+// the merge reformats its result, use `grade` with `find_items`.
+pub fn grade_text<E>(
+  build: readonly fn([Item]) -> Text fails E,
+  merge: fn(Str, Str, Str) -> Text? fails E,
+  options: Options = Options {},
+) -> Report<Text> fails E | Unreadable {
+  grade<Text, E>(
+    build,
+    text => {
+      found = find_items(text)
+      if build(found) == text { found } else { none }
+    },
+    (base, ours, theirs) => merge(base, ours, theirs),
+    options,
+  )
+}
+
 // Grades a merge of any type of document.
 //
 // `build` makes a document of some items. `read_items` lists a document's items in order, with any
