@@ -1,6 +1,8 @@
 // Collects a merge's verdicts into a table by combination of edits, with examples of what went
 // wrong.
 
+part printing
+
 import ./cases { Case, Distance }
 import ./edits { EditKind }
 import ./tallies { Tally, harms_in }
@@ -48,7 +50,7 @@ internal fn Report.record(edit self, take trial: Trial<Doc>) {
   @total.record(trial.verdict)
   @by_distance.get_or_insert(distance, Tally.new()).record(trial.verdict)
 
-  at = @find_or_add_row(combination(trial.case.ours.kind(), trial.case.theirs.kind()))
+  at = @find_or_add_row(kinds_of(trial.case))
   edit row = @rows[at]
   is_example = is_new_problem(row.tally, trial.verdict)
   row.tally.record(trial.verdict)
@@ -64,6 +66,10 @@ fn Report.find_or_add_row(edit self, kinds: (EditKind, EditKind)) -> Size {
 }
 
 fn row_order(kinds: (EditKind, EditKind)) -> (Int, Int) { (Int(kinds.0), Int(kinds.1)) }
+
+fn kinds_of(case: Case) -> (EditKind, EditKind) {
+  combination(case.ours.kind(), case.theirs.kind())
+}
 
 fn combination(one: EditKind, other: EditKind) -> (EditKind, EditKind) {
   if Int(one) <= Int(other) { (one, other) } else { (other, one) }

@@ -1,0 +1,121 @@
+// Writes a report for people to read.
+
+part of reports
+
+import unicode
+import ./items { Item }
+import ./tallies { Harm }
+
+// Prints as both tables and then the examples, with silent damage first.
+pub Report<Doc: Owned> is Shown {
+  fn text(self) -> Text {
+    var damaged = List<Text>(), cautious = List<Text>()
+    for row in @rows {
+      for trial in row.examples {
+        edit examples = if trial.verdict is :cautious { cautious } else { damaged }
+        examples.push("{trial}")
+      }
+    }
+
+    ([@table(), @distance_table()].list() + damaged + cautious).join("\n\n")
+  }
+}
+
+// Prints as the two edits, the items in each document, and what was wrong.
+pub Trial<Doc: Owned> is Shown {
+  fn text(self) -> Text {
+    case = @case
+    accepted = case.accepted().map(items => items_text(items))
+    versions: List<List<Text>> = [
+      ["base", items_text(case.base_items())],
+      ["ours", items_text(case.our_items()), "({case.ours.description(case.size)})"],
+      ["theirs", items_text(case.their_items()), "({case.theirs.description(case.size)})"],
+      ["merged", answer_text(@answer)],
+    ]
+
+    var lines: List<Text> = [
+      "{verdict_title(@verdict)}: {combination_title(kinds_of(case))}, {case.distance()}",
+    ]
+
+    for line in unicode.format_table(versions, []).lines() { lines.push("  {line}") }
+    lines.push("  wanted  {if accepted.is_empty() { "a conflict" } else { accepted.join(" or ") }}")
+    if @verdict is :damaged(found) {
+      for damage in found { lines.push("  - {damage}") }
+    }
+
+    lines.join("\n")
+  }
+}
+
+// A line for each combination of edits. The columns after Damaged say what kind of damage it was.
+pub fn Report.table(self) -> Text {
+  rows = @rows.map(row => cells(combination_title(row.kinds), row.tally))
+  format_counts("Edits", rows + [cells("Total", @total)])
+}
+
+// The same counts for each distance between the two edits, over all combinations.
+pub fn Report.distance_table(self) -> Text { format_by_distance(@by_distance) }
+
+// One combination's counts for each distance between the two edits.
+pub fn Row.distance_table(self) -> Text { format_by_distance(@by_distance) }
+
+// Sets the documents themselves side by side, as `show` writes them.
+pub fn Trial.side_by_side(self, show: fn(Doc) -> Text) -> Text {
+  merged = if @merged is some(document) { show(document) } else { "a conflict" }
+  columns = [
+    column("base", show(@base)),
+    column("ours", show(@ours)),
+    column("theirs", show(@theirs)),
+    column("merged", merged),
+  ]
+
+  height = columns.map(lines => lines.size).max() else panic("there are four columns")
+  rows = List.filled_by(height, at => columns.map(lines => "| {lines.get(at) else ""}"))
+  unicode.format_table(rows, []).lines().map(line => line.trim_end()).join("\n")
+}
+
+// A tab can't be lined up inside a column, so it's drawn as an arrow.
+fn column(title: Str, document: Str) -> List<Text> {
+  ["{title}"].list() + document.lines().map(line => line.replace("\t", "→ "))
+}
+
+fn format_by_distance(tallies: Map<Distance, Tally>) -> Text {
+  distances = tallies.keys().sorted_by(distance => distance.rank())
+  format_counts("Distance", distances.map(distance => cells("{distance}", tallies[distance])))
+}
+
+fn format_counts(subject: Str, rows: List<List<Text>>) -> Text {
+  var heading: List<Text> = [subject, "Cases", "Correct", "Cautious", "Damaged"]
+  for harm in Harm.all { heading.push(harm.title) }
+  alignments = List.filled_by(heading.size, at => if at == 0 { unicode.Align.left } else { :right })
+  unicode.format_table([heading].list() + rows, alignments).trim_end()
+}
+
+// A zero is written as a dot, so that the problems stand out.
+fn cells(title: Str, tally: Tally) -> List<Text> {
+  counts = [tally.cases(), tally.correct, tally.cautious, tally.damaged].list()
+    + Harm.all.map(harm => tally.cases_with(harm))
+  ["{title}"].list() + counts.map(count => if count == 0 { "." } else { "{count}" })
+}
+
+fn combination_title(kinds: (EditKind, EditKind)) -> Text {
+  if kinds.1 is :keep { "{kinds.0.name} alone" } else { "{kinds.0.name} + {kinds.1.name}" }
+}
+
+table verdict_title(verdict: Verdict) -> Str {
+  :correct    => "Correct"
+  :cautious   => "Cautious conflict"
+  :damaged(_) => "Silent damage"
+}
+
+fn answer_text(answer: Answer) -> Text {
+  match answer {
+    :conflict => "a conflict"
+    :garbled => "garbled"
+    :clean(items) => items_text(items)
+  }
+}
+
+fn items_text(items: [Item]) -> Text {
+  if items.is_empty() { "empty" } else { items.map(item => "{item}").join(" ") }
+}
