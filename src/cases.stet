@@ -3,7 +3,11 @@
 import ./edits { Edit, base_items }
 import ./items { Item, first_version }
 
-pub data Case { size: Size, ours: Edit, theirs: Edit } where ours.fits(size) and theirs.fits(size)
+// In a document that isn't ordered, such as a map, nothing moves and any order is right.
+pub data Case { size: Size, ours: Edit, theirs: Edit, is_ordered: Bool = true }
+  where ours.fits(size)
+    and theirs.fits(size)
+    and (is_ordered or (ours.kind() != :move and theirs.kind() != :move))
 
 // How close two edits come. `:apart(n)` has n of the base's items between them, so 0 is adjacent.
 pub type Distance = one_sided | same_item | same_place | apart(Size)
@@ -43,7 +47,7 @@ pub fn Case.their_items(self) -> List<Item> { @theirs.applied(@size) }
 
 // Whether no document could hold both edits, so that the only right answer is a conflict.
 pub fn Case.is_contradictory(self) -> Bool {
-  contradicts(@ours, @theirs) or contradicts(@theirs, @ours)
+  contradicts(@ours, @theirs, @is_ordered) or contradicts(@theirs, @ours, @is_ordered)
 }
 
 // A move counts from where it starts or where it ends, whichever is closer to the other edit.
@@ -58,11 +62,14 @@ pub fn Case.distance(self) -> Distance {
 }
 
 // Lists every document that a clean merge may return. There are none for contradictory edits, and
-// two if each side puts a different item in the same gap.
+// two if each side puts a different item in the same gap. If the case isn't ordered, there's one,
+// which stands for all of its orders.
 pub fn Case.accepted(self) -> List<List<Item>> {
   if @is_contradictory() { return [] }
 
   survivors = @survivors()
+  if not @is_ordered { return [survivors] }
+
   one_way = survivors.sorted_by(item => @slot_of(item.id))
   other_way = survivors.reversed().sorted_by(item => @slot_of(item.id))
   if one_way == other_way { [one_way] } else { [one_way, other_way] }
@@ -85,7 +92,10 @@ internal fn Case.survives(self, item: Item) -> Bool {
 
 // Whether both items survive, and a clean merge has to have them in this order.
 internal fn Case.must_precede(self, first: Item, second: Item) -> Bool {
-  @survives(first) and @survives(second) and @slot_of(first.id) < @slot_of(second.id)
+  @is_ordered
+    and @survives(first)
+    and @survives(second)
+    and @slot_of(first.id) < @slot_of(second.id)
 }
 
 // Whether the base has this version of this item.
@@ -143,12 +153,12 @@ fn slot_distance(one: Slot, other: Slot) -> Distance {
   :apart(Size(max(one, other) / 2 - (min(one, other) + 1) / 2))
 }
 
-fn contradicts(one: Edit, other: Edit) -> Bool {
+fn contradicts(one: Edit, other: Edit, is_ordered: Bool) -> Bool {
   match (one, other) {
     (:delete(a), :change(b, _)) | (:delete(a), :move(b, _)) => a == b
     (:change(a, version), :change(b, other_version)) => a == b and version != other_version
     (:move(a, gap), :move(b, other_gap)) => a == b and gap != other_gap
-    (:insert(a, gap), :insert(b, other_gap)) => a == b and gap != other_gap
+    (:insert(a, gap), :insert(b, other_gap)) => is_ordered and a == b and gap != other_gap
     else => false
   }
 }

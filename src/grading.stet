@@ -24,9 +24,9 @@ pub fn grade<Doc: Owned, E>(
 ) -> Report<Doc> fails E | Unreadable {
   var report = Report<Doc>.new()
   each_case(options, case => {
-    base = readable_document(case.base_items(), build, read_items)
-    ours = readable_document(case.our_items(), build, read_items)
-    theirs = readable_document(case.their_items(), build, read_items)
+    base = readable_document(case.base_items(), case.is_ordered, build, read_items)
+    ours = readable_document(case.our_items(), case.is_ordered, build, read_items)
+    theirs = readable_document(case.their_items(), case.is_ordered, build, read_items)
     merged = merge(base, ours, theirs)
     answer: Answer = if merged is some(document) {
       if read_items(document) is some(items) { :clean(items) } else { :garbled }
@@ -43,11 +43,17 @@ pub fn grade<Doc: Owned, E>(
 
 fn readable_document<Doc: Owned, E>(
   items: [Item],
+  is_ordered: Bool,
   build: fn([Item]) -> Doc fails E,
   read_items: fn(Doc) -> List<Item>? fails E,
 ) -> Doc fails E | Unreadable {
   document = build(items)
   read_back = read_items(document)
-  if read_back is some(found) and found == items { return document }
+  if read_back is some(found) and are_same(found, items, is_ordered) { return document }
   fail Unreadable { built_from: items, read_back }
+}
+
+fn are_same(found: [Item], items: [Item], is_ordered: Bool) -> Bool {
+  if is_ordered { return found == items }
+  found.sorted_by(item => item.id) == items.sorted_by(item => item.id)
 }

@@ -25,7 +25,6 @@ pub Report<Doc: Owned> is Shown {
 pub Trial<Doc: Owned> is Shown {
   fn text(self) -> Text {
     case = @case
-    accepted = case.accepted().map(items => items_text(items))
     versions: List<List<Text>> = [
       ["base", items_text(case.base_items())],
       ["ours", items_text(case.our_items()), "({case.ours.description(case.size)})"],
@@ -38,7 +37,7 @@ pub Trial<Doc: Owned> is Shown {
     ]
 
     for line in unicode.format_table(versions, []).lines() { lines.push("  {line}") }
-    lines.push("  wanted  {if accepted.is_empty() { "a conflict" } else { accepted.join(" or ") }}")
+    lines.push("  wanted  {wanted_text(case)}")
     if @verdict is :damaged(found) {
       for damage in found { lines.push("  - {damage}") }
     }
@@ -106,6 +105,12 @@ table verdict_title(verdict: Verdict) -> Str {
   :correct    => "Correct"
   :cautious   => "Cautious conflict"
   :damaged(_) => "Silent damage"
+}
+
+fn wanted_text(case: Case) -> Text {
+  if case.is_contradictory() { return "a conflict" }
+  accepted = case.accepted().map(items => items_text(items)).join(" or ")
+  if case.is_ordered { accepted } else { "{accepted}, in any order" }
 }
 
 fn answer_text(answer: Answer) -> Text {

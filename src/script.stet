@@ -4,19 +4,27 @@ import ./cases { Case }
 import ./edits { Edit }
 import ./items { first_version }
 
-// The sizes of base document to try. A larger one lets edits be farther apart, but the number of
-// cases for one size grows with its fourth power.
-pub data Options { min_items: Size = 0, max_items: Size = 8 } where min_items <= max_items
+pub data Options {
+  // The sizes of base document to try. A larger one lets edits be farther apart, but the number of
+  // cases for one size grows with its fourth power.
+  min_items: Size = 0,
+  max_items: Size = 8,
+  // Turn this off for maps and sets. Then no moves are scripted, and any order is right.
+  is_ordered: Bool = true,
+} where min_items <= max_items
 
 // Calls visit with each case, starting from the smallest base, and stops if it fails.
 pub fn each_case<E>(options: Options, visit: fn(Case) fails E) fails E {
+  is_ordered = options.is_ordered
   for size in options.min_items..=options.max_items {
-    edits = all_edits(size)
+    edits = all_edits(size).filter(made => is_ordered or made.kind() != :move)
     for ours in edits {
       for theirs in edits {
         if ours is :keep and theirs is :keep { continue }
-        visit(Case { size, ours, theirs })
-        if rival(ours, theirs) is some(other) { visit(Case { size, ours, theirs: other }) }
+        visit(Case { size, ours, theirs, is_ordered })
+        if rival(ours, theirs) is some(other) {
+          visit(Case { size, ours, theirs: other, is_ordered })
+        }
       }
     }
   }

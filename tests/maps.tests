@@ -1,0 +1,63 @@
+// Grades merges of documents that have no order.
+
+import mergeintent { Case, Item, Options, Report, Unreadable, grade, judge }
+
+type Versions = Map<Size, Size>
+
+const unordered = Options { max_items: 4, is_ordered: false }
+
+fn to_map(items: [Item]) -> Versions { Map.of(items, item => (item.id, item.version)) }
+
+// The items come back in an order of the map's own.
+fn from_map(map: Versions) -> List<Item>? {
+  map.keys().sorted().reversed().map(id => Item { id, version: map[id] })
+}
+
+fn merge_by_key(base: Versions, ours: Versions, theirs: Versions) -> Versions? {
+  var merged = Versions()
+  for id in Set.of(ours.keys() + theirs.keys()) {
+    (original, our_version, their_version) = (base.get(id), ours.get(id), theirs.get(id))
+    if original != our_version and original != their_version and our_version != their_version {
+      return none
+    }
+
+    chosen = if our_version == original { their_version } else { our_version }
+    if chosen is some(version) { merged[id] = version }
+  }
+
+  merged
+}
+
+fn overlay(_base: Versions, ours: Versions, theirs: Versions) -> Versions? {
+  var merged = copy ours
+  for id, version in theirs { merged[id] = version }
+  merged
+}
+
+test "a merge by key is perfect when order doesn't matter" {
+  report = grade(to_map, from_map, merge_by_key, unordered)
+  expect report.total.correct == report.total.cases() and report.rows.size == 9
+  expect report.row(:move, :move) is none
+}
+
+test "laying one map over the other brings back what was deleted" {
+  report = grade(to_map, from_map, overlay, unordered)
+  row = report.row(:delete, :keep) else panic("a deletion is tried alone")
+  expect row.tally.cases_with(:resurrected) == row.tally.cases()
+  expect "{row.examples[0]}".contains("wanted  empty, in any order")
+  expect report.total.cases_with(:misordered) == 0
+}
+
+test "a map isn't graded as if it had an order" {
+  expect grade(to_map, from_map, merge_by_key) fails Unreadable { .. }
+}
+
+test "a reader that drops an item is caught when order doesn't matter too" {
+  expect grade(to_map, _ => some([]), merge_by_key, unordered) fails Unreadable { .. }
+}
+
+test "one item that's inserted in two places is a contradiction only if order matters" {
+  is_ordered = each(true, false)
+  case = Case { size: 1, ours: :insert(1, 0), theirs: :insert(1, 1), is_ordered }
+  expect judge(case, :conflict) == if is_ordered { :correct } else { :cautious }
+}
