@@ -77,8 +77,18 @@ pub fn Case.accepted(self) -> List<List<Item>> {
 
 // The items that a clean merge has to hold, in order of their ids.
 internal fn Case.survivors(self) -> List<Item> {
+  claim every item in result { @survives(item) }
+  claim every item: Item {
+    if @survives(item) { result.has(item) }
+  }
+
   var survivors = List<Item>()
   for id in 0..@size + 2 {
+    invariant every item in survivors { @survives(item) }
+    invariant every item: Item {
+      if item.id < id and @survives(item) { survivors.has(item) }
+    }
+
     if @placement(id) is some(placement) { survivors.push(Item { id, version: placement.version }) }
   }
 
@@ -86,7 +96,7 @@ internal fn Case.survivors(self) -> List<Item> {
 }
 
 // Whether a clean merge has to hold this version of this item.
-internal fn Case.survives(self, item: Item) -> Bool {
+pub fn Case.survives(self, item: Item) -> Bool {
   @placement(item.id) is some(placement) and placement.version == item.version
 }
 

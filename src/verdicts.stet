@@ -41,6 +41,10 @@ pub Damage is Shown {
 }
 
 pub fn judge(case: Case, answer: Answer) -> Verdict {
+  claim if answer is :clean(merged) {
+    (result is :correct) == (not case.is_contradictory() and is_faithful(case, merged))
+  }
+
   if case.is_contradictory() {
     return if answer is :conflict { :correct } else { :damaged([:missed_conflict]) }
   }
@@ -56,12 +60,18 @@ pub fn judge(case: Case, answer: Answer) -> Verdict {
 }
 
 fn missing_items(case: Case, merged: [Item]) -> List<Damage> {
+  claim result.is_empty() == lacks_nothing(case, merged)
+
   case.survivors().filter(item => not merged.has(item)).map(item => Damage.lost(item))
 }
 
 fn extra_items(case: Case, merged: [Item]) -> List<Damage> {
+  claim result.is_empty() == adds_nothing(case, merged)
+
   var found = List<Damage>()
   for at, item in merged {
+    invariant found.is_empty() == adds_nothing(case, merged[..at])
+
     if not case.survives(item) {
       found.push_unique(if case.is_original(item) { :resurrected(item) } else { :invented(item) })
     } else if merged[..at].has(item) {
@@ -73,9 +83,19 @@ fn extra_items(case: Case, merged: [Item]) -> List<Damage> {
 }
 
 fn broken_order(case: Case, merged: [Item]) -> List<Damage> {
+  claim if adds_nothing(case, merged) { result.is_empty() == is_in_order(case, merged) }
+
   var found = List<Damage>()
   for at, later in merged {
-    for earlier in merged[..at] {
+    invariant if adds_nothing(case, merged) { found.is_empty() == is_in_order(case, merged[..at]) }
+
+    for earlier_at, earlier in merged[..at] {
+      invariant if adds_nothing(case, merged) {
+        found.is_empty()
+          == (is_in_order(case, merged[..at])
+            and every i in 0..earlier_at { not case.must_precede(later, merged[i]) })
+      }
+
       // An item that's repeated has no one position, and has been reported already.
       if case.must_precede(later, earlier)
           and is_single(merged, earlier)
@@ -88,7 +108,9 @@ fn broken_order(case: Case, merged: [Item]) -> List<Damage> {
   found
 }
 
-fn is_single(merged: [Item], item: Item) -> Bool { merged.count(other => other == item) == 1 }
+fn is_single(merged: [Item], item: Item) -> Bool {
+  merged.find(item) == merged.find_last_where(other => other == item)
+}
 
 // Says why second came before first. A move that wasn't made is lost work, and not just disorder.
 fn order_damage(case: Case, merged: [Item], first: Item, second: Item) -> Damage {
@@ -103,4 +125,27 @@ fn is_unmoved(case: Case, merged: [Item], item: Item) -> Bool {
   case.moves(item.id)
     and merged[..at].all(other => not case.stays(other.id) or other.id < item.id)
     and merged[at..].all(other => not case.stays(other.id) or other.id > item.id)
+}
+
+// What the judge asks of a clean merge. proved.stet derives the spec's rules from it.
+spec fn is_faithful(case: Case, merged: [Item]) -> Bool {
+  lacks_nothing(case, merged) and adds_nothing(case, merged) and is_in_order(case, merged)
+}
+
+pub spec fn lacks_nothing(case: Case, merged: [Item]) -> Bool {
+  every item: Item {
+    if case.survives(item) { merged.has(item) }
+  }
+}
+
+pub spec fn adds_nothing(case: Case, merged: [Item]) -> Bool {
+  every at, item in merged {
+    case.survives(item) and every i in 0..at { merged[i] != item }
+  }
+}
+
+pub spec fn is_in_order(case: Case, merged: [Item]) -> Bool {
+  every at, later in merged {
+    every i in 0..at { not case.must_precede(later, merged[i]) }
+  }
 }

@@ -1,0 +1,165 @@
+// The spec's rules, as laws about the judge. They're worded in terms of the edits, and don't use
+// the judge's own idea of slots or contradictions. The package's users can't import this file.
+
+import ./src/cases { Case }
+import ./src/edits { Edit }
+import ./src/items { Item, first_version }
+import ./src/verdicts { Answer, adds_nothing, is_in_order, judge, lacks_nothing }
+
+pub proof fn one_sided_edits_survive(case: Case, merged: List<Item>) {
+  require judge(case, :clean(merged)) is :correct
+  require touched(case.ours) != touched(case.theirs)
+
+  claim has_survived(case, case.ours, case.theirs, merged)
+  claim has_survived(case, case.theirs, case.ours, merged)
+}
+
+pub proof fn either_order_is_accepted(
+  case: Case,
+  gap: Size,
+  first: Size,
+  second: Size,
+  merged: List<Item>,
+) {
+  require first != second
+  require (case.ours == :insert(first, gap) and case.theirs == :insert(second, gap))
+    or (case.ours == :insert(second, gap) and case.theirs == :insert(first, gap))
+  require merged.size <= Size.max_items()  // Any list that a program can hold is this short.
+  require merged.size == case.size + 2
+  require every at, item in merged {
+    item.version == first_version and item.id == id_after_insertions(at, gap, first, second)
+  }
+
+  claim judge(case, :clean(merged)) is :correct
+
+  // Each item that has to survive is found at its own position.
+  prove every item: Item {
+    if case.survives(item) {
+      merged[position_after_insertions(item.id, gap, first, second)] == item
+    }
+  }
+
+  prove lacks_nothing(case, merged)
+  prove adds_nothing(case, merged)
+  prove is_in_order(case, merged)
+}
+
+pub proof fn contradictions_are_reported(case: Case, answer: Answer) {
+  require cannot_both_hold(case), answer is not :conflict
+
+  claim judge(case, answer) is :damaged(found) and found.has(:missed_conflict)
+}
+
+pub proof fn caution_is_never_confused_with_damage(case: Case, answer: Answer) {
+  claim if answer is :conflict { judge(case, answer) is not :damaged(_) }
+  claim (judge(case, answer) is :cautious) == (answer is :conflict and not cannot_both_hold(case))
+  claim if answer is :garbled { judge(case, answer) is :damaged(_) }
+}
+
+// The harm that a pass must never hide, whatever the edits were: something that nobody deleted is
+// gone, something that was deleted or overwritten is back, or something is there twice.
+pub proof fn a_pass_hides_no_harm(case: Case, merged: List<Item>) {
+  require judge(case, :clean(merged)) is :correct
+
+  claim every id: Size {
+    if id < case.size and case.ours != :delete(id) and case.theirs != :delete(id) {
+      any item in merged { item.id == id }
+    }
+  }
+
+  claim every item in merged {
+    not removes(case.ours, item) and not removes(case.theirs, item)
+  }
+
+  claim every at, item in merged {
+    every i in 0..at { merged[i].id != item.id }
+  }
+}
+
+pub proof fn the_rest_is_left_alone(case: Case, merged: List<Item>) {
+  require judge(case, :clean(merged)) is :correct
+
+  claim every item in merged {
+    if is_untouched(case, item) { item.id < case.size and item.version == first_version }
+  }
+
+  claim every at, item in merged {
+    every i in 0..at {
+      if case.is_ordered and stays_put(case, item) and stays_put(case, merged[i]) {
+        merged[i].id < item.id
+      }
+    }
+  }
+}
+
+spec fn is_untouched(case: Case, item: Item) -> Bool {
+  touched(case.ours) != some(item.id) and touched(case.theirs) != some(item.id)
+}
+
+spec fn stays_put(case: Case, item: Item) -> Bool {
+  item.id < case.size and not moves(case.ours, item) and not moves(case.theirs, item)
+}
+
+spec fn moves(made: Edit, item: Item) -> Bool { made is :move(id, _) and id == item.id }
+
+// The base's ids, with first and then second put in at the gap.
+spec fn id_after_insertions(at: Int, gap: Int, first: Int, second: Int) -> Int {
+  if at < gap { return at }
+  if at == gap { first } else if at == gap + 1 { second } else { at - 2 }
+}
+
+spec fn position_after_insertions(id: Int, gap: Int, first: Int, second: Int) -> Int {
+  if id < gap { return id }
+  if id == first { gap } else if id == second { gap + 1 } else { id + 2 }
+}
+
+spec fn touched(made: Edit) -> Size? {
+  match made {
+    :keep => none
+    :insert(id, _) | :delete(id) | :change(id, _) | :move(id, _) => id
+  }
+}
+
+// Two different edits of one item, unless one is about its content and the other about its place.
+spec fn cannot_both_hold(case: Case) -> Bool {
+  touched(case.ours) == touched(case.theirs)
+    and case.ours != case.theirs
+    and match (case.ours, case.theirs) {
+      (:change(_, _), :move(_, _)) | (:move(_, _), :change(_, _)) => false
+      (:insert(_, _), :insert(_, _)) => case.is_ordered
+      else => true
+    }
+}
+
+spec fn removes(made: Edit, item: Item) -> Bool {
+  match made {
+    :delete(id) => item.id == id
+    :change(id, _) => item.id == id and item.version == first_version
+    else => false
+  }
+}
+
+spec fn has_survived(case: Case, made: Edit, other: Edit, merged: [Item]) -> Bool {
+  match made {
+    :keep => true
+    :delete(id) => every item in merged { item.id != id }
+    :change(id, version) => merged.has(Item { id, version })
+    :insert(id, gap) | :move(id, gap) =>
+      merged.has(Item { id }) and (not case.is_ordered or is_at_gap(case, id, gap, other, merged))
+  }
+}
+
+// The item comes after just those of the base's items that were before the gap. One that the other
+// side moved may be anywhere.
+spec fn is_at_gap(case: Case, id: Size, gap: Size, other: Edit, merged: [Item]) -> Bool {
+  every at, item in merged {
+    every neighbor_at, neighbor in merged {
+      if item.id == id
+          and neighbor.id != id
+          and neighbor.id < case.size
+          and not moves(other, neighbor) {
+        (neighbor_at < at) == (neighbor.id < gap)
+      }
+    }
+  }
+}
