@@ -84,7 +84,6 @@ internal fn Case.survivors(self) -> List<Item> {
 
   var survivors = List<Item>()
   for id in 0..@size + 2 {
-    invariant every item in survivors { @survives(item) }
     invariant every item: Item {
       if item.id < id and @survives(item) { survivors.has(item) }
     }

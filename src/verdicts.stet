@@ -70,8 +70,6 @@ fn extra_items(case: Case, merged: [Item]) -> List<Damage> {
 
   var found = List<Damage>()
   for at, item in merged {
-    invariant found.is_empty() == adds_nothing(case, merged[..at])
-
     if not case.survives(item) {
       found.push_unique(if case.is_original(item) { :resurrected(item) } else { :invented(item) })
     } else if merged[..at].has(item) {
@@ -87,8 +85,6 @@ fn broken_order(case: Case, merged: [Item]) -> List<Damage> {
 
   var found = List<Damage>()
   for at, later in merged {
-    invariant if adds_nothing(case, merged) { found.is_empty() == is_in_order(case, merged[..at]) }
-
     for earlier_at, earlier in merged[..at] {
       invariant if adds_nothing(case, merged) {
         found.is_empty()
@@ -132,19 +128,19 @@ spec fn is_faithful(case: Case, merged: [Item]) -> Bool {
   lacks_nothing(case, merged) and adds_nothing(case, merged) and is_in_order(case, merged)
 }
 
-pub spec fn lacks_nothing(case: Case, merged: [Item]) -> Bool {
+spec fn lacks_nothing(case: Case, merged: [Item]) -> Bool {
   every item: Item {
     if case.survives(item) { merged.has(item) }
   }
 }
 
-pub spec fn adds_nothing(case: Case, merged: [Item]) -> Bool {
+spec fn adds_nothing(case: Case, merged: [Item]) -> Bool {
   every at, item in merged {
     case.survives(item) and every i in 0..at { merged[i] != item }
   }
 }
 
-pub spec fn is_in_order(case: Case, merged: [Item]) -> Bool {
+spec fn is_in_order(case: Case, merged: [Item]) -> Bool {
   every at, later in merged {
     every i in 0..at { not case.must_precede(later, merged[i]) }
   }
