@@ -120,6 +120,7 @@ test "a reader's mistake isn't blamed on the merge" {
   ) fails Unreadable { .. }
   failure = Unreadable { built_from: [Item { id: 0 }], read_back: some([]) }
   expect "{failure}" == "the document that was built from [A1] reads back as []"
+  expect "{Unreadable { ..failure, read_back: none }}".ends_with("[A1] can't be read back")
 }
 
 data ToolMissing {}

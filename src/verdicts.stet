@@ -117,7 +117,7 @@ fn order_damage(case: Case, merged: [Item], first: Item, second: Item) -> Damage
 
 // Whether an item that should have moved is still in its old place among those that shouldn't have.
 fn is_unmoved(case: Case, merged: [Item], item: Item) -> Bool {
-  at = merged.find(item) else return false
+  at = merged.find(item) else panic("the item came from this list")
   case.moves(item.id)
     and merged[..at].all(other => not case.stays(other.id) or other.id < item.id)
     and merged[at..].all(other => not case.stays(other.id) or other.id > item.id)

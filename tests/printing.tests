@@ -64,3 +64,14 @@ test "an example can show the documents themselves" {
     | → itemB1  |           | → itemB1  |
     """
 }
+
+test "conflict markers in a clean result print as garbled, and a conflict prints as one" {
+  options = Options { max_items: 0 }
+  marked = grade_text(indented, (_, ours, theirs) => "<<<<<<<\n{ours}=======\n{theirs}", options)
+  expect "{marked.rows[0].examples[0]}".ends_with(
+    "merged  garbled\n  wanted  A1\n  - the result isn't a well-formed document"
+  )
+
+  refused = grade_text(indented, (_, _, _) => none, options)
+  expect refused.rows[0].examples[0].side_by_side(text => text).ends_with("| a conflict")
+}
