@@ -24,3 +24,13 @@
    and a mistake in the builder or the reader stops the run.
 6. Every case is counted once in the table, and every kind of problem in a row has a small example
    that really shows it.
+
+## Other rules
+- When an item is moved to the place where the other side inserts or moves another, either order is
+  accepted.
+- An inserted item stays where it was put, and doesn't follow a neighbor that the other side moves.
+- An edit that both sides made is applied once, and a conflict over it is cautious.
+- A change that's silently undone counts as both lost and resurrected.
+- A move's distance from the other edit is measured from whichever of its ends is closer.
+- Where order doesn't matter, distances refer to the order in which items were given to the builder.
+- A combination that no case has, such as a move in a base of two items, has no row.
