@@ -47,6 +47,10 @@ fn readable_document<Doc: Owned, E>(
   build: fn([Item]) -> Doc fails E,
   read_items: fn(Doc) -> List<Item>? fails E,
 ) -> Doc fails E | Unreadable {
+  claim if succeeds {
+    read_items(result) is some(found) and reads_as(found, items, is_ordered)
+  }
+
   document = build(items)
   read_back = read_items(document)
   if read_back is some(found) and are_same(found, items, is_ordered) { return document }
@@ -54,6 +58,14 @@ fn readable_document<Doc: Owned, E>(
 }
 
 fn are_same(found: [Item], items: [Item], is_ordered: Bool) -> Bool {
+  claim if result { reads_as(found, items, is_ordered) }
+  claim if reads_as(found, items, is_ordered) and items.all_distinct(item => item.id) { result }
+
   if is_ordered { return found == items }
   found.sorted_by(item => item.id) == items.sorted_by(item => item.id)
+}
+
+// The same versions of the same items, as many times each, and in the same order if that matters.
+spec fn reads_as(found: [Item], items: [Item], is_ordered: Bool) -> Bool {
+  if is_ordered { found == items } else { is_permutation(found, items) }
 }
