@@ -76,9 +76,10 @@ fn main() {
 
 For text that the merge reformats, read it with `text => some(find_items(text))`.
 
-Each document is read back before the merge sees it. If it doesn't give the items that it was built
-from, the call fails with `Unreadable`, and the merge isn't blamed. A failure or a panic in one of
-your functions ends the run too, and is passed on to you.
+Each document is read back before the merge sees it. Before a merge is called damaged, the right
+answers are built and read back too. If a document doesn't give the items that it was built from,
+the call fails with `Unreadable`, and the merge isn't blamed. A failure or a panic in one of your
+functions ends the run too, and is passed on to you.
 
 ## What's tried
 

@@ -35,6 +35,15 @@ pub fn grade<Doc: Owned, E>(
     }
 
     verdict = judge(case, answer)
+
+    // A right merge can be longer or shorter than any of the three documents, so the reader may go
+    // wrong only there. Rule that out before the merge is blamed.
+    if verdict is :damaged(_) {
+      for items in case.accepted() {
+        _ = readable_document(items, case.is_ordered, build, read_items)
+      }
+    }
+
     report.record(Trial { case, base, ours, theirs, merged, answer, verdict })
   })
 

@@ -43,3 +43,27 @@ test "a builder that forgets versions is stopped before the merge sees a change"
   // Only two insertions and a deletion are scripted before the change.
   expect merges == 3
 }
+
+// Keeps whatever either side added, which is right for any two edits of an empty base.
+fn union(_base: List<Item>, ours: List<Item>, theirs: List<Item>) -> List<Item>? {
+  ours + theirs.filter(item => not ours.has(item))
+}
+
+test "a reader's mistake that only a right merge would show isn't blamed on it" {
+  // No base or side has two items here, but the merge of two insertions does.
+  options = Options { max_items: 0, is_ordered: each(true, false) }
+  both = [Item { id: 0 }, Item { id: 1 }].list()
+  expect grade(items => copy items, list => some(copy list), union, options).total.damaged == 0
+  expect grade(
+    items => copy items,
+    list => some(copy list.first_items(1)),
+    union,
+    options,
+  ) fails Unreadable { built_from: (both), .. }
+  expect grade(
+    items => copy items,
+    list => if list.size > 1 { none } else { copy list },
+    union,
+    options,
+  ) fails Unreadable { read_back: none, .. }
+}
