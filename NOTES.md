@@ -31,6 +31,8 @@
 - An inserted item stays where it was put, and doesn't follow a neighbor that the other side moves.
 - An edit that both sides made is applied once, and a conflict over it is cautious.
 - A change that's silently undone counts as both lost and resurrected.
+- A version of an item that none of the three documents has counts as corrupted, and never as
+  resurrected. A removed item that's back twice counts only as resurrected.
 - A move's distance from the other edit is measured from whichever of its ends is closer.
 - Where order doesn't matter, distances refer to the order in which items were given to the builder.
 - A combination that no case has, such as a move in a base of two items, has no row.

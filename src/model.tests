@@ -5,6 +5,7 @@ import ./cases { Case }
 import ./edits { Edit }
 import ./items { Item }
 import ./script { Options, each_case }
+import ./tallies { Harm, harms_in }
 import ./verdicts { judge }
 
 fn touched(made: Edit) -> Size? {
@@ -102,4 +103,54 @@ test "a right merge is spoiled by dropping or adding any one item" {
       }
     }
   })
+}
+
+// The columns for an item that's added to a right merge, going only by the documents that have it.
+fn harms_of_adding(case: Case, item: Item) -> List<Harm> {
+  if case.base_items().has(item) and not wanted_items(case).has(item) {
+    [:resurrected]
+  } else {
+    [:corrupted]
+  }
+}
+
+test "each slip in a right merge is counted in its own column, and in no other" {
+  each_case(Options { max_items: 4, is_ordered: each(true, false) }, case => {
+    for merged in case.accepted() {
+      for id in 0..case.size + 3 {
+        for version in 0..=3 {
+          item = Item { id, version }
+          expect harms_in(judge(case, :clean(merged + [item]))) == harms_of_adding(case, item)
+        }
+      }
+
+      for at in 0..merged.size {
+        expect harms_in(judge(case, :clean(merged[..at] + merged[at + 1..]))) == [:lost_work]
+      }
+    }
+  })
+}
+
+test "wrong order is misordered, unless it's a move that wasn't made" {
+  set_time_limit(120s)
+  each_case(Options { max_items: 4 }, case => {
+    if is_contradiction(case) { return }
+    movers = [case.ours, case.theirs].filter(made => made.kind() == :move).filter_map(touched)
+    for merged in permutations(wanted_items(case).keys()) {
+      if is_right(case, merged) { continue }
+      harms = harms_in(judge(case, :clean(merged)))
+      is_move_dropped = movers.any(mover => is_in_old_place(case, merged, mover, movers))
+      expect harms == [:misordered] or harms == [:lost_work] or harms == [:lost_work, :misordered]
+      expect harms.has(:lost_work) == is_move_dropped
+    }
+  })
+}
+
+// Whether the same items are before this one as in the base, of those that nobody moved.
+fn is_in_old_place(case: Case, merged: [Item], id: Size, movers: [Size]) -> Bool {
+  ids = merged
+    .map(item => item.id)
+    .filter(other => other == id or (other < case.size and not movers.has(other)))
+  at = ids.find(id) else panic("a moved item is wanted")
+  Set.of(ids[..at]) == Set.of(ids.filter(other => other < id))
 }
