@@ -1,6 +1,8 @@
 // The spec's rules, as laws about the judge. They're worded in terms of the edits, and don't use
 // the judge's own idea of slots or contradictions. The package's users can't import this file.
 
+part laws/documents
+
 import ./src/cases { Case }
 import ./src/edits { Edit }
 import ./src/items { Item, first_version }

@@ -53,6 +53,8 @@ pub fn base_items(size: Size) -> List<Item> { List.filled_by(size, id => Item { 
 pub fn Edit.applied(self, size: Size) -> List<Item> {
   require @fits(size)
 
+  claim @produces(size, result)
+
   var document = base_items(size)
   match self {
     :keep => {}
@@ -66,6 +68,34 @@ pub fn Edit.applied(self, size: Size) -> List<Item> {
   }
 
   document
+}
+
+// What's at each position once this edit is made. laws/documents.stet says what that comes to.
+pub spec fn Edit.produces(self, size: Size, document: [Item]) -> Bool {
+  document.size == size + Int(self is :insert(_, _)) - Int(self is :delete(_))
+    and every at, item in document {
+      item.id == @id_at(at) and item.version == @version_of(item.id)
+    }
+}
+
+spec fn Edit.id_at(self, at: Int) -> Int {
+  match self {
+    :keep | :change(_, _) => at
+    :insert(id, gap) => if at < gap { at } else if at == gap { id } else { at - 1 }
+    :delete(id) => if at < id { at } else { at + 1 }
+    :move(id, gap) if gap > id => if at == gap - 1 {
+      id
+    } else if id <= at < gap {
+      at + 1
+    } else {
+      at
+    }
+    :move(id, gap) => if at == gap { id } else if gap < at <= id { at - 1 } else { at }
+  }
+}
+
+spec fn Edit.version_of(self, id: Int) -> Int {
+  if self is :change(changed, version) and changed == id { version } else { first_version }
 }
 
 // Completes a sentence about one side, as in "ours moves A before D".

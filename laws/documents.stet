@@ -1,0 +1,65 @@
+// The three documents that a merge is given show the edits that it's judged on.
+
+part of proved
+
+pub proof fn the_documents_show_the_edits(case: Case) {
+  claim shows(case, :keep, case.base_items())
+  claim shows(case, case.ours, case.our_items())
+  claim shows(case, case.theirs, case.their_items())
+
+  an_edit_is_shown(case, :keep, case.base_items())
+  an_edit_is_shown(case, case.ours, case.our_items())
+  an_edit_is_shown(case, case.theirs, case.their_items())
+}
+
+proof fn an_edit_is_shown(case: Case, made: Edit, document: [Item]) {
+  require made.fits(case.size), made.produces(case.size, document)
+
+  claim shows(case, made, document)
+
+  prove every item: Item {
+    if is_left_by(case, made, item) { document[position_after(made, item.id)] == item }
+  }
+}
+
+spec fn position_after(made: Edit, item_id: Int) -> Int {
+  match made {
+    :keep | :change(_, _) => item_id
+    :insert(id, gap) => if item_id == id { gap } else { item_id + Int(item_id >= gap) }
+    :delete(id) => item_id - Int(item_id > id)
+    :move(id, gap) if item_id == id => gap - Int(gap > id)
+    :move(id, gap) => item_id - Int(item_id > id) + Int(item_id >= gap)
+  }
+}
+
+// The document is the case's base with this edit made, and with no other difference.
+spec fn shows(case: Case, made: Edit, document: [Item]) -> Bool {
+  (every item: Item { document.has(item) == is_left_by(case, made, item) })
+    and document.all_distinct(item => item.id)
+    and every at, later in document {
+      every i in 0..at { comes_before(made, document[i].id, later.id) }
+    }
+}
+
+spec fn is_left_by(case: Case, made: Edit, item: Item) -> Bool {
+  writes(made, item)
+    or (item.id < case.size and item.version == first_version and not removes(made, item))
+}
+
+spec fn writes(made: Edit, item: Item) -> Bool {
+  match made {
+    :insert(id, _) => item == Item { id }
+    :change(id, version) => item == Item { id, version }
+    else => false
+  }
+}
+
+// An item that's put in a gap follows just the items that were before it. The rest keep their
+// order.
+spec fn comes_before(made: Edit, first: Size, second: Size) -> Bool {
+  match made {
+    :insert(id, gap) | :move(id, gap) if id == first => id != second and gap <= second
+    :insert(id, gap) | :move(id, gap) if id == second => first < gap
+    else => first < second
+  }
+}
