@@ -140,7 +140,7 @@ spec fn adds_nothing(case: Case, merged: [Item]) -> Bool {
   }
 }
 
-spec fn is_in_order(case: Case, merged: [Item]) -> Bool {
+pub spec fn is_in_order(case: Case, merged: [Item]) -> Bool {
   every at, later in merged {
     every i in 0..at { not case.must_precede(later, merged[i]) }
   }
