@@ -1,7 +1,10 @@
 // A pair of edits to one base, and what the two of them together are meant to produce.
 
+part proofs/cases
+
 import ./edits { Edit, base_items }
 import ./items { Item, first_version }
+import ./verdicts { is_faithful }
 
 // In a document that isn't ordered, such as a map, nothing moves and any order is right.
 pub data Case { size: Size, ours: Edit, theirs: Edit, is_ordered: Bool = true }
@@ -65,6 +68,14 @@ pub fn Case.distance(self) -> Distance {
 // two if each side puts a different item in the same gap. If the case isn't ordered, there's one,
 // which stands for all of its orders.
 pub fn Case.accepted(self) -> List<List<Item>> {
+  claim result.is_empty() == @is_contradictory()
+  claim every merged in result { is_faithful(self, merged) }
+  claim if @is_ordered and not @is_contradictory() {
+    every merged: List<Item> {
+      if is_faithful(self, merged) { result.has(merged) }
+    }
+  }
+
   if @is_contradictory() { return [] }
 
   survivors = @survivors()
@@ -72,6 +83,15 @@ pub fn Case.accepted(self) -> List<List<Item>> {
 
   one_way = survivors.sorted_by(item => @slot_of(item.id))
   other_way = survivors.reversed().sorted_by(item => @slot_of(item.id))
+  prove is_faithful(self, one_way), is_faithful(self, other_way)
+  prove one_way.strictly_sorted((one, other) => @sorts_before(one, other, true))
+  prove other_way.strictly_sorted((one, other) => @sorts_before(one, other, false))
+  prove every merged: List<Item> {
+    if is_faithful(self, merged) { merged == one_way or merged == other_way }
+  } by {
+    only_a_tie_is_free(self, merged, one_way, other_way)
+  }
+
   if one_way == other_way { [one_way] } else { [one_way, other_way] }
 }
 
@@ -82,11 +102,15 @@ internal fn Case.survivors(self) -> List<Item> {
     if @survives(item) { result.has(item) }
   }
 
+  claim result.strictly_sorted((one, other) => one.id < other.id)
+
   var survivors = List<Item>()
   for id in 0..@size + 2 {
     invariant every item: Item {
       if item.id < id and @survives(item) { survivors.has(item) }
     }
+
+    invariant every item in survivors { item.id < id }
 
     if @placement(id) is some(placement) { survivors.push(Item { id, version: placement.version }) }
   }

@@ -78,7 +78,7 @@ pub spec fn Edit.produces(self, size: Size, document: [Item]) -> Bool {
     }
 }
 
-spec fn Edit.id_at(self, at: Int) -> Int {
+pub spec fn Edit.id_at(self, at: Int) -> Int {
   match self {
     :keep | :change(_, _) => at
     :insert(id, gap) => if at < gap { at } else if at == gap { id } else { at - 1 }

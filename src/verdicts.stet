@@ -124,7 +124,7 @@ fn is_unmoved(case: Case, merged: [Item], item: Item) -> Bool {
 }
 
 // What the judge asks of a clean merge. proved.stet derives the spec's rules from it.
-spec fn is_faithful(case: Case, merged: [Item]) -> Bool {
+pub spec fn is_faithful(case: Case, merged: [Item]) -> Bool {
   lacks_nothing(case, merged) and adds_nothing(case, merged) and is_in_order(case, merged)
 }
 
