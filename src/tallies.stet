@@ -40,6 +40,13 @@ internal fn Tally.record(edit self, verdict: Verdict) {
 
 // Lists the kinds of harm in a verdict, once each.
 pub fn harms_in(verdict: Verdict) -> List<Harm> {
+  claim every harm: Harm {
+    result.has(harm)
+      == (verdict is :damaged(found) and any damage in found { harm_of(damage) == harm })
+  }
+
+  claim result.all_distinct(harm => harm)
+
   :damaged(found) = verdict else return []
   Harm.all.filter(harm => found.any(damage => harm_of(damage) == harm))
 }

@@ -45,6 +45,14 @@ pub fn judge(case: Case, answer: Answer) -> Verdict {
     (result is :correct) == (not case.is_contradictory() and is_faithful(case, merged))
   }
 
+  // Damage is always named, what's named is so, and no missing or extra item goes unnamed.
+  claim result != :damaged([])
+  claim if answer is :clean(merged) and not case.is_contradictory() and result is :damaged(found) {
+    (every damage in found { is_true_of(case, merged, damage) })
+      and names_missing_items(case, merged, found)
+      and names_extra_items(case, merged, found)
+  }
+
   if case.is_contradictory() {
     return if answer is :conflict { :correct } else { :damaged([:missed_conflict]) }
   }
@@ -61,15 +69,22 @@ pub fn judge(case: Case, answer: Answer) -> Verdict {
 
 fn missing_items(case: Case, merged: [Item]) -> List<Damage> {
   claim result.is_empty() == lacks_nothing(case, merged)
+  claim every damage in result { is_true_of(case, merged, damage) }
+  claim names_missing_items(case, merged, result)
 
   case.survivors().filter(item => not merged.has(item)).map(item => Damage.lost(item))
 }
 
 fn extra_items(case: Case, merged: [Item]) -> List<Damage> {
   claim result.is_empty() == adds_nothing(case, merged)
+  claim every damage in result { is_true_of(case, merged, damage) }
+  claim names_extra_items(case, merged, result)
 
   var found = List<Damage>()
   for at, item in merged {
+    invariant every damage in found { is_true_of(case, merged, damage) }
+    invariant names_extra_items(case, merged[..at], found)
+
     if not case.survives(item) {
       found.push_unique(if case.is_original(item) { :resurrected(item) } else { :invented(item) })
     } else if merged[..at].has(item) {
@@ -82,10 +97,14 @@ fn extra_items(case: Case, merged: [Item]) -> List<Damage> {
 
 fn broken_order(case: Case, merged: [Item]) -> List<Damage> {
   claim if adds_nothing(case, merged) { result.is_empty() == is_in_order(case, merged) }
+  claim every damage in result { is_true_of(case, merged, damage) }
 
   var found = List<Damage>()
   for at, later in merged {
+    invariant every damage in found { is_true_of(case, merged, damage) }
+
     for earlier_at, earlier in merged[..at] {
+      invariant every damage in found { is_true_of(case, merged, damage) }
       invariant if adds_nothing(case, merged) {
         found.is_empty()
           == (is_in_order(case, merged[..at])
@@ -117,6 +136,8 @@ fn order_damage(case: Case, merged: [Item], first: Item, second: Item) -> Damage
 
 // Whether an item that should have moved is still in its old place among those that shouldn't have.
 fn is_unmoved(case: Case, merged: [Item], item: Item) -> Bool {
+  claim if result { is_in_old_place(case, merged, item) }
+
   at = merged.find(item) else panic("the item came from this list")
   case.moves(item.id)
     and merged[..at].all(other => not case.stays(other.id) or other.id < item.id)
@@ -143,5 +164,44 @@ spec fn adds_nothing(case: Case, merged: [Item]) -> Bool {
 pub spec fn is_in_order(case: Case, merged: [Item]) -> Bool {
   every at, later in merged {
     every i in 0..at { not case.must_precede(later, merged[i]) }
+  }
+}
+
+// What each kind of damage says of a clean merge, when the edits don't contradict each other.
+pub spec fn is_true_of(case: Case, merged: [Item], damage: Damage) -> Bool {
+  match damage {
+    :lost(item) => case.survives(item) and not merged.has(item)
+    :lost_move(item) => is_in_old_place(case, merged, item) and not is_in_order(case, merged)
+    :resurrected(item) => merged.has(item) and not case.survives(item) and case.is_original(item)
+    :invented(item) => merged.has(item) and not case.survives(item) and not case.is_original(item)
+    :duplicated(item) => case.survives(item)
+      and any at, other in merged { other == item and merged[..at].has(item) }
+    :misordered(first, second) => case.must_precede(first, second)
+      and any at, other in merged { other == first and merged[..at].has(second) }
+    :missed_conflict | :garbled => false
+  }
+}
+
+spec fn is_in_old_place(case: Case, merged: [Item], item: Item) -> Bool {
+  case.moves(item.id) and any at, found in merged {
+    found == item and every other_at, other in merged {
+      if case.stays(other.id) { (other_at < at) == (other.id < item.id) }
+    }
+  }
+}
+
+spec fn names_missing_items(case: Case, merged: [Item], found: [Damage]) -> Bool {
+  every item: Item {
+    if case.survives(item) and not merged.has(item) { found.has(:lost(item)) }
+  }
+}
+
+spec fn names_extra_items(case: Case, merged: [Item], found: [Damage]) -> Bool {
+  every at, item in merged {
+    if not case.survives(item) {
+      found.has(if case.is_original(item) { :resurrected(item) } else { :invented(item) })
+    } else {
+      not merged[..at].has(item) or found.has(:duplicated(item))
+    }
   }
 }

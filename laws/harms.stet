@@ -1,0 +1,106 @@
+// Each kind of harm is counted in its own column. What the columns mean is read from the three
+// documents, as in right_merges.stet.
+
+part of proved
+
+pub proof fn each_harm_has_its_column(
+  case: Case,
+  base: List<Item>,
+  ours: List<Item>,
+  theirs: List<Item>,
+  merged: List<Item>,
+  harms: List<Harm>,
+) {
+  require base == case.base_items(), ours == case.our_items(), theirs == case.their_items()
+  require not cannot_both_hold(case), harms == harms_in(judge(case, :clean(merged)))
+
+  spec is_item_missing = any item: Item {
+    is_wanted(base, ours, theirs, item) and not merged.has(item)
+  }
+
+  claim harms.has(:resurrected)
+    == any item in merged { base.has(item) and not (ours.has(item) and theirs.has(item)) }
+  claim harms.has(:corrupted) == any at, item in merged {
+    not (base.has(item) or ours.has(item) or theirs.has(item))
+      or (is_wanted(base, ours, theirs, item) and merged[..at].has(item))
+  }
+
+  claim if is_item_missing { harms.has(:lost_work) }
+  claim if harms.has(:lost_work) { is_item_missing or is_a_move_dropped(case, merged) }
+
+  the_documents_show_the_edits(case)
+  prove not case.is_contradictory()
+  the_wanted_items_survive(case, base, ours, theirs)
+  prove every item: Item {
+    base.has(item) == (item.id < case.size and item.version == first_version)
+  }
+
+  prove every item: Item {
+    if ours.has(item) or theirs.has(item) { base.has(item) or case.survives(item) }
+  }
+}
+
+// Here `right` is any right merge of the case.
+pub proof fn disorder_has_its_column(
+  case: Case,
+  right: List<Item>,
+  merged: List<Item>,
+  verdict: Verdict,
+  harms: List<Harm>,
+) {
+  require judge(case, :clean(right)) is :correct
+  require verdict == judge(case, :clean(merged)), harms == harms_in(verdict)
+
+  claim if harms.has(:misordered) {
+    case.is_ordered and any at, later in merged {
+      any i in 0..at { is_before(right, later.id, merged[i].id) }
+    }
+  }
+
+  claim if is_permutation(merged, right)
+      and verdict is not :correct
+      and not is_a_move_dropped(case, merged) {
+    every harm: Harm { harms.has(harm) == (harm == :misordered) }
+  }
+
+  prove is_faithful(case, right) and not case.is_contradictory()
+
+  if is_permutation(merged, right) {
+    permutation_distinct(merged, right, item => item)
+    permutation_has_same_items(merged, right)
+    prove holds_the_survivors(case, right)
+    prove holds_the_survivors(case, merged)
+    if verdict is :damaged(found) and not is_a_move_dropped(case, merged) {
+      prove every damage in found { damage is :misordered(_, _) } by {
+        only_disorder_is_left(case, merged, damage)
+      }
+    }
+  }
+}
+
+proof fn only_disorder_is_left(case: Case, merged: [Item], damage: Damage) {
+  require holds_the_survivors(case, merged), not is_a_move_dropped(case, merged)
+  require is_true_of(case, merged, damage)
+
+  claim damage is :misordered(_, _)
+}
+
+pub proof fn damage_always_has_a_column(case: Case, answer: Answer, verdict: Verdict) {
+  require verdict == judge(case, answer)
+
+  claim harms_in(verdict).is_empty() == (verdict is not :damaged(_))
+  claim harms_in(verdict).has(:missed_conflict)
+    == (cannot_both_hold(case) and answer is not :conflict)
+  claim if answer is :garbled and not cannot_both_hold(case) {
+    every harm: Harm { harms_in(verdict).has(harm) == (harm == :corrupted) }
+  }
+}
+
+// A moved item is still in its old place among the items that nobody moved.
+spec fn is_a_move_dropped(case: Case, merged: [Item]) -> Bool {
+  any at, item in merged {
+    (moves(case.ours, item) or moves(case.theirs, item)) and every other_at, other in merged {
+      if stays_put(case, other) { (other_at < at) == (other.id < item.id) }
+    }
+  }
+}
