@@ -5,7 +5,7 @@ part printing
 
 import ./cases { Case, Distance }
 import ./edits { EditKind }
-import ./tallies { Tally, harms_in }
+import ./tallies { Column, Tally, harms_in, is_counted_in }
 import ./verdicts { Answer, Verdict }
 
 // One case, with the documents that the merge was given and what came of it.
@@ -34,8 +34,14 @@ pub type Report<Doc: Owned> {
   pub readonly by_distance: Map<Distance, Tally>,
   pub readonly rows: List<Row<Doc>>,
 }
+  // No combination has two rows.
+  claim @rows.strictly_sorted((one, other) => row_order(one.kinds) < row_order(other.kinds))
 
 internal fn Report.new() -> Report<Doc> {
+  claim every place: Place {
+    every column: Column { result.count(place, column) == 0 }
+  }
+
   Report { total: Tally.new(), by_distance: Map(), rows: [] }
 }
 
@@ -46,6 +52,14 @@ pub fn Report.row(self, one: EditKind, other: EditKind) -> read Row<Doc>? {
 
 // Trials have to come from the smallest to the largest, since the first of each kind is kept.
 internal fn Report.record(edit self, take trial: Trial<Doc>) {
+  claim every place: Place {
+    every column: Column {
+      @count(place, column)
+        == (old self).count(place, column)
+          + Int(belongs_in(place, trial.case) and is_counted_in(column, trial.verdict))
+    }
+  }
+
   distance = trial.case.distance()
   @total.record(trial.verdict)
   @by_distance.get_or_insert(distance, Tally.new()).record(trial.verdict)
@@ -81,4 +95,43 @@ fn is_new_problem(so_far: Tally, verdict: Verdict) -> Bool {
     :cautious => so_far.cautious == 0
     :damaged(_) => harms_in(verdict).any(harm => so_far.cases_with(harm) == 0)
   }
+}
+
+// Each line that a report's tables can have, so that one claim can cover them all.
+internal spec type Place =
+  | total
+  | distance(Distance)
+  | row(EditKind, EditKind)
+  | row_distance(EditKind, EditKind, Distance)
+
+// The number that a user finds there, where a line that's absent has only zeros.
+internal spec fn Report.count(self, place: Place, column: Column) -> Int {
+  match place {
+    :total => @total.count(column)
+    :distance(distance) => count_at(@by_distance, distance, column)
+    :row(one, other) => if @row(one, other) is some(row) { row.tally.count(column) } else { 0 }
+    :row_distance(one, other, distance) => if @row(one, other) is some(row) {
+      count_at(row.by_distance, distance, column)
+    } else {
+      0
+    }
+  }
+}
+
+spec fn count_at(tallies: Map<Distance, Tally>, distance: Distance, column: Column) -> Int {
+  if tallies.get(distance) is some(tally) { tally.count(column) } else { 0 }
+}
+
+internal spec fn belongs_in(place: Place, case: Case) -> Bool {
+  match place {
+    :total => true
+    :distance(distance) => case.distance() == distance
+    :row(one, other) => pairs(case, one, other)
+    :row_distance(one, other, distance) => pairs(case, one, other) and case.distance() == distance
+  }
+}
+
+spec fn pairs(case: Case, one: EditKind, other: EditKind) -> Bool {
+  (case.ours.kind() == one and case.theirs.kind() == other)
+    or (case.ours.kind() == other and case.theirs.kind() == one)
 }
