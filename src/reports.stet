@@ -52,13 +52,7 @@ pub fn Report.row(self, one: EditKind, other: EditKind) -> read Row<Doc>? {
 
 // Trials have to come from the smallest to the largest, since the first of each kind is kept.
 internal fn Report.record(edit self, take trial: Trial<Doc>) {
-  claim every place: Place {
-    every column: Column {
-      @count(place, column)
-        == (old self).count(place, column)
-          + Int(belongs_in(place, trial.case) and is_counted_in(column, trial.verdict))
-    }
-  }
+  claim @is_one_more_than(old self, trial.case, trial.verdict)
 
   distance = trial.case.distance()
   @total.record(trial.verdict)
@@ -114,6 +108,22 @@ internal spec fn Report.count(self, place: Place, column: Column) -> Int {
       count_at(row.by_distance, distance, column)
     } else {
       0
+    }
+  }
+}
+
+// The case is counted once in each of its own lines and columns, and every other count is the same.
+internal spec fn Report.is_one_more_than(
+  self,
+  before: Report<Doc>,
+  case: Case,
+  verdict: Verdict,
+) -> Bool {
+  every place: Place {
+    every column: Column {
+      @count(place, column)
+        == before.count(place, column)
+          + Int(belongs_in(place, case) and is_counted_in(column, verdict))
     }
   }
 }
