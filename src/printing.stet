@@ -4,7 +4,6 @@ part of reports
 
 import unicode
 import ./items { Item }
-import ./tallies { Harm }
 
 // Prints as both tables and then the examples, with silent damage first.
 pub Report<Doc: Owned> is Shown {

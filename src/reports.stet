@@ -5,7 +5,7 @@ part printing
 
 import ./cases { Case, Distance }
 import ./edits { EditKind }
-import ./tallies { Column, Tally, harms_in, is_counted_in }
+import ./tallies { Column, Harm, Tally, harms_in, is_counted_in }
 import ./verdicts { Answer, Verdict }
 
 // One case, with the documents that the merge was given and what came of it.
@@ -36,6 +36,7 @@ pub type Report<Doc: Owned> {
 }
   // No combination has two rows.
   claim @rows.strictly_sorted((one, other) => row_order(one.kinds) < row_order(other.kinds))
+  claim every row in @rows { row.shows_its_problems() }
 
 internal fn Report.new() -> Report<Doc> {
   claim every place: Place {
@@ -54,20 +55,42 @@ pub fn Report.row(self, one: EditKind, other: EditKind) -> read Row<Doc>? {
 internal fn Report.record(edit self, take trial: Trial<Doc>) {
   claim @is_one_more_than(old self, trial.case, trial.verdict)
 
+  // An example is a whole trial, just as it happened.
+  claim every row in @rows {
+    every example in row.examples {
+      identical(example, trial) or any earlier in old @rows {
+        any kept in earlier.examples { identical(example, kept) }
+      }
+    }
+  }
+
   distance = trial.case.distance()
   @total.record(trial.verdict)
   @by_distance.get_or_insert(distance, Tally.new()).record(trial.verdict)
 
   at = @find_or_add_row(kinds_of(trial.case))
-  edit row = @rows[at]
-  is_example = is_new_problem(row.tally, trial.verdict)
-  row.tally.record(trial.verdict)
-  row.by_distance.get_or_insert(distance, Tally.new()).record(trial.verdict)
-  if is_example { row.examples.push(trial) }
+  @rows[at].record(trial, distance)
+}
+
+fn Row.record(edit self, take trial: Trial<Doc>, distance: Distance) {
+  proved require pairs(trial.case, @kinds.0, @kinds.1), @shows_its_problems()
+
+  claim @kinds == old @kinds, @shows_its_problems()
+  claim identical(@examples, old @examples) or identical(@examples, old @examples + [trial])
+
+  is_example = is_new_problem(@tally, trial.verdict)
+  @tally.record(trial.verdict)
+  @by_distance.get_or_insert(distance, Tally.new()).record(trial.verdict)
+  if is_example { @examples.push(trial) }
 }
 
 // The rows are kept in the order that EditKind lists its cases.
 fn Report.find_or_add_row(edit self, kinds: (EditKind, EditKind)) -> Size {
+  claim result < @rows.size and @rows[result].kinds == kinds
+  claim identical(@rows, old @rows)
+    or (identical(@rows.without(result), old @rows)
+      and identical(@rows[result], Row<Doc> { kinds }))
+
   at = @rows.partition_point(row => row_order(row.kinds) < row_order(kinds))
   if @rows.get(at)?.kinds != kinds { @rows.insert(at, Row { kinds }) }
   at
@@ -89,6 +112,18 @@ fn is_new_problem(so_far: Tally, verdict: Verdict) -> Bool {
     :cautious => so_far.cautious == 0
     :damaged(_) => harms_in(verdict).any(harm => so_far.cases_with(harm) == 0)
   }
+}
+
+// Each kind of problem that a row counts has an example, and each example is one of its problems.
+spec fn Row.shows_its_problems(self) -> Bool {
+  (@tally.cautious == 0 or any example in @examples { example.verdict is :cautious })
+    and (every harm: Harm {
+      @tally.cases_with(harm) == 0
+        or any example in @examples { is_counted_in(:harm(harm), example.verdict) }
+    })
+    and every example in @examples {
+      pairs(example.case, @kinds.0, @kinds.1) and example.verdict is not :correct
+    }
 }
 
 // Each line that a report's tables can have, so that one claim can cover them all.
