@@ -35,3 +35,49 @@ test "no two cases show a merge the same three documents" {
 
   expect seen.size > 10_000
 }
+
+// Every edit of a base, as the README words it, with both of the new items and contents it may use.
+fn possible_edits(size: Size, is_ordered: Bool) -> List<Edit> {
+  var edits: List<Edit> = [:keep]
+  for gap in 0..=size { edits += [:insert(size, gap), :insert(size + 1, gap)] }
+  for id in 0..size {
+    edits += [:delete(id), :change(id, 2), :change(id, 3)]
+    for gap in 0..=size {
+      items_passed = if gap > id { gap - id - 1 } else { id - gap }
+      if is_ordered and items_passed >= 2 { edits.push(:move(id, gap)) }
+    }
+  }
+
+  edits
+}
+
+// Whether the pair differs from another only in which names its new items and contents have.
+fn is_renaming(size: Size, ours: Edit, theirs: Edit) -> Bool {
+  match (ours, theirs) {
+    (:insert(id, _), _) if id > size => true
+    (:change(_, 3), _) => true
+    (_, :insert(id, _)) => id > size and ours.kind() != :insert
+    (_, :change(id, 3)) => ours != :change(id, 2)
+    else => false
+  }
+}
+
+test "each size has every pair of edits just once, with or without an order" {
+  (size, is_ordered) = (Size(each(0..=8)), each(true, false))
+  edits = possible_edits(size, is_ordered)
+  var wanted = Set<Case>()
+  for ours in edits {
+    for theirs in edits {
+      if (ours is :keep and theirs is :keep) or is_renaming(size, ours, theirs) { continue }
+      wanted.add(Case { size, ours, theirs, is_ordered })
+    }
+  }
+
+  found = cases_for(Options { min_items: size, max_items: size, is_ordered })
+  expect Set.of(found) == wanted and found.size == wanted.size
+}
+
+test "by default, bases of 0 to 8 items are scripted, from the smallest up" {
+  sizes = cases_for(Options {}).map(case => case.size)
+  expect sizes.size == 10_848 and sizes.is_sorted() and Set.of(sizes).size == 9
+}
