@@ -34,6 +34,11 @@ test "a merge that always gives up is cautious, and does no damage" {
   expect report.total.damaged == 0 and harms_found(report.total).is_empty()
 }
 
+test "by default, every scripted case is graded" {
+  expect grade(list => copy list, list => some(copy list), (_, _, _) => none).total.cases()
+    == 10_848
+}
+
 test "a merge that takes one side loses the other's work" {
   takes_ours = each(true, false)
   report = grade_lists((_, ours, theirs) => if takes_ours { ours } else { theirs })
@@ -85,6 +90,11 @@ test "each case is counted once, and each problem has the smallest example that 
       trial => answers[(trial.base, trial.ours, trial.theirs)] == trial.merged
     )
     expect smallest_problems(examples) == smallest_problems(in_row)
+
+    // No example just repeats the problems of those before it.
+    for at in 0..examples.size {
+      expect smallest_problems(examples[..=at]).size > smallest_problems(examples[..at]).size
+    }
   }
 }
 

@@ -1,4 +1,4 @@
-import mergeintent { Item, Options, Report, grade_text }
+import mergeintent { Harm, Item, Options, Report, Tally, grade, grade_text }
 
 fn indented(items: [Item]) -> Text { items.map(item => "\t{item.marker()}\n").join("") }
 
@@ -74,4 +74,67 @@ test "conflict markers in a clean result print as garbled, and a conflict prints
 
   refused = grade_text(indented, (_, _, _) => none, options)
   expect refused.rows[0].examples[0].side_by_side(text => text).ends_with("| a conflict")
+}
+
+// Goes wrong in each way, and in some ways more often than others.
+fn erratic_report() -> Report<List<Item>> {
+  var turn = 0
+  grade(
+    items => copy items,
+    list => some(copy list),
+    (base, ours, theirs) => {
+      turn += 1
+      choices: List<List<Item>?> = [none, none, base, ours, theirs, ours.reversed(), ours + theirs]
+      choices[turn % choices.size]
+    },
+    Options { max_items: 3 },
+  )
+}
+
+// Reads back the numbers on the line of a table that has this title.
+fn printed_counts(printed: Str, title: Str) -> List<Int> {
+  line = printed.lines().first_where(line => line.starts_with("{title}  ")) else return []
+  line[title.size..].words()
+    .map(word => if word == "." { 0 } else { word.to_int() else panic("a count") })
+}
+
+fn counts(tally: Tally) -> List<Int> {
+  harms = [Harm.lost_work, :resurrected, :missed_conflict, :misordered, :corrupted]
+  [tally.cases(), tally.correct, tally.cautious, tally.damaged].list()
+    + harms.map(harm => tally.cases_with(harm))
+}
+
+test "every count is printed in its own line and column" {
+  report = erratic_report()
+  totals = counts(report.total)
+  expect Set.of(totals).size == totals.size and not totals.has(0)  // So a mix-up would show.
+  expect printed_counts(report.table(), "Total") == totals
+  for distance, tally in report.by_distance {
+    expect printed_counts(report.distance_table(), "{distance}") == counts(tally)
+  }
+
+  for row in report.rows {
+    (one, other) = row.kinds
+    title = if other is :keep { "{one.name} alone" } else { "{one.name} + {other.name}" }
+    expect printed_counts(report.table(), title) == counts(row.tally)
+    for distance, tally in row.by_distance {
+      expect printed_counts(row.distance_table(), "{distance}") == counts(tally)
+    }
+  }
+}
+
+test "every example is printed, with all that's wrong with it" {
+  report = erratic_report()
+  printed = "{report}"
+  expect report.rows.any(row => row.examples.size > 3)
+  for row in report.rows {
+    for trial in row.examples {
+      text = "{trial}"
+      expect printed.count(text) == 1
+      expect text.contains("wanted  a conflict") == trial.case.is_contradictory()
+      if trial.verdict is :damaged(found) {
+        expect text.ends_with(found.map(damage => "\n  - {damage}").join(""))
+      }
+    }
+  }
 }

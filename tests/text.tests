@@ -62,6 +62,15 @@ test "a missing comma is damage, though every item is in its place" {
   expect report.rows[0].examples[0].verdict == :damaged([:garbled])
 }
 
+test "any other difference from what the builder writes is damage too" {
+  (written, returned) = each(("]\n", "]"), ("[", " ["), ("]", ")"), ("\n", "\r\n"))
+  report = grade_text(comma_list, (_, ours, _) => ours.replace(written, returned), Options {
+    max_items: 0,
+  })
+
+  expect report.total.cases_with(:corrupted) == report.total.cases()
+}
+
 test "a merge that reformats can be graded by its markers alone" {
   reformatted = grade(
     lines,
