@@ -1,5 +1,6 @@
-// The spec's rules, as laws about the judge. They're worded in terms of the edits, and don't use
-// the judge's own idea of slots or contradictions. The package's users can't import this file.
+// The spec's rules, as laws about the judge, with more in laws/. Their claims are worded in terms
+// of the edits and the documents, and don't use the judge's own idea of slots or contradictions.
+// The package's users can't import this file.
 
 part laws/documents, laws/right_merges, laws/fairness, laws/harms
 
@@ -7,7 +8,7 @@ import ./src/cases { Case }
 import ./src/edits { Edit }
 import ./src/items { Item, first_version }
 import ./src/tallies { Harm, harms_in }
-import ./src/verdicts { Answer, Damage, Verdict, is_faithful, is_in_order, is_true_of, judge }
+import ./src/verdicts { Answer, Verdict, is_in_order, judge }
 
 pub proof fn one_sided_edits_survive(case: Case, merged: List<Item>) {
   require judge(case, :clean(merged)) is :correct

@@ -7,9 +7,9 @@ pub proof fn the_documents_show_the_edits(case: Case) {
   claim shows(case, case.ours, case.our_items())
   claim shows(case, case.theirs, case.their_items())
 
-  an_edit_is_shown(case, :keep, case.base_items())
-  an_edit_is_shown(case, case.ours, case.our_items())
-  an_edit_is_shown(case, case.theirs, case.their_items())
+  an_edit_is_shown(case, :keep, case.base_items())         // The base is what no edit leaves.
+  an_edit_is_shown(case, case.ours, case.our_items())      // Our document shows our edit.
+  an_edit_is_shown(case, case.theirs, case.their_items())  // Theirs shows theirs.
 }
 
 proof fn an_edit_is_shown(case: Case, made: Edit, document: [Item]) {

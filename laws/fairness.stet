@@ -57,8 +57,6 @@ pub proof fn the_items_settle_what_is_correct(
   claim (verdicts.0 is :correct) == (verdicts.1 is :correct)
 
   the_documents_show_the_edits(one)
-  the_documents_show_the_edits(other)
-  prove one.size == other.size
   an_edit_is_told_by_its_items(one, one.ours, other.ours, one.our_items(), other.our_items())
   an_edit_is_told_by_its_items(
     one,
@@ -67,12 +65,7 @@ pub proof fn the_items_settle_what_is_correct(
     one.their_items(),
     other.their_items(),
   )
-  prove one.is_contradictory() == other.is_contradictory()
   prove every item: Item { one.survives(item) == other.survives(item) }
-  if answer is :clean(merged) {
-    prove is_in_order(one, merged), is_in_order(other, merged)
-    prove is_faithful(one, merged) == is_faithful(other, merged)
-  }
 }
 
 proof fn an_edit_is_told_by_its_items(
@@ -109,7 +102,7 @@ proof fn an_edit_is_told_by_its_document(size: Size, one: Edit, other: Edit, doc
 
   claim one == other
 
-  // It's enough to look where each edit's item was and is, and at the item after each of those.
+  // It's enough to look where each edit's item was, on either side of that, and where one now is.
   if touched(one) is some(id) {
     prove agree_at(one, other, document, id)
       and agree_at(one, other, document, id + 1)
@@ -121,7 +114,6 @@ proof fn an_edit_is_told_by_its_document(size: Size, one: Edit, other: Edit, doc
     prove agree_at(one, other, document, id)
       and agree_at(one, other, document, id + 1)
       and agree_at(one, other, document, id - 1)
-    prove agree_at(one, other, document, position_after(other, id))
   }
 }
 

@@ -63,26 +63,11 @@ pub proof fn disorder_has_its_column(
     every harm: Harm { harms.has(harm) == (harm == :misordered) }
   }
 
-  prove is_faithful(case, right) and not case.is_contradictory()
-
-  if is_permutation(merged, right) {
-    permutation_distinct(merged, right, item => item)
-    permutation_has_same_items(merged, right)
-    prove holds_the_survivors(case, right)
-    prove holds_the_survivors(case, merged)
-    if verdict is :damaged(found) and not is_a_move_dropped(case, merged) {
-      prove every damage in found { damage is :misordered(_, _) } by {
-        only_disorder_is_left(case, merged, damage)
-      }
-    }
+  if is_permutation(merged, right)
+      and verdict is :damaged(found)
+      and not is_a_move_dropped(case, merged) {
+    prove every damage in found { damage is :misordered(_, _) }
   }
-}
-
-proof fn only_disorder_is_left(case: Case, merged: [Item], damage: Damage) {
-  require holds_the_survivors(case, merged), not is_a_move_dropped(case, merged)
-  require is_true_of(case, merged, damage)
-
-  claim damage is :misordered(_, _)
 }
 
 pub proof fn damage_always_has_a_column(case: Case, answer: Answer, verdict: Verdict) {

@@ -18,12 +18,13 @@ pub proof fn just_the_right_merges_are_correct(
     == (not cannot_both_hold(case) and combines(case, base, ours, theirs, merged))
 
   the_documents_show_the_edits(case)
-  prove case.is_contradictory() == cannot_both_hold(case)
   if not cannot_both_hold(case) {
     the_wanted_items_survive(case, base, ours, theirs)
     if holds_the_survivors(case, merged) and case.is_ordered {
       if is_in_order(case, merged) {
         the_judges_order_is_each_sides(case, case.ours, case.theirs, ours, merged)
+
+        // The same goes for their side.
         the_judges_order_is_each_sides(case, case.theirs, case.ours, theirs, merged)
       }
 

@@ -110,8 +110,6 @@ internal fn Case.survivors(self) -> List<Item> {
       if item.id < id and @survives(item) { survivors.has(item) }
     }
 
-    invariant every item in survivors { item.id < id }
-
     if @placement(id) is some(placement) { survivors.push(Item { id, version: placement.version }) }
   }
 

@@ -26,8 +26,9 @@ pub fn grade<Doc: Owned, E>(
 ) -> Report<Doc> fails E | Unreadable {
   var report = Report<Doc>.new()
   spec var tried: List<(Case, Verdict)> = []
-  prove counts_just(report, tried) by { unfold counts_just(report, tried) }
+  prove counts_just(report, tried)
   each_case(options, case => {
+    // The report is right after each case, for the cases so far.
     invariant counts_just(report, tried)
 
     trial = try_case(case, build, read_items, merge)

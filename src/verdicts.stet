@@ -82,7 +82,6 @@ fn extra_items(case: Case, merged: [Item]) -> List<Damage> {
 
   var found = List<Damage>()
   for at, item in merged {
-    invariant every damage in found { is_true_of(case, merged, damage) }
     invariant names_extra_items(case, merged[..at], found)
 
     if not case.survives(item) {
@@ -101,8 +100,6 @@ fn broken_order(case: Case, merged: [Item]) -> List<Damage> {
 
   var found = List<Damage>()
   for at, later in merged {
-    invariant every damage in found { is_true_of(case, merged, damage) }
-
     for earlier_at, earlier in merged[..at] {
       invariant every damage in found { is_true_of(case, merged, damage) }
       invariant if adds_nothing(case, merged) {
@@ -168,7 +165,7 @@ pub spec fn is_in_order(case: Case, merged: [Item]) -> Bool {
 }
 
 // What each kind of damage says of a clean merge, when the edits don't contradict each other.
-pub spec fn is_true_of(case: Case, merged: [Item], damage: Damage) -> Bool {
+spec fn is_true_of(case: Case, merged: [Item], damage: Damage) -> Bool {
   match damage {
     :lost(item) => case.survives(item) and not merged.has(item)
     :lost_move(item) => is_in_old_place(case, merged, item) and not is_in_order(case, merged)
