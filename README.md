@@ -122,20 +122,57 @@ item n, and the last place is the end.
 
 ## What's proved
 
-These are proved of the judge, for bases of any size (proved.stet). They're about the items that
-were read from a merge's result.
+These are proved for bases of any size, and for calls that return.
 
+**The judge** (proved.stet and laws/). These are about the items that were read from a result.
+
+- The base, ours and theirs have just the edits that the merge is judged on.
+- A clean merge is called correct exactly when it's right: the edits don't contradict each other, it
+  has once each item that both sides kept or either added, and it has nothing else. If the document
+  has an order, it also keeps each side's, apart from an item that only the other side moved.
 - A clean merge isn't called correct unless each edit survived, when the two sides touched different
   items. For an insertion or a move, that includes its place, if the document has an order.
 - When the two sides insert different items at one place, both orders are called correct.
-- Contradictory edits that are merged without a conflict are always called a missed conflict.
+- Contradictory edits that are merged without a conflict are always called a missed conflict, and
+  nothing else is.
 - A conflict is never called damage. It's called cautious exactly when the edits don't contradict
   each other, and a clean merge never is.
 - In a merge that's called correct, no item is gone that nobody deleted, nothing that was deleted or
   overwritten is back, and no item appears twice. Items that nobody touched are unchanged, and those
   of the base that nobody moved are in their old order, if the document has an order.
+- A perfect grade is possible. Each case has a right answer, and two cases with the same three
+  documents have the same right answers. `case.accepted()` lists just the right clean merges, or one
+  order of them if order doesn't matter.
 
-The rest is only tested. That includes that every other right merge is called correct (against a
-separate model, on small bases), which kind of damage is named, scripting the cases and building
-their documents, finding markers in text, and the counts, examples and printing. That the builder
-and the reader agree is checked on every call, for the base, ours and theirs.
+**The columns** (laws/harms.stet). Damage is always in at least one. If the edits don't contradict
+each other, a garbled result is just Corrupted, and any other clean result is:
+
+- Resurrected exactly when it has an item of the base that a side deleted or overwrote.
+- Corrupted exactly when it repeats a wanted item, or has one that's in none of the three documents.
+- Lost whenever a wanted item is missing, and otherwise only if a moved item is in its old place.
+- Misordered only if it has two items the other way round from every right merge. If order is all
+  that's wrong, and no moved item is in its old place, it's just Misordered.
+
+**The run** (src/grading.stet and src/reports.stet). These are proved of the code behind `grade`,
+with text and numbers as the documents. Those about your functions suppose that they have no effects.
+
+- The merge is judged on what it returned, for three documents that read back as the case's.
+- It's only called damaged if each document in `case.accepted()` reads back too. Reading back is
+  checked on every call, and that check is proved to miss no difference in ids, versions or repeats,
+  or in order if that matters.
+- Each count in the report, whether in total, by combination or by distance, is the number of cases
+  that were tried and belong there. So no damaged verdict is left out.
+- Each kind of problem that a row counts has an example, which is one of that row's cases with that
+  problem.
+
+## What's only tested
+
+- That every pair of edits is scripted (on bases of up to 8 items), and the distance between two.
+- That a move which wasn't made always counts as Lost, and not just as Misordered.
+- That each example is the smallest.
+- Finding markers in text, and `grade_text`'s comparison of a result with what the builder writes.
+- Printing the tables and examples.
+
+Nothing checks your reader on documents that the builder didn't make, or on wrong ones. If it skips
+a repeated item, that damage is hidden. If it can't read a merge's own formatting, the merge is
+blamed.
