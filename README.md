@@ -150,7 +150,7 @@ each other, a garbled result is just Corrupted, and any other clean result is:
 - Resurrected exactly when it has an item of the base that a side deleted or overwrote.
 - Corrupted exactly when it repeats a wanted item, or has one that's in none of the three documents.
 - Lost whenever a wanted item is missing, and otherwise only if a moved item is in its old place.
-- Misordered only if it has two items the other way round from every right merge. If order is all
+- Misordered only if each right merge has two of its items the other way round. If order is all
   that's wrong, and no moved item is in its old place, it's just Misordered.
 
 **The run** (src/grading.stet and src/reports.stet). These are proved of the code behind `grade`,
