@@ -48,6 +48,24 @@ test "laying one map over the other brings back what was deleted" {
   expect report.total.cases_with(:misordered) == 0
 }
 
+// Where both sides change an entry, it keeps ours if that's the greater, and asks nobody.
+fn favor_greater(base: Versions, ours: Versions, theirs: Versions) -> Versions? {
+  var settled = copy theirs
+  for id, version in ours {
+    if theirs.get(id) is some(other) and base.get(id) != some(other) and version > other {
+      settled[id] = version
+    }
+  }
+
+  merge_by_key(base, ours, settled)
+}
+
+test "a contradiction that's only missed when ours is the greater is reported" {
+  report = grade(to_map, from_map, favor_greater, unordered)
+  expect report.total.cases_with(:missed_conflict) == 1 + 2 + 3 + 4
+  expect report.total.damaged == report.total.cases_with(:missed_conflict)
+}
+
 test "a map isn't graded as if it had an order" {
   expect grade(to_map, from_map, merge_by_key) fails Unreadable { .. }
 }
