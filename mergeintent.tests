@@ -122,6 +122,21 @@ fn smallest_problems(judged: [(Case, Verdict)]) -> Map<Text, Size> {
   sizes
 }
 
+// A right or a wrong answer, chosen by all that's in the three documents.
+fn arbitrary_merge(seed: u8, base: Items, ours: Items, theirs: Items) -> Items? {
+  var mixed = Int(seed)
+  for item in base + ours + theirs { mixed = (mixed * 31 + item.id * 5 + item.version) % 1009 }
+  choices: List<Items?> = [none, base, ours, theirs, ours.reversed(), ours + theirs]
+  choices[mixed % choices.size]
+}
+
+test "a merge's grade doesn't depend on which side it calls ours" (seed: u8) {
+  report = grade_lists((base, ours, theirs) => arbitrary_merge(seed, base, ours, theirs))
+  mirrored = grade_lists((base, ours, theirs) => arbitrary_merge(seed, base, theirs, ours))
+  expect mirrored.total == report.total
+  expect mirrored.rows.map(row => row.by_distance) == report.rows.map(row => row.by_distance)
+}
+
 test "a reader's mistake isn't blamed on the merge" {
   expect grade(
     list => copy list,

@@ -51,13 +51,11 @@ fn possible_edits(size: Size, is_ordered: Bool) -> List<Edit> {
   edits
 }
 
-// Whether the pair differs from another only in which names its new items and contents have.
-fn is_renaming(size: Size, ours: Edit, theirs: Edit) -> Bool {
-  match (ours, theirs) {
-    (:insert(id, _), _) if id > size => true
-    (:change(_, 3), _) => true
-    (_, :insert(id, _)) => id > size and ours.kind() != :insert
-    (_, :change(id, 3)) => ours != :change(id, 2)
+// Whether this edit uses the second new item or content, though the other hasn't taken the first.
+fn skips_a_name(size: Size, made: Edit, other: Edit) -> Bool {
+  match made {
+    :insert(id, _) => id > size and not (other is :insert(other_id, _) and other_id == size)
+    :change(id, 3) => other != :change(id, 2)
     else => false
   }
 }
@@ -68,7 +66,8 @@ test "each size has every pair of edits just once, with or without an order" {
   var wanted = Set<Case>()
   for ours in edits {
     for theirs in edits {
-      if (ours is :keep and theirs is :keep) or is_renaming(size, ours, theirs) { continue }
+      if ours is :keep and theirs is :keep { continue }
+      if skips_a_name(size, ours, theirs) or skips_a_name(size, theirs, ours) { continue }
       wanted.add(Case { size, ours, theirs, is_ordered })
     }
   }
