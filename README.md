@@ -30,10 +30,10 @@ This is part of what it prints. B1 is item B as the base has it, and B2 would be
 
 ```text
 Edits            Cases  Correct  Cautious  Damaged  Lost  Resurrected  Missed conflict  Misordered  Corrupted
-insert + insert    570      525        45        .     .            .                .           .          .
+insert + insert    855      765        90        .     .            .                .           .          .
 delete + move     1512      560       728      224     .            .              224           .          .
-change + change    240      184        56        .     .            .                .           .          .
-Total            10848     5243      5031      574     .            .              574           .          .
+change + change    276      220        56        .     .            .                .           .          .
+Total            11169     5519      5076      574     .            .              574           .          .
 
 Silent damage: delete + move, same item
   base    A1 B1 C1
@@ -85,7 +85,7 @@ functions ends the run too, and is passed on to you.
 
 Each side inserts, deletes, changes or moves one item, or one side does nothing. Every such pair is
 tried, both ways round, on bases of `min_items` to `max_items` items. The default of 0 to 8 makes
-10,848 merges, which takes the example above a twentieth of a second. A limit of 16 makes 258,000,
+11,169 merges, which takes the example above a twentieth of a second. A limit of 16 makes 260,000,
 and 32 makes 7 million. Nothing is random.
 
 A move passes at least two items, since the documents wouldn't show which of two neighbors had

@@ -23,7 +23,9 @@ pub fn each_case<E>(options: Options, visit: fn(Case) fails E) fails E {
         if ours is :keep and theirs is :keep { continue }
         visit(Case { size, ours, theirs, is_ordered })
         if rival(ours, theirs) is some(other) {
+          // A merge may compare the two contents, so each side gets a turn at the greater.
           visit(Case { size, ours, theirs: other, is_ordered })
+          visit(Case { size, ours: other, theirs: ours, is_ordered })
         }
       }
     }

@@ -13,14 +13,15 @@ test "an empty base has only insertions" {
     (:insert(0, 0), :keep),
     (:insert(0, 0), :insert(0, 0)),
     (:insert(0, 0), :insert(1, 0)),
+    (:insert(1, 0), :insert(0, 0)),
   ]
 }
 
 test "every pair of edits is scripted" {
   // Four items allow 5 insertions, 4 deletions, 4 changes and 6 moves, and a side may do nothing.
-  // Each pair of insertions, and each change that both sides make, has a rival too.
+  // Each pair of insertions, and each change that both sides make, has a rival on either side.
   found = cases_for(Options { min_items: 4, max_items: 4 })
-  expect found.size == 20 * 20 - 1 + 5 * 5 + 4
+  expect found.size == 20 * 20 - 1 + 2 * (5 * 5 + 4)
   expect found.has(Case { size: 4, ours: :change(1, 2), theirs: :change(1, 3) })
 }
 
@@ -78,5 +79,5 @@ test "each size has every pair of edits just once, with or without an order" {
 
 test "by default, bases of 0 to 8 items are scripted, from the smallest up" {
   sizes = cases_for(Options {}).map(case => case.size)
-  expect sizes.size == 10_848 and sizes.is_sorted() and Set.of(sizes).size == 9
+  expect sizes.size == 11_169 and sizes.is_sorted() and Set.of(sizes).size == 9
 }

@@ -10,14 +10,14 @@ fn careless_report(options: Options) -> Report<Text> {
 test "a report prints its tables, then its damage and then its cautious conflicts" {
   expect "{careless_report(Options { max_items: 0 })}" == """
     Edits            Cases  Correct  Cautious  Damaged  Lost  Resurrected  Missed conflict  Misordered  Corrupted
-    insert + insert      2        .         1        1     1            .                .           .          .
+    insert + insert      3        .         1        2     2            .                .           .          .
     insert alone         2        1         .        1     1            .                .           .          .
-    Total                4        1         1        2     2            .                .           .          .
+    Total                5        1         1        3     3            .                .           .          .
 
     Distance       Cases  Correct  Cautious  Damaged  Lost  Resurrected  Missed conflict  Misordered  Corrupted
     one side only      2        1         .        1     1            .                .           .          .
     same item          1        .         1        .     .            .                .           .          .
-    same place         1        .         .        1     1            .                .           .          .
+    same place         2        .         .        2     2            .                .           .          .
 
     Silent damage: insert + insert, same place
       base    empty

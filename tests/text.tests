@@ -47,7 +47,7 @@ test "a union merge is right about insertions at one place, and resurrects delet
   report = grade_text(lines, (base, ours, theirs) => merge_by_union(base, ours, theirs), small)
   same_place =
     report.row(:insert, :insert)?.by_distance.get(:same_place) else panic("it's scripted")
-  expect same_place.correct == 1 + 2 + 3 + 4 + 5 and same_place.correct == same_place.cases()
+  expect same_place.correct == 2 * (1 + 2 + 3 + 4 + 5) and same_place.correct == same_place.cases()
   expect report.total.cautious == 0 and report.total.cases_with(:resurrected) > 0
 }
 
@@ -57,7 +57,7 @@ test "a missing comma is damage, though every item is in its place" {
   options = Options { max_items: 0 }
   report =
     grade_text(comma_list, (base, ours, theirs) => merge_by_union(base, ours, theirs), options)
-  expect report.total.damaged == 1
+  expect report.total.damaged == 2
   expect report.rows[0].examples[0].merged == "[\nitemA1\nitemB1\n]\n"
   expect report.rows[0].examples[0].verdict == :damaged([:garbled])
 }
