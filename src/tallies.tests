@@ -30,4 +30,8 @@ test columns {
   :delete(0), :keep, "B1 B7 C1 D1"       => "Corrupted"
   :change(0, 2), :keep, "A3 B1 C1 D1"    => "Lost, Corrupted"
   :delete(0), :keep, "A1 D1 C1 Q7"       => "Lost, Resurrected, Misordered, Corrupted"
+  :delete(0), :move(1, 4), "B1 C1 D1 A1" => "Lost, Resurrected"
+  :move(0, 3), :keep, "A1 A1 B1 C1 D1"   => "Lost, Corrupted"
+  :move(0, 3), :delete(1), "A1 C1 C1 D1" => "Lost, Corrupted"
+  :delete(0), :keep, "C1 C1 B1 D1"       => "Misordered, Corrupted"
 }

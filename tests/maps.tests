@@ -66,6 +66,17 @@ test "a contradiction that's only missed when ours is the greater is reported" {
   expect report.total.damaged == report.total.cases_with(:missed_conflict)
 }
 
+fn in_order_added(map: Versions) -> List<Item>? { map.map((id, version) => Item { id, version }) }
+
+test "laying one map over the other loses a move, wherever a deleted entry comes back" {
+  report = grade(to_map, in_order_added, overlay, Options { max_items: 4 })
+  row = report.row(:delete, :move) else panic("deletions are paired with moves")
+
+  // The result has our order, so the move is lost in just the cases where it's theirs.
+  mergeable = row.tally.cases() - row.tally.cases_with(:missed_conflict)
+  expect row.tally.cases_with(:lost_work) == mergeable / 2
+}
+
 test "a map isn't graded as if it had an order" {
   expect grade(to_map, from_map, merge_by_key) fails Unreadable { .. }
 }
