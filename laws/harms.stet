@@ -25,8 +25,7 @@ pub proof fn each_harm_has_its_column(
       or (is_wanted(base, ours, theirs, item) and merged[..at].has(item))
   }
 
-  claim if is_item_missing { harms.has(:lost_work) }
-  claim if harms.has(:lost_work) { is_item_missing or is_a_move_dropped(case, merged) }
+  claim harms.has(:lost_work) == (is_item_missing or is_a_move_dropped(case, merged))
 
   the_documents_show_the_edits(case)
   prove not case.is_contradictory()
@@ -70,6 +69,19 @@ pub proof fn disorder_has_its_column(
   }
 }
 
+pub proof fn other_damage_hides_no_disorder(
+  case: Case,
+  merged: List<Item>,
+  first: Item,
+  second: Item,
+  harms: List<Harm>,
+) {
+  require case.is_ordered, not cannot_both_hold(case), are_swapped(case, merged, first, second)
+  require harms == harms_in(judge(case, :clean(merged)))
+
+  claim harms.has(:misordered)
+}
+
 pub proof fn damage_always_has_a_column(case: Case, answer: Answer, verdict: Verdict) {
   require verdict == judge(case, answer)
 
@@ -81,11 +93,34 @@ pub proof fn damage_always_has_a_column(case: Case, answer: Answer, verdict: Ver
   }
 }
 
-// A moved item is still in its old place among the items that nobody moved.
+// Each copy of a moved item is still in its old place among the wanted items that nobody moved.
 spec fn is_a_move_dropped(case: Case, merged: [Item]) -> Bool {
-  any at, item in merged {
-    (moves(case.ours, item) or moves(case.theirs, item)) and every other_at, other in merged {
-      if stays_put(case, other) { (other_at < at) == (other.id < item.id) }
-    }
+  any item in merged {
+    is_kept(case, item)
+      and (moves(case.ours, item) or moves(case.theirs, item))
+      and every at, found in merged {
+        every other_at, other in merged {
+          if found == item and is_kept(case, other) and stays_put(case, other) {
+            (other_at < at) == (other.id < item.id)
+          }
+        }
+      }
   }
+}
+
+// Two wanted items that nobody moved have changed places, whichever copies of them are compared.
+spec fn are_swapped(case: Case, merged: [Item], first: Item, second: Item) -> Bool {
+  first.id < second.id
+    and (is_kept(case, first) and stays_put(case, first) and merged.has(first))
+    and (is_kept(case, second) and stays_put(case, second) and merged.has(second))
+    and every at, item in merged {
+      if item == second { not merged[..at].has(first) }
+    }
+}
+
+// A side wrote this item, or both left it.
+spec fn is_kept(case: Case, item: Item) -> Bool {
+  writes(case.ours, item)
+    or writes(case.theirs, item)
+    or (is_left_by(case, case.ours, item) and is_left_by(case, case.theirs, item))
 }
