@@ -33,6 +33,8 @@
 - A change that's silently undone counts as both lost and resurrected.
 - A version of an item that none of the three documents has counts as corrupted, and never as
   resurrected. A removed item that's back twice counts only as resurrected.
+- Order is judged among the wanted items only. One that's repeated is on the wrong side of another,
+  or still in its old place, only if all of its copies are.
 - A move's distance from the other edit is measured from whichever of its ends is closer.
 - Where order doesn't matter, distances refer to the order in which items were given to the builder.
 - A combination that no case has, such as a move in a base of two items, has no row.

@@ -149,9 +149,10 @@ each other, a garbled result is just Corrupted, and any other clean result is:
 
 - Resurrected exactly when it has an item of the base that a side deleted or overwrote.
 - Corrupted exactly when it repeats a wanted item, or has one that's in none of the three documents.
-- Lost whenever a wanted item is missing, and otherwise only if a moved item is in its old place.
-- Misordered only if each right merge has two of its items the other way round. If order is all
-  that's wrong, and no moved item is in its old place, it's just Misordered.
+- Lost exactly when a wanted item is missing, or a moved item is still in its old place.
+- Misordered whenever two wanted items of the base that nobody moved have changed places, and only
+  if each right merge has two of its items the other way round. If order is all that's wrong, and no
+  moved item is in its old place, it's just Misordered.
 
 **The run** (src/grading.stet and src/reports.stet). These are proved of the code behind `grade`,
 with text and numbers as the documents. Those about your functions suppose that they have no effects.
@@ -168,7 +169,6 @@ with text and numbers as the documents. Those about your functions suppose that 
 ## What's only tested
 
 - That every pair of edits is scripted (on bases of up to 8 items), and the distance between two.
-- That a move which wasn't made always counts as Lost, and not just as Misordered.
 - That each example is the smallest.
 - Finding markers in text, and `grade_text`'s comparison of a result with what the builder writes.
 - Printing the tables and examples.

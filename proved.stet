@@ -8,7 +8,7 @@ import ./src/cases { Case }
 import ./src/edits { Edit }
 import ./src/items { Item, first_version }
 import ./src/tallies { Harm, harms_in }
-import ./src/verdicts { Answer, Verdict, is_in_order, judge }
+import ./src/verdicts { Answer, Verdict, is_in_old_place, is_in_order, is_reversed, judge }
 
 pub proof fn one_sided_edits_survive(case: Case, merged: List<Item>) {
   require judge(case, :clean(merged)) is :correct

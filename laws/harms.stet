@@ -37,6 +37,56 @@ pub proof fn each_harm_has_its_column(
   prove every item: Item {
     if ours.has(item) or theirs.has(item) { base.has(item) or case.survives(item) }
   }
+
+  if not is_item_missing {
+    only_a_dropped_move_is_lost(case, merged, judge(case, :clean(merged)))
+  }
+}
+
+proof fn only_a_dropped_move_is_lost(case: Case, merged: List<Item>, verdict: Verdict) {
+  require not cannot_both_hold(case), verdict == judge(case, :clean(merged))
+  require every item: Item {
+    if case.survives(item) { merged.has(item) }
+  }
+
+  claim harms_in(verdict).has(:lost_work) == is_a_move_dropped(case, merged)
+
+  prove not case.is_contradictory()
+  prove every item: Item { is_kept(case, item) == case.survives(item) }
+  prove every item: Item {
+    is_left_behind(case, merged, item) == is_in_old_place(case, merged, item)
+  }
+
+  prove every item in merged {
+    if case.survives(item) and is_in_old_place(case, merged, item) {
+      verdict is :damaged(found) and found.has(:lost_move(item))
+    }
+  } by {
+    an_unmade_move_is_named(case, merged, item, verdict)
+  }
+}
+
+proof fn an_unmade_move_is_named(case: Case, merged: List<Item>, item: Item, verdict: Verdict) {
+  require not case.is_contradictory(), verdict == judge(case, :clean(merged))
+  require every wanted: Item {
+    if case.survives(wanted) { merged.has(wanted) }
+  }
+
+  require case.survives(item), is_in_old_place(case, merged, item)
+
+  claim verdict is :damaged(found) and found.has(:lost_move(item))
+
+  // The move passes two items, and the other side can only have touched one of them.
+  made = if moves(case.ours, item) { case.ours } else { case.theirs }
+  step = if made is :move(id, gap) and gap > id { 1 } else { -1 }
+  next = Item { id: item.id + step }
+  passed = if is_untouched(case, next) { next } else { Item { id: item.id + 2 * step } }
+  prove case.survives(passed) and stays_put(case, passed) and merged.has(passed)
+  prove if step > 0 {
+    is_reversed(case, merged, passed, item)
+  } else {
+    is_reversed(case, merged, item, passed)
+  }
 }
 
 // Here `right` is any right merge of the case.
@@ -93,18 +143,18 @@ pub proof fn damage_always_has_a_column(case: Case, answer: Answer, verdict: Ver
   }
 }
 
-// Each copy of a moved item is still in its old place among the wanted items that nobody moved.
 spec fn is_a_move_dropped(case: Case, merged: [Item]) -> Bool {
-  any item in merged {
-    is_kept(case, item)
-      and (moves(case.ours, item) or moves(case.theirs, item))
-      and every at, found in merged {
-        every other_at, other in merged {
-          if found == item and is_kept(case, other) and stays_put(case, other) {
-            (other_at < at) == (other.id < item.id)
-          }
-        }
+  any item in merged { is_kept(case, item) and is_left_behind(case, merged, item) }
+}
+
+// Each copy of a moved item is still in its old place among the wanted items that nobody moved.
+spec fn is_left_behind(case: Case, merged: [Item], item: Item) -> Bool {
+  (moves(case.ours, item) or moves(case.theirs, item)) and every at, found in merged {
+    every other_at, other in merged {
+      if found == item and is_kept(case, other) and stays_put(case, other) {
+        (other_at < at) == (other.id < item.id)
       }
+    }
   }
 }
 

@@ -139,8 +139,10 @@ internal fn Case.moves(self, id: Size) -> Bool {
   (@ours is :move(ours, _) and ours == id) or (@theirs is :move(theirs, _) and theirs == id)
 }
 
-// Whether this item is in the base, and neither side moves it.
-internal fn Case.stays(self, id: Size) -> Bool { id < @size and not @moves(id) }
+// Whether a clean merge has to hold this item in the place that the base has for it.
+internal fn Case.stays(self, item: Item) -> Bool {
+  item.id < @size and not @moves(item.id) and @survives(item)
+}
 
 fn Case.slot_of(self, id: Size) -> Slot {
   @placement(id)?.slot else panic("only an item that survives has a slot")

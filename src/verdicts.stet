@@ -45,12 +45,13 @@ pub fn judge(case: Case, answer: Answer) -> Verdict {
     (result is :correct) == (not case.is_contradictory() and is_faithful(case, merged))
   }
 
-  // Damage is always named, what's named is so, and no missing or extra item goes unnamed.
+  // Damage is always named, what's named is so, and nothing that's wrong goes unnamed.
   claim result != :damaged([])
   claim if answer is :clean(merged) and not case.is_contradictory() and result is :damaged(found) {
     (every damage in found { is_true_of(case, merged, damage) })
       and names_missing_items(case, merged, found)
       and names_extra_items(case, merged, found)
+      and names_broken_order(case, merged, found)
   }
 
   if case.is_contradictory() {
@@ -97,31 +98,77 @@ fn extra_items(case: Case, merged: [Item]) -> List<Damage> {
 fn broken_order(case: Case, merged: [Item]) -> List<Damage> {
   claim if adds_nothing(case, merged) { result.is_empty() == is_in_order(case, merged) }
   claim every damage in result { is_true_of(case, merged, damage) }
+  claim names_broken_order(case, merged, result)
 
-  var found = List<Damage>()
-  for at, later in merged {
-    for earlier_at, earlier in merged[..at] {
-      invariant every damage in found { is_true_of(case, merged, damage) }
-      invariant if adds_nothing(case, merged) {
-        found.is_empty()
-          == (is_in_order(case, merged[..at])
-            and every i in 0..earlier_at { not case.must_precede(later, merged[i]) })
-      }
-
-      // An item that's repeated has no one position, and has been reported already.
-      if case.must_precede(later, earlier)
-          and is_single(merged, earlier)
-          and is_single(merged, later) {
-        found.push_unique(order_damage(case, merged, later, earlier))
+  pairs = reversed_pairs(case, merged)
+  prove if adds_nothing(case, merged) {
+    every at, later in merged {
+      every i in 0..at {
+        if case.must_precede(later, merged[i]) { pairs.has((later, merged[i])) }
       }
     }
+  }
+
+  prove if not pairs.is_empty() {
+    is_reversed(case, merged, pairs[0].0, pairs[0].1) and not is_in_order(case, merged)
+  }
+
+  var found = List<Damage>()
+  for done, pair in pairs {
+    invariant found.is_empty() == (done == 0)
+    invariant every damage in found { is_true_of(case, merged, damage) }
+    invariant every (first, second) in pairs[..done] {
+      names_pair(case, merged, found, first, second)
+    }
+
+    found.push_unique(order_damage(case, merged, pair.0, pair.1))
   }
 
   found
 }
 
-fn is_single(merged: [Item], item: Item) -> Bool {
-  merged.find(item) == merged.find_last_where(other => other == item)
+// Lists the pairs of items that are the wrong way round, each in its right order. An item that's
+// repeated is only on the wrong side of another if all of its copies are.
+fn reversed_pairs(case: Case, merged: [Item]) -> List<(Item, Item)> {
+  claim every pair in result { is_reversed(case, merged, pair.0, pair.1) }
+  claim every first: Item {
+    every second: Item {
+      if is_reversed(case, merged, first, second) { result.has((first, second)) }
+    }
+  }
+
+  is_last_copy = List.filled_by(merged.size, at => not merged[at + 1..].has(merged[at]))
+  var pairs = List<(Item, Item)>()
+  for at, later in merged {
+    invariant every pair in pairs { is_reversed(case, merged, pair.0, pair.1) }
+    invariant every first in merged[..at] {
+      every second: Item {
+        if is_reversed(case, merged, first, second) { pairs.has((first, second)) }
+      }
+    }
+
+    if merged[..at].has(later) { continue }
+    for earlier_at, earlier in merged[..at] {
+      invariant every pair in pairs { is_reversed(case, merged, pair.0, pair.1) }
+      invariant every first in merged[..at] {
+        every second: Item {
+          if is_reversed(case, merged, first, second) { pairs.has((first, second)) }
+        }
+      }
+
+      invariant every second: Item {
+        if is_reversed(case, merged, later, second) and not merged[earlier_at..].has(second) {
+          pairs.has((later, second))
+        }
+      }
+
+      if is_last_copy[earlier_at] and case.must_precede(later, earlier) {
+        pairs.push((later, earlier))
+      }
+    }
+  }
+
+  pairs
 }
 
 // Says why second came before first. A move that wasn't made is lost work, and not just disorder.
@@ -133,12 +180,16 @@ fn order_damage(case: Case, merged: [Item], first: Item, second: Item) -> Damage
 
 // Whether an item that should have moved is still in its old place among those that shouldn't have.
 fn is_unmoved(case: Case, merged: [Item], item: Item) -> Bool {
-  claim if result { is_in_old_place(case, merged, item) }
+  claim result == is_in_old_place(case, merged, item)
 
-  at = merged.find(item) else panic("the item came from this list")
-  case.moves(item.id)
-    and merged[..at].all(other => not case.stays(other.id) or other.id < item.id)
-    and merged[at..].all(other => not case.stays(other.id) or other.id > item.id)
+  if not case.moves(item.id) { return false }
+  for at, found in merged {
+    if found != item { continue }
+    if merged[..at].any(other => case.stays(other) and other.id > item.id) { return false }
+    if merged[at..].any(other => case.stays(other) and other.id < item.id) { return false }
+  }
+
+  true
 }
 
 // What the judge asks of a clean merge. proved.stet derives the spec's rules from it.
@@ -168,21 +219,33 @@ pub spec fn is_in_order(case: Case, merged: [Item]) -> Bool {
 spec fn is_true_of(case: Case, merged: [Item], damage: Damage) -> Bool {
   match damage {
     :lost(item) => case.survives(item) and not merged.has(item)
-    :lost_move(item) => is_in_old_place(case, merged, item) and not is_in_order(case, merged)
+    :lost_move(item) => case.survives(item)
+      and merged.has(item)
+      and is_in_old_place(case, merged, item)
+      and not is_in_order(case, merged)
     :resurrected(item) => merged.has(item) and not case.survives(item) and case.is_original(item)
     :invented(item) => merged.has(item) and not case.survives(item) and not case.is_original(item)
     :duplicated(item) => case.survives(item)
       and any at, other in merged { other == item and merged[..at].has(item) }
-    :misordered(first, second) => case.must_precede(first, second)
-      and any at, other in merged { other == first and merged[..at].has(second) }
+    :misordered(first, second) => is_reversed(case, merged, first, second)
     :missed_conflict | :garbled => false
   }
 }
 
-spec fn is_in_old_place(case: Case, merged: [Item], item: Item) -> Bool {
-  case.moves(item.id) and any at, found in merged {
-    found == item and every other_at, other in merged {
-      if case.stays(other.id) { (other_at < at) == (other.id < item.id) }
+// Each copy of second is before each copy of first, though it should be after.
+pub spec fn is_reversed(case: Case, merged: [Item], first: Item, second: Item) -> Bool {
+  case.must_precede(first, second)
+    and merged.has(first)
+    and merged.has(second)
+    and every at, item in merged {
+      every i in 0..at { not (merged[i] == first and item == second) }
+    }
+}
+
+pub spec fn is_in_old_place(case: Case, merged: [Item], item: Item) -> Bool {
+  case.moves(item.id) and every at, found in merged {
+    every other_at, other in merged {
+      if found == item and case.stays(other) { (other_at < at) == (other.id < item.id) }
     }
   }
 }
@@ -201,4 +264,18 @@ spec fn names_extra_items(case: Case, merged: [Item], found: [Damage]) -> Bool {
       not merged[..at].has(item) or found.has(:duplicated(item))
     }
   }
+}
+
+spec fn names_broken_order(case: Case, merged: [Item], found: [Damage]) -> Bool {
+  every first: Item {
+    every second: Item {
+      if is_reversed(case, merged, first, second) { names_pair(case, merged, found, first, second) }
+    }
+  }
+}
+
+spec fn names_pair(case: Case, merged: [Item], found: [Damage], first: Item, second: Item) -> Bool {
+  if is_in_old_place(case, merged, first) { return found.has(:lost_move(first)) }
+  if is_in_old_place(case, merged, second) { return found.has(:lost_move(second)) }
+  found.has(:misordered(first, second))
 }
