@@ -42,3 +42,10 @@ test "contradictory edits that are merged cleanly are reported, whatever the res
 test "a result that can't be read is damage" {
   expect judge(Case { size: 1, ours: :delete(0), theirs: :keep }, :garbled) == :damaged([:garbled])
 }
+
+test "a thousand items that come back in reverse are judged in seconds" {
+  set_time_limit(60s)
+  case = Case { size: 1000, ours: :delete(0), theirs: :keep }
+  expect judge(case, :clean(case.our_items().reversed())) is :damaged(found)
+    and found.size == 999 * 998 / 2
+}
