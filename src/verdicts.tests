@@ -49,3 +49,23 @@ test "a thousand items that come back in reverse are judged in seconds" {
   expect judge(case, :clean(case.our_items().reversed())) is :damaged(found)
     and found.size == 999 * 998 / 2
 }
+
+type Wreck = shuffled | reversed_twice | unmoved_in_reverse | made_up | emptied
+
+fn wrecked(items: [Item], wreck: Wreck) -> List<Item> {
+  match wreck {
+    :shuffled => items.sorted_by(item => item.id * 7919 % 1009)
+    :reversed_twice => items.reversed().flat_map(item => [item, item].list())
+    :unmoved_in_reverse => items[..1] + items[1..].reversed()
+    :made_up => items.map(item => Item { ..item, version: 9 })
+    :emptied => []
+  }
+}
+
+// Work that grows with the square of the length takes about a second here, and more takes minutes.
+test "no kind of damage is slow to judge, and nothing is reported twice" {
+  set_time_limit(60s)
+  case = Case { size: 1000, ours: :move(0, 1000), theirs: :change(500, 2) }
+  merged = wrecked(case.base_items(), each(Wreck.all))
+  expect judge(case, :clean(merged)) is :damaged(found) and Set.of(found).size == found.size
+}
