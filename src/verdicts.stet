@@ -113,18 +113,21 @@ fn broken_order(case: Case, merged: [Item]) -> List<Damage> {
     is_reversed(case, merged, pairs[0].0, pairs[0].1) and not is_in_order(case, merged)
   }
 
-  var found = List<Damage>()
-  for done, pair in pairs {
-    invariant found.is_empty() == (done == 0)
-    invariant every damage in found { is_true_of(case, merged, damage) }
-    invariant every (first, second) in pairs[..done] {
-      names_pair(case, merged, found, first, second)
-    }
-
-    found.push_unique(order_damage(case, merged, pair.0, pair.1))
+  found = pairs.map(((first, second)) => order_damage(case, merged, first, second))
+  prove every at, pair in pairs { names_pair(case, merged, found, pair.0, pair.1) } by {
+    prove found.has(found[at])
   }
 
-  found
+  prove names_broken_order(case, merged, found)
+
+  // A move that wasn't made reverses several pairs, and is only reported once.
+  without_repeats(found)
+}
+
+fn without_repeats(found: [Damage]) -> List<Damage> {
+  claim every damage: Damage { result.has(damage) == found.has(damage) }
+
+  Set.of(found).keys()
 }
 
 // Lists the pairs of items that are the wrong way round, each in its right order. An item that's

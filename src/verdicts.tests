@@ -62,7 +62,7 @@ fn wrecked(items: [Item], wreck: Wreck) -> List<Item> {
   }
 }
 
-// Work that grows with the square of the length takes about a second here, and more takes minutes.
+// Work that grows with the square of the length takes under a second, and more takes minutes.
 test "no kind of damage is slow to judge, and nothing is reported twice" {
   set_time_limit(60s)
   case = Case { size: 1000, ours: :move(0, 1000), theirs: :change(500, 2) }
