@@ -76,6 +76,14 @@ test "conflict markers in a clean result print as garbled, and a conflict prints
   expect refused.rows[0].examples[0].side_by_side(text => text).ends_with("| a conflict")
 }
 
+test "an example shows a last line that has lost its newline" {
+  report = grade_text(indented, (_, ours, _) => "{ours.trim_end()}", Options { max_items: 0 })
+  expect report.rows[0].examples[0].side_by_side(text => text) == """
+    | base  | ours       | theirs     | merged
+    |       | → itemA1↵  | → itemA1↵  | → itemA1
+    """
+}
+
 // Goes wrong in each way, and in some ways more often than others.
 fn erratic_report() -> Report<List<Item>> {
   var turn = 0
