@@ -84,6 +84,25 @@ test "an example shows a last line that has lost its newline" {
     """
 }
 
+fn blank_runs(longest: Size) -> List<Text> {
+  if longest == 0 { return [""] }
+  blanks = [" ", "\t", "\r", "\n", "\u{feff}"]
+  blank_runs(0) + blank_runs(longest - 1).flat_map(run => blanks.map(blank => run + blank))
+}
+
+test "no two garbled results look alike, whatever blank space is around them" {
+  var drawings = Set<Text>()
+  for before in blank_runs(1) {
+    for after in blank_runs(3) {
+      merged = "{before}itemA1{after}"
+      report = grade_text(indented, (_, _, _) => merged, Options { max_items: 0 })
+      drawing = report.rows[0].examples[0].side_by_side(text => text)
+      expect not drawings.has(drawing)
+      drawings.add(drawing)
+    }
+  }
+}
+
 // Goes wrong in each way, and in some ways more often than others.
 fn erratic_report() -> Report<List<Item>> {
   var turn = 0
