@@ -57,14 +57,16 @@ pub fn Report.distance_table(self) -> Text { format_by_distance(@by_distance) }
 // One combination's counts for each distance between the two edits.
 pub fn Row.distance_table(self) -> Text { format_by_distance(@by_distance) }
 
-// Sets the documents themselves side by side, as `show` writes them.
+// Sets the documents themselves side by side, as `show` writes them. If the result is garbled,
+// their blank space is drawn too, since that may be all that's wrong with it.
 pub fn Trial.side_by_side(self, show: fn(Doc) -> Text) -> Text {
   merged = if @merged is some(document) { show(document) } else { "a conflict" }
+  draws_blanks = @answer is :garbled
   columns = [
-    column("base", show(@base)),
-    column("ours", show(@ours)),
-    column("theirs", show(@theirs)),
-    column("merged", merged),
+    column("base", show(@base), draws_blanks),
+    column("ours", show(@ours), draws_blanks),
+    column("theirs", show(@theirs), draws_blanks),
+    column("merged", merged, draws_blanks),
   ]
 
   height = columns.map(lines => lines.size).max() else panic("there are four columns")
@@ -72,9 +74,14 @@ pub fn Trial.side_by_side(self, show: fn(Doc) -> Text) -> Text {
   unicode.format_table(rows, []).lines().map(line => line.trim_end()).join("\n")
 }
 
-// A tab can't be lined up inside a column, so it's drawn as an arrow.
-fn column(title: Str, document: Str) -> List<Text> {
-  ["{title}"].list() + document.lines().map(line => line.replace("\t", "→ "))
+// A tab can't be lined up inside a column, so it's always drawn as an arrow.
+fn column(title: Str, document: Str, draws_blanks: Bool) -> List<Text> {
+  text: Text = if draws_blanks { with_blanks_drawn(document) } else { document }
+  ["{title}"].list() + text.lines().map(line => line.replace("\t", "→ "))
+}
+
+fn with_blanks_drawn(text: Str) -> Text {
+  text.replace(" ", "·").replace("\r", "␍").replace("\n", "↵\n").replace("\u{feff}", "<BOM>")
 }
 
 fn format_by_distance(tallies: Map<Distance, Tally>) -> Text {
