@@ -130,6 +130,11 @@ pub proof fn other_damage_hides_no_disorder(
   require harms == harms_in(judge(case, :clean(merged)))
 
   claim harms.has(:misordered)
+
+  // These steps keep the search short.
+  prove case.survives(first), case.survives(second), not case.is_contradictory()
+  prove is_reversed(case, merged, first, second)
+  prove not is_in_old_place(case, merged, first), not is_in_old_place(case, merged, second)
 }
 
 pub proof fn damage_always_has_a_column(case: Case, answer: Answer, verdict: Verdict) {

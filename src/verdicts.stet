@@ -101,18 +101,6 @@ fn broken_order(case: Case, merged: [Item]) -> List<Damage> {
   claim names_broken_order(case, merged, result)
 
   pairs = reversed_pairs(case, merged)
-  prove if adds_nothing(case, merged) {
-    every at, later in merged {
-      every i in 0..at {
-        if case.must_precede(later, merged[i]) { pairs.has((later, merged[i])) }
-      }
-    }
-  }
-
-  prove if not pairs.is_empty() {
-    is_reversed(case, merged, pairs[0].0, pairs[0].1) and not is_in_order(case, merged)
-  }
-
   found = pairs.map(((first, second)) => order_damage(case, merged, first, second))
   prove every at, pair in pairs { names_pair(case, merged, found, pair.0, pair.1) } by {
     prove found.has(found[at])
@@ -143,13 +131,6 @@ fn reversed_pairs(case: Case, merged: [Item]) -> List<(Item, Item)> {
   is_last_copy = List.filled_by(merged.size, at => not merged[at + 1..].has(merged[at]))
   var pairs = List<(Item, Item)>()
   for at, later in merged {
-    invariant every pair in pairs { is_reversed(case, merged, pair.0, pair.1) }
-    invariant every first in merged[..at] {
-      every second: Item {
-        if is_reversed(case, merged, first, second) { pairs.has((first, second)) }
-      }
-    }
-
     if merged[..at].has(later) { continue }
     for earlier_at, earlier in merged[..at] {
       invariant every pair in pairs { is_reversed(case, merged, pair.0, pair.1) }
