@@ -13,6 +13,20 @@
 - **How is a merged document read?** The spec has the tester supply only a merge and a builder.
   That's enough for text, where items are found by their markers. Any other type of document needs a
   third function, which lists its items.
+- **How far can a reader be trusted?** It's only checked on documents that the builder made from
+  right answers and from the three versions, so rule 5 stops there. One that skips repeats passes a
+  merge that doubles its result, `find_items` passes conflict markers around two insertions, and one
+  that can't read a merge's formatting gets the merge blamed. Trying it on wrong documents too would
+  catch some of that, but would refuse builders that can't write them, such as those of maps.
+- **Should two neighbors be swapped?** It's a common edit, but the documents don't show which of the
+  two moved, so it isn't scripted, and a merge that drops every swap can get a perfect grade. It
+  could be scripted against edits of other items, accepting either reading.
+- **Should new content ever sort before the old?** A new item always has the greatest id, and a
+  change always raises the version. So a merge that keeps the greater of two versions, and would
+  undo a downgrade, can get a perfect grade. And if a builder sorts its items, every insertion lands
+  at the end, whatever distance it's counted under. Scripting lower ones would add cases.
+- **May a builder that sorts demand a sorted result?** With `grade_text` it does, even where order
+  doesn't matter, since a result has to be just what the builder writes. Another order is Corrupted.
 
 ## Rules that must always hold
 1. A merge that silently drops one side's edit is never called correct, unless the other side
@@ -22,7 +36,8 @@
 4. A conflict is never counted as silent damage, and silent damage is never counted as a conflict.
 5. A merge is never blamed unfairly. One that sees only the three documents can get a perfect grade,
    and a mistake in the builder or the reader stops the run.
-6. Every case is counted once in the table, and every kind of problem in a row has a small example
+6. A merge's grade doesn't depend on which side it calls ours.
+7. Every case is counted once in the table, and every kind of problem in a row has a small example
    that really shows it.
 
 ## Other rules
@@ -33,8 +48,7 @@
 - A change that's silently undone counts as both lost and resurrected.
 - A version of an item that none of the three documents has counts as corrupted, and never as
   resurrected. A removed item that's back twice counts only as resurrected.
-- Order is judged among the wanted items only. One that's repeated is on the wrong side of another,
-  or still in its old place, only if all of its copies are.
+- Order, and whether a move was made, are judged among the wanted items only.
 - A move's distance from the other edit is measured from whichever of its ends is closer.
 - Where order doesn't matter, distances refer to the order in which items were given to the builder.
 - A combination that no case has, such as a move in a base of two items, has no row.

@@ -47,7 +47,8 @@ Silent damage: delete + move, same item
 The builder writes each item's `marker()`, such as `itemB1`, once and in order, with any other text
 around it. `name()`, such as `itemB`, stays the same when the item changes, so it suits a key. A
 clean result has to be just what the builder would write for its items, so a lost comma counts as
-damage. demo/main.stet also grades records of several lines.
+damage. To check that, the builder is given whatever items the result has, so it mustn't fail on a
+repeated or unknown one. demo/main.stet also grades records of several lines.
 
 ## Grading any other document
 
@@ -74,7 +75,8 @@ fn main() {
 }
 ```
 
-For text that the merge reformats, read it with `text => some(find_items(text))`.
+For text that the merge reformats, read it with `text => some(find_items(text))`. That sees
+only the markers, so have it return none for broken text, such as leftover `<<<<<<<` lines.
 
 Each document is read back before the merge sees it. Before a merge is called damaged, the right
 answers are built and read back too. If a document doesn't give the items that it was built from,
@@ -89,7 +91,8 @@ tried, both ways round, on bases of `min_items` to `max_items` items. The defaul
 and 32 makes 7 million. Nothing is random.
 
 A move passes at least two items, since the documents wouldn't show which of two neighbors had
-moved. Edits of several items at once, and nested documents, aren't scripted.
+moved. Edits of several items at once, and nested documents, aren't scripted. A new item always has
+the greatest id, and a change always raises the version.
 
 ## Reading a report
 
@@ -152,9 +155,12 @@ each other, a garbled result is just Corrupted, and any other clean result is:
 - Resurrected exactly when it has an item of the base that a side deleted or overwrote.
 - Corrupted exactly when it repeats a wanted item, or has one that's in none of the three documents.
 - Lost exactly when a wanted item is missing, or a moved item is still in its old place.
-- Misordered whenever two wanted items of the base that nobody moved have changed places, and only
-  if each right merge has two of its items the other way round. If order is all that's wrong, and no
-  moved item is in its old place, it's just Misordered.
+- Misordered only if each right merge has two of its items the other way round. If order is all
+  that's wrong, and no moved item is in its old place, it's just Misordered.
+- Misordered whenever two wanted items of the base that nobody moved have changed places, if the
+  document has an order.
+
+A repeated item is only in its old place, or out of order, if all of its copies are.
 
 **The run** (src/grading.stet and src/reports.stet). These are proved of the code behind `grade`,
 with text and numbers as the documents. Those about your functions suppose that they have no effects.
@@ -170,7 +176,9 @@ with text and numbers as the documents. Those about your functions suppose that 
 
 ## What's only tested
 
-- That every pair of edits is scripted (on bases of up to 8 items), and the distance between two.
+- That every pair of edits is scripted both ways round (on bases of up to 8 items), and the distance
+  between two.
+- That a run finishes, without `Unreadable`, when the builder and the reader are sound.
 - That each example is the smallest.
 - Finding markers in text, and `grade_text`'s comparison of a result with what the builder writes.
 - Printing the tables and examples.
