@@ -1,4 +1,4 @@
-import mergeintent { Harm, Item, Options, Report, Tally, grade, grade_text }
+import mergeintent { Case, Harm, Item, Options, Report, Tally, grade, grade_text, judge }
 
 fn indented(items: [Item]) -> Text { items.map(item => "\t{item.marker()}\n").join("") }
 
@@ -164,4 +164,12 @@ test "every example is printed, with all that's wrong with it" {
       }
     }
   }
+}
+
+test "a verdict prints as its title, and then each damage" {
+  case = Case { size: 2, ours: :delete(0), theirs: :change(1, 2) }
+  expect "{judge(case, :clean([Item { id: 1, version: 2 }]))}" == "Correct"
+  expect "{judge(case, :conflict)}" == "Cautious conflict"
+  expect "{judge(case, :clean(case.base_items()))}"
+    == "Silent damage: B2 is missing; A1 was removed, but is back; B1 was removed, but is back"
 }
