@@ -119,7 +119,9 @@ one item different contents or different places.
 | An example's real text | `example.side_by_side(text => text)` |
 | One case, for a regression test | `judge(case, :clean(items))`, and `case.accepted()` for the right answers |
 
-If a result is garbled, `side_by_side` also draws spaces as ·, CRs as ␍ and newlines as ↵.
+A verdict prints as `Correct`, as `Cautious conflict`, or with each damage, as in
+`Silent damage: B2 is missing; B1 was removed, but is back`. An answer prints as it does in an
+example. If a result is garbled, `side_by_side` also draws spaces as ·, CRs as ␍ and newlines as ↵.
 
 You can also write a case yourself. The example above is
 `Case { size: 3, ours: :delete(0), theirs: :move(0, 3) }`, where item 0 is A, place n is just before

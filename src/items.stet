@@ -14,6 +14,11 @@ pub Item is Shown {
   fn text(self) -> Text { "{letters_for(@id)}{@version}" }
 }
 
+// Writes a document's items on one line, as in A1 C2.
+pub fn items_text(items: [Item]) -> Text {
+  if items.is_empty() { "empty" } else { items.map(item => "{item}").join(" ") }
+}
+
 // A word that stays the same when the item changes, such as itemB. It suits a key or a heading.
 pub fn Item.name(self) -> Text { "{marker_prefix}{letters_for(@id)}" }
 

@@ -3,7 +3,7 @@
 part of reports
 
 import unicode
-import ./items { Item }
+import ./items { items_text }
 
 // Prints as both tables and then the examples, with silent damage first.
 pub Report<Doc: Owned> is Shown {
@@ -28,11 +28,11 @@ pub Trial<Doc: Owned> is Shown {
       ["base", items_text(case.base_items())],
       ["ours", items_text(case.our_items()), "({case.ours.description(case.size)})"],
       ["theirs", items_text(case.their_items()), "({case.theirs.description(case.size)})"],
-      ["merged", answer_text(@answer)],
+      ["merged", "{@answer}"],
     ]
 
     var lines: List<Text> = [
-      "{verdict_title(@verdict)}: {combination_title(kinds_of(case))}, {case.distance()}",
+      "{@verdict.title()}: {combination_title(kinds_of(case))}, {case.distance()}",
     ]
 
     for line in unicode.format_table(versions, []).lines() { lines.push("  {line}") }
@@ -107,26 +107,8 @@ fn combination_title(kinds: (EditKind, EditKind)) -> Text {
   if kinds.1 is :keep { "{kinds.0.name} alone" } else { "{kinds.0.name} + {kinds.1.name}" }
 }
 
-table verdict_title(verdict: Verdict) -> Str {
-  :correct    => "Correct"
-  :cautious   => "Cautious conflict"
-  :damaged(_) => "Silent damage"
-}
-
 fn wanted_text(case: Case) -> Text {
   if case.is_contradictory() { return "a conflict" }
   accepted = case.accepted().map(items => items_text(items)).join(" or ")
   if case.is_ordered { accepted } else { "{accepted}, in any order" }
-}
-
-fn answer_text(answer: Answer) -> Text {
-  match answer {
-    :conflict => "a conflict"
-    :garbled => "garbled"
-    :clean(items) => items_text(items)
-  }
-}
-
-fn items_text(items: [Item]) -> Text {
-  if items.is_empty() { "empty" } else { items.map(item => "{item}").join(" ") }
 }

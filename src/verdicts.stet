@@ -1,10 +1,20 @@
 // Judges a merge's answer to one case.
 
 import ./cases { Case }
-import ./items { Item, letters_for }
+import ./items { Item, items_text, letters_for }
 
 // What a merge returned. A clean result is `:garbled` if it can't be read as a list of items.
 pub type Answer = conflict | clean(List<Item>) | garbled
+
+pub Answer is Shown {
+  fn text(self) -> Text {
+    match self {
+      :conflict => "a conflict"
+      :garbled => "garbled"
+      :clean(items) => items_text(items)
+    }
+  }
+}
 
 pub type Verdict =
   // A clean merge that holds both edits, or a conflict over edits that contradict each other.
@@ -14,6 +24,21 @@ pub type Verdict =
   | cautious
   // A clean merge that's wrong, with each thing that's wrong with it.
   | damaged(List<Damage>)
+
+pub Verdict is Shown {
+  fn text(self) -> Text {
+    :damaged(found) = self else return @title()
+    "{@title()}: {found.map(damage => "{damage}").join("; ")}"
+  }
+}
+
+internal fn Verdict.title(self) -> Str {
+  match self {
+    :correct => "Correct"
+    :cautious => "Cautious conflict"
+    :damaged(_) => "Silent damage"
+  }
+}
 
 pub type Damage =
   | missed_conflict

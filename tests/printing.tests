@@ -1,4 +1,4 @@
-import mergeintent { Case, Harm, Item, Options, Report, Tally, grade, grade_text, judge }
+import mergeintent { Answer, Case, Harm, Item, Options, Report, Tally, grade, grade_text, judge }
 
 fn indented(items: [Item]) -> Text { items.map(item => "\t{item.marker()}\n").join("") }
 
@@ -172,4 +172,14 @@ test "a verdict prints as its title, and then each damage" {
   expect "{judge(case, :conflict)}" == "Cautious conflict"
   expect "{judge(case, :clean(case.base_items()))}"
     == "Silent damage: B2 is missing; A1 was removed, but is back; B1 was removed, but is back"
+}
+
+test "an answer prints as it does in an example" {
+  answers: List<Answer> = [
+    :conflict,
+    :garbled,
+    :clean([]),
+    :clean([Item { id: 1 }, Item { id: 0 }]),
+  ]
+  expect answers.map(answer => "{answer}") == ["a conflict", "garbled", "empty", "B1 A1"]
 }
