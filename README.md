@@ -26,14 +26,14 @@ fn main() -> u8 {
 }
 ```
 
-This is part of what it prints. B1 is item B as the base has it, and B2 would be a changed B.
+This is part of what it prints. B1 is item B as the base has it, and B2 or B0 is a changed B.
 
 ```text
 Edits            Cases  Correct  Cautious  Damaged  Lost  Resurrected  Missed conflict  Misordered  Corrupted
 insert + insert    855      765        90        .     .            .                .           .          .
 delete + move     1512      560       728      224     .            .              224           .          .
-change + change    276      220        56        .     .            .                .           .          .
-Total            11169     5519      5076      574     .            .              574           .          .
+change + change    888      664       224        .     .            .                .           .          .
+Total            14253     7227      6452      574     .            .              574           .          .
 
 Silent damage: delete + move, same item
   base    A1 B1 C1
@@ -87,12 +87,15 @@ functions ends the run too, and is passed on to you.
 
 Each side inserts, deletes, changes or moves one item, or one side does nothing. Every such pair is
 tried, both ways round, on bases of `min_items` to `max_items` items. The default of 0 to 8 makes
-11,169 merges, which takes the example above a twentieth of a second. A limit of 16 makes 260,000,
+14,253 merges, which takes the example above a twentieth of a second. A limit of 16 makes 260,000,
 and 32 makes 7 million. Nothing is random.
 
 A move passes at least two items, since the documents wouldn't show which of two neighbors had
 moved. Edits of several items at once, and nested documents, aren't scripted. A new item always has
-the greatest id, and a change always raises the version.
+the greatest id.
+
+Each change is tried with a higher version and with a lower one, so B1 becomes B2 or B0. When both
+sides change one item, they're also tried with different versions: B2 against B3, and B0 against B2.
 
 ## Reading a report
 

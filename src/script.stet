@@ -13,6 +13,10 @@ pub data Options {
   is_ordered: Bool = true,
 } where min_items <= max_items
 
+// A merge may compare two versions, so each change is tried in both directions.
+const higher_version = first_version + 1
+const lower_version = first_version - 1
+
 // Calls visit with each case, starting from the smallest base, and stops if it fails.
 pub fn each_case<E>(options: Options, visit: fn(Case) fails E) fails E {
   is_ordered = options.is_ordered
@@ -37,7 +41,8 @@ fn all_edits(size: Size) -> List<Edit> {
   for gap in 0..=size { edits.push(:insert(size, gap)) }
   for id in 0..size {
     edits.push(:delete(id))
-    edits.push(:change(id, first_version + 1))
+    edits.push(:change(id, higher_version))
+    edits.push(:change(id, lower_version))
     for gap in 0..=size { edits.push(:move(id, gap)) }
   }
 
@@ -49,7 +54,8 @@ fn all_edits(size: Size) -> List<Edit> {
 fn rival(ours: Edit, theirs: Edit) -> Edit? {
   match (ours, theirs) {
     (:insert(_, _), :insert(id, gap)) => :insert(id + 1, gap)
-    (:change(ours_id, _), :change(id, version)) if id == ours_id => :change(id, version + 1)
+    (:change(id, version), _) if theirs == ours and version == higher_version =>
+      :change(id, version + 1)
     else => none
   }
 }

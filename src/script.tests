@@ -18,10 +18,10 @@ test "an empty base has only insertions" {
 }
 
 test "every pair of edits is scripted" {
-  // Four items allow 5 insertions, 4 deletions, 4 changes and 6 moves, and a side may do nothing.
-  // Each pair of insertions, and each change that both sides make, has a rival on either side.
+  // Four items allow 5 insertions, 4 deletions, 8 changes and 6 moves, and a side may do nothing.
+  // Each pair of insertions, and each upgrade that both sides make, has a rival on either side.
   found = cases_for(Options { min_items: 4, max_items: 4 })
-  expect found.size == 20 * 20 - 1 + 2 * (5 * 5 + 4)
+  expect found.size == 24 * 24 - 1 + 2 * (5 * 5 + 4)
   expect found.has(Case { size: 4, ours: :change(1, 2), theirs: :change(1, 3) })
 }
 
@@ -42,7 +42,7 @@ fn possible_edits(size: Size, is_ordered: Bool) -> List<Edit> {
   var edits: List<Edit> = [:keep]
   for gap in 0..=size { edits += [:insert(size, gap), :insert(size + 1, gap)] }
   for id in 0..size {
-    edits += [:delete(id), :change(id, 2), :change(id, 3)]
+    edits += [:delete(id), :change(id, 0), :change(id, 2), :change(id, 3)]
     for gap in 0..=size {
       items_passed = if gap > id { gap - id - 1 } else { id - gap }
       if is_ordered and items_passed >= 2 { edits.push(:move(id, gap)) }
@@ -79,5 +79,5 @@ test "each size has every pair of edits just once, with or without an order" {
 
 test "by default, bases of 0 to 8 items are scripted, from the smallest up" {
   sizes = cases_for(Options {}).map(case => case.size)
-  expect sizes.size == 11_169 and sizes.is_sorted() and Set.of(sizes).size == 9
+  expect sizes.size == 14_253 and sizes.is_sorted() and Set.of(sizes).size == 9
 }

@@ -52,6 +52,7 @@ test "laying one map over the other brings back what was deleted" {
 fn favor_greater(base: Versions, ours: Versions, theirs: Versions) -> Versions? {
   var settled = copy theirs
   for id, version in ours {
+    if base.get(id) == some(version) { continue }
     if theirs.get(id) is some(other) and base.get(id) != some(other) and version > other {
       settled[id] = version
     }
@@ -62,7 +63,9 @@ fn favor_greater(base: Versions, ours: Versions, theirs: Versions) -> Versions? 
 
 test "a contradiction that's only missed when ours is the greater is reported" {
   report = grade(to_map, from_map, favor_greater, unordered)
-  expect report.total.cases_with(:missed_conflict) == 1 + 2 + 3 + 4
+
+  // For each item, that's version 3 against 2, and 2 against 0.
+  expect report.total.cases_with(:missed_conflict) == 2 * (1 + 2 + 3 + 4)
   expect report.total.damaged == report.total.cases_with(:missed_conflict)
 }
 

@@ -49,9 +49,9 @@ test "a row has a table of its own distances, from near to far" {
   row = report.row(:delete, :change) else panic("deletions are paired with changes")
   expect row.distance_table() == """
     Distance      Cases  Correct  Cautious  Damaged  Lost  Resurrected  Missed conflict  Misordered  Corrupted
-    same item        12        .         .       12     .            .               12           .          .
-    adjacent         12        .         .       12     6           12                .           .          .
-    1 item apart      4        .         .        4     2            4                .           .          .
+    same item        24        .         .       24     .            .               24           .          .
+    adjacent         24        .         .       24    12           24                .           .          .
+    1 item apart      8        .         .        8     4            8                .           .          .
     """
 }
 
