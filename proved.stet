@@ -12,7 +12,7 @@ import ./src/verdicts { Answer, Verdict, is_in_old_place, is_in_order, is_revers
 
 pub proof fn one_sided_edits_survive(case: Case, merged: List<Item>) {
   require judge(case, :clean(merged)) is :correct
-  require touched(case.ours) != touched(case.theirs)
+  require not share_an_item(case)
 
   claim has_survived(case, case.ours, case.theirs, merged)
   claim has_survived(case, case.theirs, case.ours, merged)
@@ -86,21 +86,30 @@ pub proof fn the_rest_is_left_alone(case: Case, merged: List<Item>) {
   claim every at, item in merged {
     every i in 0..at {
       if case.is_ordered and stays_put(case, item) and stays_put(case, merged[i]) {
-        merged[i].id < item.id
+        merged[i].id < item.id or is_swapped(case, item.id, merged[i].id)
       }
     }
   }
 }
 
 spec fn is_untouched(case: Case, item: Item) -> Bool {
-  touched(case.ours) != some(item.id) and touched(case.theirs) != some(item.id)
+  not touches(case.ours, item.id) and not touches(case.theirs, item.id)
 }
 
+// A swap doesn't count here, since it only changes the order of its own two items.
 spec fn stays_put(case: Case, item: Item) -> Bool {
   item.id < case.size and not moves(case.ours, item) and not moves(case.theirs, item)
 }
 
 spec fn moves(made: Edit, item: Item) -> Bool { made is :move(id, _) and id == item.id }
+
+spec fn swaps(made: Edit, first: Size, second: Size) -> Bool {
+  made is :swap(id) and first == id and second == id + 1
+}
+
+spec fn is_swapped(case: Case, first: Size, second: Size) -> Bool {
+  swaps(case.ours, first, second) or swaps(case.theirs, first, second)
+}
 
 // The base's ids, with first and then second put in at the gap.
 spec fn id_after_insertions(at: Int, gap: Int, first: Int, second: Int) -> Int {
@@ -113,22 +122,30 @@ spec fn position_after_insertions(id: Int, gap: Int, first: Int, second: Int) ->
   if id == first { gap } else if id == second { gap + 1 } else { id + 2 }
 }
 
+// The item that an edit names. A swap also touches the next one.
 spec fn touched(made: Edit) -> Size? {
   match made {
     :keep => none
-    :insert(id, _) | :delete(id) | :change(id, _) | :move(id, _) => id
+    :insert(id, _) | :delete(id) | :change(id, _) | :move(id, _) | :swap(id) => id
   }
+}
+
+spec fn touches(made: Edit, id: Size) -> Bool {
+  touched(made) == some(id) or (made is :swap(first) and id == first + 1)
+}
+
+spec fn share_an_item(case: Case) -> Bool {
+  (touched(case.ours) is some(ours) and touches(case.theirs, ours))
+    or (touched(case.theirs) is some(theirs) and touches(case.ours, theirs))
 }
 
 // Two different edits of one item, unless one is about its content and the other about its place.
 spec fn cannot_both_hold(case: Case) -> Bool {
-  touched(case.ours) == touched(case.theirs)
-    and case.ours != case.theirs
-    and match (case.ours, case.theirs) {
-      (:change(_, _), :move(_, _)) | (:move(_, _), :change(_, _)) => false
-      (:insert(_, _), :insert(_, _)) => case.is_ordered
-      else => true
-    }
+  share_an_item(case) and case.ours != case.theirs and match (case.ours, case.theirs) {
+    (:change(_, _), :move(_, _) | :swap(_)) | (:move(_, _) | :swap(_), :change(_, _)) => false
+    (:insert(_, _), :insert(_, _)) => case.is_ordered
+    else => true
+  }
 }
 
 spec fn removes(made: Edit, item: Item) -> Bool {
@@ -146,6 +163,7 @@ spec fn has_survived(case: Case, made: Edit, other: Edit, merged: [Item]) -> Boo
     :change(id, version) => merged.has(Item { id, version })
     :insert(id, gap) | :move(id, gap) =>
       merged.has(Item { id }) and (not case.is_ordered or is_at_gap(case, id, gap, other, merged))
+    :swap(id) => is_before(merged, id + 1, id) and not is_before(merged, id, id + 1)
   }
 }
 

@@ -29,6 +29,7 @@ spec fn position_after(made: Edit, item_id: Int) -> Int {
     :delete(id) => item_id - Int(item_id > id)
     :move(id, gap) if item_id == id => gap - Int(gap > id)
     :move(id, gap) => item_id - Int(item_id > id) + Int(item_id >= gap)
+    :swap(id) => item_id + Int(item_id == id) - Int(item_id == id + 1)
   }
 }
 
@@ -54,12 +55,14 @@ spec fn writes(made: Edit, item: Item) -> Bool {
   }
 }
 
-// An item that's put in a gap follows just the items that were before it. The rest keep their
-// order.
+// An item that's put in a gap follows just the items that were before it, and two that are swapped
+// are the other way round. The rest keep their order.
 spec fn comes_before(made: Edit, first: Size, second: Size) -> Bool {
   match made {
     :insert(id, gap) | :move(id, gap) if id == first => id != second and gap <= second
     :insert(id, gap) | :move(id, gap) if id == second => first < gap
+    :swap(_) if swaps(made, first, second) => false
+    :swap(_) if swaps(made, second, first) => true
     else => first < second
   }
 }

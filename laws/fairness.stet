@@ -75,8 +75,8 @@ proof fn an_edit_is_told_by_its_items(
   document: [Item],
   reordered: [Item],
 ) {
-  require one.fits(case.size), one is not :move(_, _), shows(case, one, document)
-  require other.fits(case.size), other is not :move(_, _), shows(case, other, reordered)
+  require one.fits(case.size), one.kind() != :move, shows(case, one, document)
+  require other.fits(case.size), other.kind() != :move, shows(case, other, reordered)
   require is_permutation(document, reordered)
 
   claim one == other or (one is :insert(id, _) and other is :insert(other_id, _) and id == other_id)

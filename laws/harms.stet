@@ -126,7 +126,9 @@ pub proof fn other_damage_hides_no_disorder(
   second: Item,
   harms: List<Harm>,
 ) {
-  require case.is_ordered, not cannot_both_hold(case), are_swapped(case, merged, first, second)
+  require case.is_ordered,
+    not cannot_both_hold(case),
+    have_changed_places(case, merged, first, second)
   require harms == harms_in(judge(case, :clean(merged)))
 
   claim harms.has(:misordered)
@@ -149,7 +151,10 @@ pub proof fn damage_always_has_a_column(case: Case, answer: Answer, verdict: Ver
 }
 
 spec fn is_a_move_dropped(case: Case, merged: [Item]) -> Bool {
-  any item in merged { is_kept(case, item) and is_left_behind(case, merged, item) }
+  (any item in merged { is_kept(case, item) and is_left_behind(case, merged, item) })
+    or any first in merged {
+      any second in merged { is_left_unswapped(case, merged, first, second) }
+    }
 }
 
 // Each copy of a moved item is still in its old place among the wanted items that nobody moved.
@@ -163,9 +168,20 @@ spec fn is_left_behind(case: Case, merged: [Item], item: Item) -> Bool {
   }
 }
 
-// Two wanted items that nobody moved have changed places, whichever copies of them are compared.
-spec fn are_swapped(case: Case, merged: [Item], first: Item, second: Item) -> Bool {
+// Two swapped items are still in their old order, whichever copies of them are compared.
+spec fn is_left_unswapped(case: Case, merged: [Item], first: Item, second: Item) -> Bool {
+  is_swapped(case, first.id, second.id)
+    and (is_kept(case, first) and is_kept(case, second))
+    and every at, item in merged {
+      if item == first { not merged[..at].has(second) }
+    }
+}
+
+// Two wanted items that nobody moved, or swapped with each other, have changed places, whichever
+// copies of them are compared.
+spec fn have_changed_places(case: Case, merged: [Item], first: Item, second: Item) -> Bool {
   first.id < second.id
+    and not is_swapped(case, first.id, second.id)
     and (is_kept(case, first) and stays_put(case, first) and merged.has(first))
     and (is_kept(case, second) and stays_put(case, second) and merged.has(second))
     and every at, item in merged {

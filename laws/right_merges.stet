@@ -54,11 +54,15 @@ spec fn is_wanted(base: [Item], ours: [Item], theirs: [Item], item: Item) -> Boo
   }
 }
 
-// Any two of a side's items are in that side's order, unless only the other side moved one of them.
+// Any two of a side's items are in that side's order, unless only the other side moved one of them,
+// or swapped the two.
 spec fn keeps_order(merged: [Item], side: [Item], own: Edit, other: Edit) -> Bool {
   every at, later in merged {
     every i in 0..at {
-      if other == own or not (moves(other, later) or moves(other, merged[i])) {
+      if other == own
+          or not (moves(other, later)
+            or moves(other, merged[i])
+            or swaps(other, later.id, merged[i].id)) {
         not is_before(side, later.id, merged[i].id)
       }
     }
@@ -137,7 +141,10 @@ proof fn a_sides_order_is_its_edits(
 
   claim every at, later in merged {
     every i in 0..at {
-      if other == own or not (places(other, later) or places(other, merged[i])) {
+      if other == own
+          or not (places(other, later)
+            or places(other, merged[i])
+            or swaps(other, later.id, merged[i].id)) {
         comes_before(own, merged[i].id, later.id)
       }
     }

@@ -2,7 +2,7 @@
 
 part proofs/cases
 
-import ./edits { Edit, base_items }
+import ./edits { Edit, base_items, can_pair }
 import ./items { Item, first_version }
 import ./verdicts { is_faithful }
 
@@ -10,6 +10,7 @@ import ./verdicts { is_faithful }
 pub data Case { size: Size, ours: Edit, theirs: Edit, is_ordered: Bool = true }
   where ours.fits(size)
     and theirs.fits(size)
+    and can_pair(ours, theirs)
     and (is_ordered or (ours.kind() != :move and theirs.kind() != :move))
 
 // How close two edits come. `:apart(n)` has n of the base's items between them, so 0 is adjacent.
@@ -53,10 +54,11 @@ pub fn Case.is_contradictory(self) -> Bool {
   contradicts(@ours, @theirs, @is_ordered) or contradicts(@theirs, @ours, @is_ordered)
 }
 
-// A move counts from where it starts or where it ends, whichever is closer to the other edit.
+// A move counts from where it starts or where it ends, whichever is closer to the other edit, and a
+// swap from the nearer of its items.
 pub fn Case.distance(self) -> Distance {
   if @ours is :keep or @theirs is :keep { return :one_sided }
-  if @ours.item_id() == @theirs.item_id() { return :same_item }
+  if touches_item_of(@ours, @theirs) or touches_item_of(@theirs, @ours) { return :same_item }
 
   their_slots = touched_slots(@theirs)
   distances =
@@ -134,12 +136,18 @@ internal fn Case.is_original(self, item: Item) -> Bool {
   item.id < @size and item.version == first_version
 }
 
-// Whether either side moves this item.
+// Whether either side moves this item, other than by a swap.
 internal fn Case.moves(self, id: Size) -> Bool {
   (@ours is :move(ours, _) and ours == id) or (@theirs is :move(theirs, _) and theirs == id)
 }
 
-// Whether a clean merge has to hold this item in the place that the base has for it.
+// Whether either side swaps these two items, which the base has in this order.
+internal fn Case.swaps(self, first: Size, second: Size) -> Bool {
+  second == first + 1 and (@ours == :swap(first) or @theirs == :swap(first))
+}
+
+// Whether a clean merge has to hold this item in the place that the base has for it, or in that of
+// the neighbor that it's swapped with.
 internal fn Case.stays(self, item: Item) -> Bool {
   item.id < @size and not @moves(item.id) and @survives(item)
 }
@@ -165,6 +173,8 @@ fn placement_after(made: Edit, item_id: Size, before: Placement?) -> Placement? 
     :delete(id) if id == item_id => none
     :change(id, version) if id == item_id => Placement { ..try before, version }
     :move(id, gap) if id == item_id => Placement { ..try before, slot: gap_slot(gap) }
+    :swap(id) if id == item_id => Placement { ..try before, slot: item_slot(id + 1) }
+    :swap(id) if id + 1 == item_id => Placement { ..try before, slot: item_slot(id) }
     else => before
   }
 }
@@ -172,12 +182,17 @@ fn placement_after(made: Edit, item_id: Size, before: Placement?) -> Placement? 
 fn gap_slot(gap: Size) -> Slot { 2 * gap }
 fn item_slot(id: Size) -> Slot { 2 * id + 1 }
 
+fn touches_item_of(made: Edit, other: Edit) -> Bool {
+  other.item_id() is some(id) and made.touches(id)
+}
+
 fn touched_slots(made: Edit) -> List<Slot> {
   match made {
     :keep => []
     :insert(_, gap) => [gap_slot(gap)]
     :delete(id) | :change(id, _) => [item_slot(id)]
     :move(id, gap) => [item_slot(id), gap_slot(gap)]
+    :swap(id) => [item_slot(id), item_slot(id + 1)]
   }
 }
 

@@ -1,3 +1,5 @@
+import sim
+import tasks
 import ./helpers { document }
 
 // The base is A1 B1 C1 D1, and the answer mustn't depend on which side made which edit.
@@ -26,12 +28,49 @@ test "two items that arrive at one place may be in either order" {
 }
 
 test "an edit that both sides made is applied once" {
-  made = each(Edit.keep, :insert(4, 2), :delete(1), :change(1, 2), :move(3, 0))
+  made = each(Edit.keep, :insert(4, 2), :delete(1), :change(1, 2), :move(3, 0), :swap(1))
   expect accepted(made, made) == [made.applied(4)]
 }
 
 test "an item that's both changed and moved has its new content in its new place" {
   expect accepted(:change(0, 2), :move(0, 3)) == [document("B1 C1 A2 D1")]
+}
+
+test "a swap is combined with a change of either item, or with an edit that's clear of both" {
+  expect accepted(:swap(0), :change(0, 2)) == [document("B1 A2 C1 D1")]
+  expect accepted(:swap(0), :change(1, 0)) == [document("B0 A1 C1 D1")]
+  expect accepted(:swap(0), :delete(2)) == [document("B1 A1 D1")]
+  expect accepted(:swap(0), :insert(4, 3)) == [document("B1 A1 C1 E1 D1")]
+  expect accepted(:swap(1), :move(0, 4)) == [document("C1 B1 D1 A1")]
+}
+
+fn can_be_written(ours: Edit, theirs: Edit) -> Bool {
+  _ = tasks.isolated(() => Case { size: 6, ours, theirs }) catch _ { return false }
+  true
+}
+
+expect can_be_written(:swap(2), :move(0, 5))
+
+test "a swap can't be paired with an edit for which it matters which item moved" {
+  other = each(
+    Edit.delete(2),
+    :delete(3),
+    :insert(6, 2),
+    :insert(6, 3),
+    :insert(6, 4),
+    :move(2, 6),
+    :move(3, 0),
+    :move(5, 2),
+    :move(0, 3),
+    :move(0, 4),
+    :swap(0),
+    :swap(1),
+    :swap(3),
+    :swap(4),
+  )
+  sim.allow_panics(2)
+  expect other.fits(6)
+  expect not can_be_written(:swap(2), other) and not can_be_written(other, :swap(2))
 }
 
 test "contradictory edits have no right clean merge" {
@@ -60,4 +99,13 @@ test distance {
   :move(0, 6), :delete(4)      => "1 item apart"
   :move(0, 6), :delete(2)      => "1 item apart"
   :delete(0), :delete(5)       => "4 items apart"
+  :swap(2), :swap(2)           => "same item"
+  :swap(2), :change(2, 2)      => "same item"
+  :swap(2), :change(3, 2)      => "same item"
+  :swap(2), :delete(1)         => "adjacent"
+  :swap(2), :delete(4)         => "adjacent"
+  :swap(0), :delete(3)         => "1 item apart"
+  :swap(2), :insert(6, 1)      => "1 item apart"
+  :swap(2), :move(0, 5)        => "1 item apart"
+  :swap(0), :swap(3)           => "1 item apart"
 }

@@ -12,6 +12,8 @@ pub type Edit =
   | delete(id: Size)
   | change(id: Size, version: Size)
   | move(id: Size, gap: Size)
+  // This item and the next one change places. It counts as a move.
+  | swap(id: Size)
 
 pub type EditKind = insert | delete | change | move | keep
 
@@ -21,16 +23,20 @@ pub fn Edit.kind(self) -> EditKind {
     :insert(_, _) => :insert
     :delete(_) => :delete
     :change(_, _) => :change
-    :move(_, _) => :move
+    :move(_, _) | :swap(_) => :move
   }
 }
 
-// The id of the item that this edit touches.
+// The id of the item that this edit touches, or of the first of a swap's two.
 pub fn Edit.item_id(self) -> Size? {
   match self {
     :keep => none
-    :insert(id, _) | :delete(id) | :change(id, _) | :move(id, _) => id
+    :insert(id, _) | :delete(id) | :change(id, _) | :move(id, _) | :swap(id) => id
   }
+}
+
+internal fn Edit.touches(self, id: Size) -> Bool {
+  @item_id() == id or (self is :swap(first) and id == first + 1)
 }
 
 // Whether this edit can be made to a base of this size.
@@ -42,8 +48,28 @@ pub fn Edit.fits(self, size: Size) -> Bool {
     :delete(id) => id < size
     :change(id, version) => id < size and version != first_version
     // A move passes at least two items. If it passed just one, the documents wouldn't show which of
-    // the two had moved, and a merge would be graded on something that it can't know.
+    // the two had moved, so that's a swap.
     :move(id, gap) => id < size and gap <= size and (gap <= id - 2 or gap >= id + 3)
+    :swap(id) => id + 1 < size
+  }
+}
+
+// Whether two edits may make a case. They may not if one is a swap and it would matter which of its
+// items had moved, since a merge would be graded on something that it can't know.
+pub fn can_pair(one: Edit, other: Edit) -> Bool {
+  match (one, other) {
+    (:swap(first), made) | (made, :swap(first)) => stays_clear_of_swap(made, first)
+    else => true
+  }
+}
+
+fn stays_clear_of_swap(made: Edit, first: Size) -> Bool {
+  match made {
+    :keep | :change(_, _) => true
+    :insert(_, gap) => not (first <= gap <= first + 2)
+    :delete(id) => not (first <= id <= first + 1)
+    :move(id, gap) => not (first <= id <= first + 1 or first <= gap <= first + 2)
+    :swap(id) => id == first or (id - first).abs() > 2
   }
 }
 
@@ -65,6 +91,7 @@ pub fn Edit.applied(self, size: Size) -> List<Item> {
       item = document.remove(id)
       document.insert(if gap > id { gap - 1 } else { gap }, item)
     }
+    :swap(id) => document.swap(id, id + 1)
   }
 
   document
@@ -91,6 +118,7 @@ pub spec fn Edit.id_at(self, at: Int) -> Int {
       at
     }
     :move(id, gap) => if at == gap { id } else if gap < at <= id { at - 1 } else { at }
+    :swap(id) => if at == id { id + 1 } else if at == id + 1 { id } else { at }
   }
 }
 
@@ -106,6 +134,7 @@ pub fn Edit.description(self, size: Size) -> Text {
     :delete(id) => "deletes {letters_for(id)}"
     :change(id, version) => "changes {Item { id }} to {Item { id, version }}"
     :move(id, gap) => "moves {letters_for(id)} {gap_description(gap, size, "to")}"
+    :swap(id) => "swaps {letters_for(id)} and {letters_for(id + 1)}"
   }
 }
 

@@ -11,6 +11,8 @@ test of_four {
   :move(0, 3)   => (document("B1 C1 A1 D1"), "moves A before D")
   :move(0, 4)   => (document("B1 C1 D1 A1"), "moves A to the end")
   :move(3, 1)   => (document("A1 D1 B1 C1"), "moves D before B")
+  :swap(0)      => (document("B1 A1 C1 D1"), "swaps A and B")
+  :swap(2)      => (document("A1 B1 D1 C1"), "swaps C and D")
 }
 
 test "a move has to pass at least two items" {
@@ -18,7 +20,14 @@ test "a move has to pass at least two items" {
 }
 
 test "an edit doesn't fit if it's outside the base, reuses an id or does nothing" {
-  made =
-    each(Edit.insert(3, 0), :insert(4, 5), :delete(4), :change(4, 2), :change(0, 1), :move(0, 5))
+  made = each(
+    Edit.insert(3, 0),
+    :insert(4, 5),
+    :delete(4),
+    :change(4, 2),
+    :change(0, 1),
+    :move(0, 5),
+    :swap(3),
+  )
   expect not made.fits(4)
 }

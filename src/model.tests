@@ -11,7 +11,7 @@ import ./verdicts { judge }
 fn touched(made: Edit) -> Size? {
   match made {
     :keep => none
-    :insert(id, _) | :delete(id) | :change(id, _) | :move(id, _) => id
+    :insert(id, _) | :delete(id) | :change(id, _) | :move(id, _) | :swap(id) => id
   }
 }
 

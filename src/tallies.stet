@@ -69,11 +69,11 @@ pub fn harms_in(verdict: Verdict) -> List<Harm> {
 }
 
 table harm_of(damage: Damage) -> Harm {
-  :lost(_) or :lost_move(_)                  => :lost_work
-  :resurrected(_)                            => :resurrected
-  :missed_conflict                           => :missed_conflict
-  :misordered(_, _)                          => :misordered
-  :duplicated(_) or :invented(_) or :garbled => :corrupted
+  :lost(_) or :lost_move(_) or :lost_swap(_, _) => :lost_work
+  :resurrected(_)                               => :resurrected
+  :missed_conflict                              => :missed_conflict
+  :misordered(_, _)                             => :misordered
+  :duplicated(_) or :invented(_) or :garbled    => :corrupted
 }
 
 // Each count that a table prints, so that one claim can cover them all.

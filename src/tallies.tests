@@ -34,4 +34,10 @@ test columns {
   :move(0, 3), :keep, "A1 A1 B1 C1 D1"   => "Lost, Corrupted"
   :move(0, 3), :delete(1), "A1 C1 C1 D1" => "Lost, Corrupted"
   :delete(0), :keep, "C1 C1 B1 D1"       => "Misordered, Corrupted"
+  :swap(1), :move(0, 4), "A1 B1 C1 D1"   => "Lost"
+  :swap(1), :move(0, 4), "C1 B1 A1 D1"   => "Misordered"
+  :swap(0), :keep, "C1 A1 B1 D1"         => "Lost, Misordered"
+  :swap(0), :keep, "A1 C1 B1 D1"         => "Lost, Misordered"
+  :swap(0), :keep, "A1 B1 B1 C1 D1"      => "Lost, Corrupted"
+  :swap(0), :keep, "A1 B1 A1 C1 D1"      => "Corrupted"
 }

@@ -44,6 +44,8 @@ pub type Damage =
   | missed_conflict
   | lost(Item)
   | lost_move(Item)
+  // These two are still in the base's order.
+  | lost_swap(first: Item, second: Item)
   | resurrected(Item)
   | duplicated(Item)
   | misordered(first: Item, second: Item)
@@ -56,6 +58,8 @@ pub Damage is Shown {
       :missed_conflict => "contradictory edits were merged without a conflict"
       :lost(item) => "{item} is missing"
       :lost_move(item) => "{letters_for(item.id)} is back where it was before the move"
+      :lost_swap(first, second) =>
+        "{letters_for(first.id)} and {letters_for(second.id)} are back in their old order"
       :resurrected(item) => "{item} was removed, but is back"
       :duplicated(item) => "{item} appears more than once"
       :misordered(first, second) => "{first} should come before {second}"
@@ -182,6 +186,7 @@ fn reversed_pairs(case: Case, merged: [Item]) -> List<(Item, Item)> {
 
 // Says why second came before first. A move that wasn't made is lost work, and not just disorder.
 fn order_damage(case: Case, merged: [Item], first: Item, second: Item) -> Damage {
+  if case.swaps(second.id, first.id) { return :lost_swap(second, first) }
   if is_unmoved(case, merged, first) { return :lost_move(first) }
   if is_unmoved(case, merged, second) { return :lost_move(second) }
   :misordered(first, second)
@@ -232,11 +237,14 @@ spec fn is_true_of(case: Case, merged: [Item], damage: Damage) -> Bool {
       and merged.has(item)
       and is_in_old_place(case, merged, item)
       and not is_in_order(case, merged)
+    :lost_swap(first, second) =>
+      case.swaps(first.id, second.id) and is_reversed(case, merged, second, first)
     :resurrected(item) => merged.has(item) and not case.survives(item) and case.is_original(item)
     :invented(item) => merged.has(item) and not case.survives(item) and not case.is_original(item)
     :duplicated(item) => case.survives(item)
       and any at, other in merged { other == item and merged[..at].has(item) }
-    :misordered(first, second) => is_reversed(case, merged, first, second)
+    :misordered(first, second) =>
+      is_reversed(case, merged, first, second) and not case.swaps(second.id, first.id)
     :missed_conflict | :garbled => false
   }
 }
@@ -284,6 +292,7 @@ spec fn names_broken_order(case: Case, merged: [Item], found: [Damage]) -> Bool 
 }
 
 spec fn names_pair(case: Case, merged: [Item], found: [Damage], first: Item, second: Item) -> Bool {
+  if case.swaps(second.id, first.id) { return found.has(:lost_swap(second, first)) }
   if is_in_old_place(case, merged, first) { return found.has(:lost_move(first)) }
   if is_in_old_place(case, merged, second) { return found.has(:lost_move(second)) }
   found.has(:misordered(first, second))

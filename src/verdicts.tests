@@ -26,6 +26,11 @@ test damage {
   :move(0, 3), :keep, "B1 C1 D1 A1"                    => "A1 should come before D1"
   :move(0, 3), :keep, "A1 B1 C1 A1 D1"                 => "A1 appears more than once"
   :delete(0), :keep, "B1 C1 D1 Q7"                     => "Q7 is in none of the three documents"
+  :swap(0), :keep, "B1 A1 C1 D1"                       => ""
+  :swap(0), :keep, "A1 B1 C1 D1"                       => "A and B are back in their old order"
+  :swap(0), :change(0, 2), "A2 B1 C1 D1"               => "A and B are back in their old order"
+  :swap(0), :keep, "B1 C1 A1 D1"                       => "A1 should come before C1"
+  :swap(1), :move(0, 4), "A1 C1 B1 D1"                 => "A is back where it was before the move"
 }
 
 test "a conflict is right only when the edits contradict each other" {
