@@ -31,9 +31,9 @@ This is part of what it prints. B1 is item B as the base has it, and B2 or B0 is
 ```text
 Edits            Cases  Correct  Cautious  Damaged  Lost  Resurrected  Missed conflict  Misordered  Corrupted
 insert + insert    855      765        90        .     .            .                .           .          .
-delete + move     1512      560       728      224     .            .              224           .          .
+delete + move     1736      700       812      224     .            .              224           .          .
 change + change    888      664       224        .     .            .                .           .          .
-Total            14253     7227      6452      574     .            .              574           .          .
+Total            15977     8255      7148      574     .            .              574           .          .
 
 Silent damage: delete + move, same item
   base    A1 B1 C1
@@ -85,14 +85,19 @@ functions ends the run too, and is passed on to you.
 
 ## What's tried
 
-Each side inserts, deletes, changes or moves one item, or one side does nothing. Every such pair is
-tried, both ways round, on bases of `min_items` to `max_items` items. The default of 0 to 8 makes
-14,253 merges, which takes the example above a twentieth of a second. A limit of 16 makes 260,000,
+Each side inserts, deletes, changes or moves one item, or swaps two neighbors, or one side does
+nothing. Every such pair is tried, apart from some with swaps, and both ways round, on bases of `min_items` to `max_items` items. The default of 0 to 8 makes
+15,977 merges, which takes the example above a twentieth of a second. A limit of 16 makes 260,000,
 and 32 makes 7 million. Nothing is random.
 
-A move passes at least two items, since the documents wouldn't show which of two neighbors had
-moved. Edits of several items at once, and nested documents, aren't scripted. A new item always has
+Other edits of several items at once, and nested documents, aren't scripted. A new item always has
 the greatest id.
+
+A swap counts as a move, and any other move passes at least two items. The documents don't show
+which of two neighbors moved, so a swap is only tried where that makes no difference. That's against
+no edit, the same swap, a change of any item, and any other edit that neither deletes nor moves one
+of the two, nor puts an item just before, between or just after them. Two different swaps need an
+item between them. No other pairing is tried, and one that you write as a `Case` panics.
 
 Each change is tried with a higher version and with a lower one, so B1 becomes B2 or B0. When both
 sides change one item, they're also tried with different versions: B2 against B3, and B0 against B2.
@@ -104,7 +109,7 @@ sides change one item, they're also tried with different versions: B2 against B3
 | Correct | A clean merge with both edits, or a conflict over contradictory edits |
 | Cautious | A conflict over edits that could have been combined |
 | Damaged | A clean merge that's wrong. It also counts in one or more of the columns below |
-| Lost | An item, a change or a move is missing |
+| Lost | An item, a change, a move or a swap is missing |
 | Resurrected | Something that was deleted or overwritten is back |
 | Missed conflict | The edits were contradictory, whatever the result was |
 | Misordered | Items are out of order |
@@ -128,7 +133,7 @@ example. If a result is garbled, `side_by_side` also draws spaces as ·, CRs as 
 
 You can also write a case yourself. The example above is
 `Case { size: 3, ours: :delete(0), theirs: :move(0, 3) }`, where item 0 is A, place n is just before
-item n, and the last place is the end.
+item n, and the last place is the end. `:swap(0)` swaps A and B.
 
 ## What's proved
 

@@ -8,10 +8,14 @@ import ./script { Options, each_case }
 import ./tallies { Harm, harms_in }
 import ./verdicts { judge }
 
-fn touched(made: Edit) -> Size? {
+// The model takes a swap to be a move of one of its items, and the judge has to agree either way.
+type Mover = first | second
+
+fn touched(made: Edit, mover: Mover = :first) -> Size? {
   match made {
     :keep => none
-    :insert(id, _) | :delete(id) | :change(id, _) | :move(id, _) | :swap(id) => id
+    :insert(id, _) | :delete(id) | :change(id, _) | :move(id, _) => id
+    :swap(id) => if mover is :first { id } else { id + 1 }
   }
 }
 
@@ -31,8 +35,8 @@ fn wanted_items(case: Case) -> Set<Item> {
 }
 
 // Whether the merge keeps one side's order, apart from an item that only the other side moved.
-fn keeps_order(merged: [Item], side: [Item], own: Edit, other: Edit) -> Bool {
-  exempt = if other.kind() == :move and other != own { touched(other) } else { none }
+fn keeps_order(merged: [Item], side: [Item], own: Edit, other: Edit, mover: Mover) -> Bool {
+  exempt = if other.kind() == :move and other != own { touched(other, mover) } else { none }
   side_ids = side.map(item => item.id).filter(id => some(id) != exempt)
   merged_ids = merged.map(item => item.id)
   side_ids.filter(id => merged_ids.has(id)) == merged_ids.filter(id => side_ids.has(id))
@@ -40,11 +44,17 @@ fn keeps_order(merged: [Item], side: [Item], own: Edit, other: Edit) -> Bool {
 
 fn is_right(case: Case, merged: [Item]) -> Bool {
   wanted = wanted_items(case)
-  not is_contradiction(case)
-    and merged.size == wanted.size
-    and Set.of(merged) == wanted
-    and keeps_order(merged, case.our_items(), case.ours, case.theirs)
-    and keeps_order(merged, case.their_items(), case.theirs, case.ours)
+  if is_contradiction(case) or merged.size != wanted.size or Set.of(merged) != wanted {
+    return false
+  }
+
+  keeps_both = Mover.all.map(mover => {
+    keeps_order(merged, case.our_items(), case.ours, case.theirs, mover)
+      and keeps_order(merged, case.their_items(), case.theirs, case.ours, mover)
+  })
+
+  expect keeps_both[0] == keeps_both[1]
+  keeps_both[0]
 }
 
 fn permutations(items: [Item]) -> List<List<Item>> {
@@ -135,11 +145,13 @@ test "wrong order is misordered, unless it's a move that wasn't made" {
   set_time_limit(120s)
   each_case(Options { max_items: 4 }, case => {
     if is_contradiction(case) { return }
-    movers = [case.ours, case.theirs].filter(made => made.kind() == :move).filter_map(touched)
+    movers =
+      [case.ours, case.theirs].filter(made => made is :move(_, _)).filter_map(made => touched(made))
     for merged in permutations(wanted_items(case).keys()) {
       if is_right(case, merged) { continue }
       harms = harms_in(judge(case, :clean(merged)))
       is_move_dropped = movers.any(mover => is_in_old_place(case, merged, mover, movers))
+        or [case.ours, case.theirs].any(made => is_unmade_swap(merged, made))
       expect harms == [:misordered] or harms == [:lost_work] or harms == [:lost_work, :misordered]
       expect harms.has(:lost_work) == is_move_dropped
     }
@@ -153,4 +165,9 @@ fn is_in_old_place(case: Case, merged: [Item], id: Size, movers: [Size]) -> Bool
     .filter(other => other == id or (other < case.size and not movers.has(other)))
   at = ids.find(id) else panic("a moved item is wanted")
   Set.of(ids[..at]) == Set.of(ids.filter(other => other < id))
+}
+
+fn is_unmade_swap(merged: [Item], made: Edit) -> Bool {
+  :swap(first) = made else return false
+  merged.map(item => item.id).filter(id => first <= id <= first + 1).is_sorted()
 }

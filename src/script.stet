@@ -1,7 +1,7 @@
 // Scripts every pair of edits to small documents. Nothing is random, so grades can be compared.
 
 import ./cases { Case }
-import ./edits { Edit }
+import ./edits { Edit, can_pair }
 import ./items { first_version }
 
 pub data Options {
@@ -25,6 +25,7 @@ pub fn each_case<E>(options: Options, visit: fn(Case) fails E) fails E {
     for ours in edits {
       for theirs in edits {
         if ours is :keep and theirs is :keep { continue }
+        if not can_pair(ours, theirs) { continue }
         visit(Case { size, ours, theirs, is_ordered })
         if rival(ours, theirs) is some(other) {
           // A merge may compare the two contents, so each side gets a turn at the greater.
@@ -44,6 +45,7 @@ fn all_edits(size: Size) -> List<Edit> {
     edits.push(:change(id, higher_version))
     edits.push(:change(id, lower_version))
     for gap in 0..=size { edits.push(:move(id, gap)) }
+    edits.push(:swap(id))
   }
 
   edits.filter(made => made.fits(size))

@@ -20,8 +20,10 @@ test "an empty base has only insertions" {
 test "every pair of edits is scripted" {
   // Four items allow 5 insertions, 4 deletions, 8 changes and 6 moves, and a side may do nothing.
   // Each pair of insertions, and each upgrade that both sides make, has a rival on either side.
+  // Each of the 3 swaps is paired with itself, and either way round with no edit, 2 insertions, 2
+  // deletions and 8 changes. The middle one is also clear of the 2 moves from end to end.
   found = cases_for(Options { min_items: 4, max_items: 4 })
-  expect found.size == 24 * 24 - 1 + 2 * (5 * 5 + 4)
+  expect found.size == 24 * 24 - 1 + 2 * (5 * 5 + 4) + 3 * (1 + 2 * 13) + 2 * 2
   expect found.has(Case { size: 4, ours: :change(1, 2), theirs: :change(1, 3) })
 }
 
@@ -47,6 +49,8 @@ fn possible_edits(size: Size, is_ordered: Bool) -> List<Edit> {
       items_passed = if gap > id { gap - id - 1 } else { id - gap }
       if is_ordered and items_passed >= 2 { edits.push(:move(id, gap)) }
     }
+
+    if is_ordered and id + 1 < size { edits.push(:swap(id)) }
   }
 
   edits
@@ -61,6 +65,23 @@ fn skips_a_name(size: Size, made: Edit, other: Edit) -> Bool {
   }
 }
 
+// Whether this is a swap that the README doesn't pair with the other edit.
+fn is_disturbed_swap(size: Size, made: Edit, other: Edit) -> Bool {
+  :swap(first) = made else return false
+  pair = [Item { id: first }, Item { id: first + 1 }]
+  match other {
+    :keep | :change(_, _) => false
+    :delete(id) => pair.has(Item { id })
+    :swap(id) => other != made and min(id, first) + 2 >= max(id, first)
+    :insert(id, _) | :move(id, _) => {
+      // It's put just before, between or just after them if it's next to either.
+      items = other.applied(size)
+      at = items.find(Item { id }) else panic("the item is put somewhere")
+      items[max(at - 1, 0)..].first_items(if at == 0 { 2 } else { 3 }).any(item => pair.has(item))
+    }
+  }
+}
+
 test "each size has every pair of edits just once, with or without an order" {
   (size, is_ordered) = (Size(each(0..=8)), each(true, false))
   edits = possible_edits(size, is_ordered)
@@ -69,6 +90,7 @@ test "each size has every pair of edits just once, with or without an order" {
     for theirs in edits {
       if ours is :keep and theirs is :keep { continue }
       if skips_a_name(size, ours, theirs) or skips_a_name(size, theirs, ours) { continue }
+      if is_disturbed_swap(size, ours, theirs) or is_disturbed_swap(size, theirs, ours) { continue }
       wanted.add(Case { size, ours, theirs, is_ordered })
     }
   }
@@ -79,5 +101,5 @@ test "each size has every pair of edits just once, with or without an order" {
 
 test "by default, bases of 0 to 8 items are scripted, from the smallest up" {
   sizes = cases_for(Options {}).map(case => case.size)
-  expect sizes.size == 14_253 and sizes.is_sorted() and Set.of(sizes).size == 9
+  expect sizes.size == 15_977 and sizes.is_sorted() and Set.of(sizes).size == 9
 }

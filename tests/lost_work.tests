@@ -25,8 +25,9 @@ fn grade_spoiled(options: Options, spoil: fn(Documents, Items?) -> Items?) -> Re
 
 fn harms_found(tally: Tally) -> List<Harm> { Harm.all.filter(harm => tally.cases_with(harm) > 0) }
 
-// Returns the columns that count one answer to three documents, in a run that's otherwise right.
-fn columns(base: Str, ours: Str, theirs: Str, merged: Str) -> Text {
+// Grades a merge that gives one answer to three documents, and is otherwise right. Returns none if
+// it's never given them.
+fn grade_answer(base: Str, ours: Str, theirs: Str, merged: Str) -> Report<Items>? {
   documents = (document(base), document(ours), document(theirs))
   answer = if merged == "conflict" { none } else { document(merged) }
   options = Options { min_items: documents.0.size, max_items: documents.0.size }
@@ -37,21 +38,84 @@ fn columns(base: Str, ours: Str, theirs: Str, merged: Str) -> Text {
     answer
   })
 
-  if times_tried == 0 { return "not tried" }
-  expect times_tried == 1
+  expect times_tried <= 1
+  if times_tried == 0 { none } else { report }
+}
+
+// The row and the distance that three documents count under, as an example gives them.
+fn heading(base: Str, ours: Str, theirs: Str) -> Text {
+  report = grade_answer(base, ours, theirs, "conflict") else return "not tried"
+  "{report.rows.flat_map(row => row.examples)[0]}".lines()[0].trim_prefix("Cautious conflict: ")
+}
+
+fn columns(base: Str, ours: Str, theirs: Str, merged: Str) -> Text {
+  report = grade_answer(base, ours, theirs, merged) else return "not tried"
   if report.total.cautious > 0 { return "Cautious" }
   if report.total.damaged == 0 { return "Correct" }
   harms_found(report.total).map(harm => harm.title).join(", ")
 }
 
 test columns {
-  "A1", "A0", "A1", "A0"       => "Correct"
-  "A1", "A0", "A1", "A1"       => "Lost, Resurrected"
-  "A1", "A0", "A2", "conflict" => "Correct"
-  "A1", "A0", "A2", "A0"       => "Missed conflict"
-  "A1", "A0", "A2", "A2"       => "Missed conflict"
-  "A1", "A2", "A0", "A2"       => "Missed conflict"
-  "A1", "A0", "A0", "A0"       => "Correct"
+  "A1", "A0", "A1", "A0"                               => "Correct"
+  "A1", "A0", "A1", "A1"                               => "Lost, Resurrected"
+  "A1", "A0", "A2", "conflict"                         => "Correct"
+  "A1", "A0", "A2", "A0"                               => "Missed conflict"
+  "A1", "A0", "A2", "A2"                               => "Missed conflict"
+  "A1", "A2", "A0", "A2"                               => "Missed conflict"
+  "A1", "A0", "A0", "A0"                               => "Correct"
+  "A1 B1", "B1 A1", "A1 B1", "B1 A1"                   => "Correct"
+  "A1 B1", "B1 A1", "A1 B1", "conflict"                => "Cautious"
+  "A1 B1", "B1 A1", "A1 B1", "A1 B1"                   => "Lost"
+  "A1 B1 C1 D1", "B1 A1 C1 D1", "A1 B1 C1", "B1 A1 C1" => "Correct"
+  "A1 B1 C1 D1", "B1 A1 C1 D1", "A1 B1 C1", "A1 B1 C1" => "Lost"
+  "A1 B1", "B1 A1", "A2 B1", "B1 A2"                   => "Correct"
+  "A1 B1", "B1 A1", "A2 B1", "A2 B1"                   => "Lost"
+  "A1 B1", "B1 A1", "A2 B1", "B1 A1"                   => "Lost, Resurrected"
+  "A1 B1", "B1 A1", "A1 B2", "B2 A1"                   => "Correct"
+  "A1 B1", "B1 A1", "A1 B2", "A1 B2"                   => "Lost"
+  "A1 B1", "B1 A1", "A1 B2", "B1 A1"                   => "Lost, Resurrected"
+  "A1 B1 C1 D1 E1", "B1 A1 C1 D1 E1", "A1 B1 C1 E1 D1", "B1 A1 C1 E1 D1" => "Correct"
+  "A1 B1 C1 D1 E1", "B1 A1 C1 D1 E1", "A1 B1 C1 E1 D1", "B1 A1 C1 D1 E1" => "Lost"
+}
+
+test heading {
+  "A1 B1", "B1 A1", "A1 B1"                      => "move alone, one side only"
+  "A1 B1", "B1 A1", "B1 A1"                      => "move + move, same item"
+  "A1 B1", "B1 A1", "A2 B1"                      => "change + move, same item"
+  "A1 B1", "B1 A1", "A1 B2"                      => "change + move, same item"
+  "A1 B1 C1 D1", "B1 A1 C1 D1", "A1 B1 C1"       => "delete + move, 1 item apart"
+  "A1 B1 C1 D1", "B1 A1 C1 D1", "B1 C1 D1"       => "not tried"
+  "A1 B1 C1 D1", "B1 A1 C1 D1", "A1 B1 E1 C1 D1" => "not tried"
+  "A1 B1 C1 D1", "B1 A1 C1 D1", "A1 C1 B1 D1"    => "not tried"
+  "A1 B1 C1 D1", "B1 A1 C1 D1", "A1 B1 D1 C1"    => "not tried"
+}
+
+// Takes a side that only swaps two neighbors to have changed nothing.
+fn without_swap(base: Items, side: Items) -> Items {
+  is_swap = side.size == base.size
+    and Set.of(side) == Set.of(base)
+    and base.count(item => side.find(item) != base.find(item)) == 2
+  if is_swap { base } else { side }
+}
+
+test "a merge that ignores a swap of two neighbors loses work" {
+  report = grade_spoiled(Options {}, ((base, ours, theirs), right) => {
+    if without_swap(base, ours) != ours { return without_swap(base, theirs) }
+    if without_swap(base, theirs) != theirs { ours } else { right }
+  })
+
+  expect harms_found(report.total) == [:lost_work]
+  row = report.row(:move, :keep) else panic("a move is tried alone")
+  expect row.tally.cases_with(:lost_work) == 2 * (1 + 2 + 3 + 4 + 5 + 6 + 7)
+  expect "{row.examples[0]}" == """
+    Silent damage: move alone, one side only
+      base    A1 B1
+      ours    A1 B1  (changes nothing)
+      theirs  B1 A1  (swaps A and B)
+      merged  A1 B1
+      wanted  B1 A1
+      - A and B are back in their old order
+    """
 }
 
 // Each item gets the greatest version that either side has of it.
