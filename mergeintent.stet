@@ -6,6 +6,7 @@ import ./src/cases
 import ./src/edits
 import ./src/grading
 import ./src/items
+import ./src/numbering
 import ./src/reports
 import ./src/script
 import ./src/tallies
@@ -16,6 +17,7 @@ pub type Item = items.Item
 pub type Edit = edits.Edit
 pub type EditKind = edits.EditKind
 pub type Case = cases.Case
+pub type Numbering = numbering.Numbering
 pub type Distance = cases.Distance
 pub type Options = script.Options
 

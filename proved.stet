@@ -7,6 +7,7 @@ part laws/documents, laws/right_merges, laws/fairness, laws/harms
 import ./src/cases { Case }
 import ./src/edits { Edit }
 import ./src/items { Item, first_version }
+import ./src/numbering { Numbering }
 import ./src/tallies { Harm, harms_in }
 import ./src/verdicts { Answer, Verdict, is_in_old_place, is_in_order, is_reversed, judge }
 
@@ -31,7 +32,7 @@ pub proof fn either_order_is_accepted(
   require merged.size <= Size.max_items()  // Any list that a program can hold is this short.
   require merged.size == case.size + 2
   require every at, item in merged {
-    item.version == first_version and item.id == id_after_insertions(at, gap, first, second)
+    item.version == first_version and stands_after_insertions(case, item.id, at, gap, first, second)
   }
 
   claim judge(case, :clean(merged)) is :correct
@@ -39,7 +40,7 @@ pub proof fn either_order_is_accepted(
   // Each item that has to survive is found at its own position.
   prove every item: Item {
     if case.survives(item) {
-      merged[position_after_insertions(item.id, gap, first, second)] == item
+      merged[position_after_insertions(case, item.id, gap, first, second)] == item
     }
   }
 }
@@ -62,7 +63,7 @@ pub proof fn a_pass_hides_no_harm(case: Case, merged: List<Item>) {
   require judge(case, :clean(merged)) is :correct
 
   claim every id: Size {
-    if id < case.size and case.ours != :delete(id) and case.theirs != :delete(id) {
+    if is_in_base(case, id) and case.ours != :delete(id) and case.theirs != :delete(id) {
       any item in merged { item.id == id }
     }
   }
@@ -80,7 +81,7 @@ pub proof fn the_rest_is_left_alone(case: Case, merged: List<Item>) {
   require judge(case, :clean(merged)) is :correct
 
   claim every item in merged {
-    if is_untouched(case, item) { item.id < case.size and item.version == first_version }
+    if is_untouched(case, item) { is_in_base(case, item.id) and item.version == first_version }
   }
 
   claim every at, item in merged {
@@ -92,13 +93,32 @@ pub proof fn the_rest_is_left_alone(case: Case, merged: List<Item>) {
   }
 }
 
+// The base has the lowest ids that neither side inserts.
+spec fn is_in_base(case: Case, id: Size) -> Bool {
+  inserted(case.ours) != some(id)
+    and inserted(case.theirs) != some(id)
+    and position_in_base(case, id) < case.size
+}
+
+spec fn position_in_base(case: Case, id: Int) -> Int {
+  id
+    - Int(inserted(case.ours) is some(ours) and ours < id)
+    - Int(
+      inserted(case.theirs) is some(theirs) and theirs < id and inserted(case.ours) != some(theirs)
+    )
+}
+
+spec fn inserted(made: Edit) -> Size? {
+  if made is :insert(id, _) { id } else { none }
+}
+
 spec fn is_untouched(case: Case, item: Item) -> Bool {
   not touches(case.ours, item.id) and not touches(case.theirs, item.id)
 }
 
 // A swap doesn't count here, since it only changes the order of its own two items.
 spec fn stays_put(case: Case, item: Item) -> Bool {
-  item.id < case.size and not moves(case.ours, item) and not moves(case.theirs, item)
+  is_in_base(case, item.id) and not moves(case.ours, item) and not moves(case.theirs, item)
 }
 
 spec fn moves(made: Edit, item: Item) -> Bool { made is :move(id, _) and id == item.id }
@@ -111,15 +131,24 @@ spec fn is_swapped(case: Case, first: Size, second: Size) -> Bool {
   swaps(case.ours, first, second) or swaps(case.theirs, first, second)
 }
 
-// The base's ids, with first and then second put in at the gap.
-spec fn id_after_insertions(at: Int, gap: Int, first: Int, second: Int) -> Int {
-  if at < gap { return at }
-  if at == gap { first } else if at == gap + 1 { second } else { at - 2 }
+// The base's items, with first and then second put in at the gap.
+spec fn stands_after_insertions(
+  case: Case,
+  id: Size,
+  at: Int,
+  gap: Int,
+  first: Int,
+  second: Int,
+) -> Bool {
+  (id == first or id == second or is_in_base(case, id))
+    and at == position_after_insertions(case, id, gap, first, second)
 }
 
-spec fn position_after_insertions(id: Int, gap: Int, first: Int, second: Int) -> Int {
-  if id < gap { return id }
-  if id == first { gap } else if id == second { gap + 1 } else { id + 2 }
+spec fn position_after_insertions(case: Case, id: Int, gap: Int, first: Int, second: Int) -> Int {
+  if id == first { return gap }
+  if id == second { return gap + 1 }
+  position = position_in_base(case, id)
+  if position < gap { position } else { position + 2 }
 }
 
 // The item that an edit names. A swap also touches the next one.

@@ -13,23 +13,25 @@ pub proof fn the_documents_show_the_edits(case: Case) {
 }
 
 proof fn an_edit_is_shown(case: Case, made: Edit, document: [Item]) {
-  require made.fits(case.size), made.produces(case.size, document)
+  require made == :keep or made == case.ours or made == case.theirs
+  require made.produces(case.size, case.numbering(), document)
 
   claim shows(case, made, document)
 
   prove every item: Item {
-    if is_left_by(case, made, item) { document[position_after(made, item.id)] == item }
+    if is_left_by(case, made, item) { document[position_after(case, made, item.id)] == item }
   }
 }
 
-spec fn position_after(made: Edit, item_id: Int) -> Int {
+spec fn position_after(case: Case, made: Edit, item_id: Int) -> Int {
+  at = position_in_base(case, item_id)
   match made {
-    :keep | :change(_, _) => item_id
-    :insert(id, gap) => if item_id == id { gap } else { item_id + Int(item_id >= gap) }
-    :delete(id) => item_id - Int(item_id > id)
-    :move(id, gap) if item_id == id => gap - Int(gap > id)
-    :move(id, gap) => item_id - Int(item_id > id) + Int(item_id >= gap)
-    :swap(id) => item_id + Int(item_id == id) - Int(item_id == id + 1)
+    :keep | :change(_, _) => at
+    :insert(id, gap) => if item_id == id { gap } else { at + Int(at >= gap) }
+    :delete(id) => at - Int(item_id > id)
+    :move(id, gap) if item_id == id => gap - Int(gap > at)
+    :move(id, gap) => at - Int(item_id > id) + Int(at >= gap)
+    :swap(id) => at + Int(item_id == id) - Int(item_id == id + 1)
   }
 }
 
@@ -38,13 +40,13 @@ spec fn shows(case: Case, made: Edit, document: [Item]) -> Bool {
   (every item: Item { document.has(item) == is_left_by(case, made, item) })
     and document.all_distinct(item => item.id)
     and every at, later in document {
-      every i in 0..at { comes_before(made, document[i].id, later.id) }
+      every i in 0..at { comes_before(case, made, document[i].id, later.id) }
     }
 }
 
 spec fn is_left_by(case: Case, made: Edit, item: Item) -> Bool {
   writes(made, item)
-    or (item.id < case.size and item.version == first_version and not removes(made, item))
+    or (is_in_base(case, item.id) and item.version == first_version and not removes(made, item))
 }
 
 spec fn writes(made: Edit, item: Item) -> Bool {
@@ -57,10 +59,11 @@ spec fn writes(made: Edit, item: Item) -> Bool {
 
 // An item that's put in a gap follows just the items that were before it, and two that are swapped
 // are the other way round. The rest keep their order.
-spec fn comes_before(made: Edit, first: Size, second: Size) -> Bool {
+spec fn comes_before(case: Case, made: Edit, first: Size, second: Size) -> Bool {
   match made {
-    :insert(id, gap) | :move(id, gap) if id == first => id != second and gap <= second
-    :insert(id, gap) | :move(id, gap) if id == second => first < gap
+    :insert(id, gap) | :move(id, gap) if id == first =>
+      id != second and gap <= position_in_base(case, second)
+    :insert(id, gap) | :move(id, gap) if id == second => position_in_base(case, first) < gap
     :swap(_) if swaps(made, first, second) => false
     :swap(_) if swaps(made, second, first) => true
     else => first < second

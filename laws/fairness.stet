@@ -37,8 +37,8 @@ pub proof fn the_documents_settle_the_case(one: Case, other: Case) {
 
   claim one == other
 
-  an_edit_is_told_by_its_document(one.size, one.ours, other.ours, one.our_items())
-  an_edit_is_told_by_its_document(one.size, one.theirs, other.theirs, one.their_items())
+  an_edit_is_told_by_its_document(one, other, one.ours, other.ours, one.our_items())
+  an_edit_is_told_by_its_document(one, other, one.theirs, other.theirs, one.their_items())
 }
 
 // Without an order, the documents don't show where an item was inserted, and that doesn't matter.
@@ -75,8 +75,10 @@ proof fn an_edit_is_told_by_its_items(
   document: [Item],
   reordered: [Item],
 ) {
-  require one.fits(case.size), one.kind() != :move, shows(case, one, document)
-  require other.fits(case.size), other.kind() != :move, shows(case, other, reordered)
+  require one.fits(case.size, case.numbering()), one.kind() != :move, shows(case, one, document)
+  require other.fits(case.size, case.numbering()),
+    other.kind() != :move,
+    shows(case, other, reordered)
   require is_permutation(document, reordered)
 
   claim one == other or (one is :insert(id, _) and other is :insert(other_id, _) and id == other_id)
@@ -96,9 +98,16 @@ proof fn an_edit_is_told_by_its_items(
   }
 }
 
-proof fn an_edit_is_told_by_its_document(size: Size, one: Edit, other: Edit, document: [Item]) {
-  require one.fits(size), one.produces(size, document)
-  require other.fits(size), other.produces(size, document)
+proof fn an_edit_is_told_by_its_document(
+  case: Case,
+  other_case: Case,
+  one: Edit,
+  other: Edit,
+  document: [Item],
+) {
+  require case.is_ordered, other_case.is_ordered, case.size == other_case.size
+  require one.fits(case.size), one.produces(case.size, case.numbering(), document)
+  require other.fits(case.size), other.produces(case.size, other_case.numbering(), document)
 
   claim one == other
 
@@ -107,7 +116,7 @@ proof fn an_edit_is_told_by_its_document(size: Size, one: Edit, other: Edit, doc
     prove agree_at(one, other, document, id)
       and agree_at(one, other, document, id + 1)
       and agree_at(one, other, document, id - 1)
-    prove agree_at(one, other, document, position_after(one, id))
+    prove agree_at(one, other, document, position_after(case, one, id))
   }
 
   if touched(other) is some(id) {
@@ -119,7 +128,8 @@ proof fn an_edit_is_told_by_its_document(size: Size, one: Edit, other: Edit, doc
 
 spec fn agree_at(one: Edit, other: Edit, document: [Item], at: Int) -> Bool {
   if 0 <= at < document.size {
-    document[at].id == one.id_at(at) and document[at].id == other.id_at(at)
+    document[at].id == one.id_at(Numbering {}, at)
+      and document[at].id == other.id_at(Numbering {}, at)
   } else {
     true
   }

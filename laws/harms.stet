@@ -31,7 +31,7 @@ pub proof fn each_harm_has_its_column(
   prove not case.is_contradictory()
   the_wanted_items_survive(case, base, ours, theirs)
   prove every item: Item {
-    base.has(item) == (item.id < case.size and item.version == first_version)
+    base.has(item) == (is_in_base(case, item.id) and item.version == first_version)
   }
 
   prove every item: Item {

@@ -145,7 +145,7 @@ proof fn a_sides_order_is_its_edits(
           or not (places(other, later)
             or places(other, merged[i])
             or swaps(other, later.id, merged[i].id)) {
-        comes_before(own, merged[i].id, later.id)
+        comes_before(case, own, merged[i].id, later.id)
       }
     }
   }

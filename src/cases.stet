@@ -2,16 +2,23 @@
 
 part proofs/cases
 
-import ./edits { Edit, base_items, can_pair }
+import ./edits { Edit, can_pair }
 import ./items { Item, first_version }
+import ./numbering { Numbering }
 import ./verdicts { is_faithful }
 
-// In a document that isn't ordered, such as a map, nothing moves and any order is right.
+// In a document that isn't ordered, such as a map, nothing moves and any order is right. Its new
+// items may also have lower ids than some of the base's, which then skip them.
 pub data Case { size: Size, ours: Edit, theirs: Edit, is_ordered: Bool = true }
-  where ours.fits(size)
-    and theirs.fits(size)
+  where ours.fits(size, numbering_for(ours, theirs))
+    and theirs.fits(size, numbering_for(ours, theirs))
     and can_pair(ours, theirs)
     and (is_ordered or (ours.kind() != :move and theirs.kind() != :move))
+    and (not is_ordered or numbering_for(ours, theirs).is_plain(size))
+
+fn numbering_for(ours: Edit, theirs: Edit) -> Numbering {
+  Numbering.skipping(ours.new_id(), theirs.new_id())
+}
 
 // How close two edits come. `:apart(n)` has n of the base's items between them, so 0 is adjacent.
 pub type Distance = one_sided | same_item | same_place | apart(Size)
@@ -38,16 +45,19 @@ internal fn Distance.rank(self) -> Int {
   }
 }
 
-// A position in the base that covers both its gaps and its items. Gap n is slot 2n and item n is
-// slot 2n + 1, so a right merge has its items in order of their slots. Two items can share a gap,
-// and then either may come first.
+// A position in the base that covers both its gaps and its items. Gap n is slot 2n and the item
+// after it is slot 2n + 1, so a right merge has its items in order of their slots. Two items can
+// share a gap, and then either may come first.
 type Slot = Int
 
 data Placement { version: Size, slot: Slot }
 
-pub fn Case.base_items(self) -> List<Item> { base_items(@size) }
-pub fn Case.our_items(self) -> List<Item> { @ours.applied(@size) }
-pub fn Case.their_items(self) -> List<Item> { @theirs.applied(@size) }
+// Which ids the base has, for an edit's `fits`, `applied` and `description`.
+pub fn Case.numbering(self) -> Numbering { numbering_for(@ours, @theirs) }
+
+pub fn Case.base_items(self) -> List<Item> { @numbering().base_items(@size) }
+pub fn Case.our_items(self) -> List<Item> { @ours.applied(@size, @numbering()) }
+pub fn Case.their_items(self) -> List<Item> { @theirs.applied(@size, @numbering()) }
 
 // Whether no document could hold both edits, so that the only right answer is a conflict.
 pub fn Case.is_contradictory(self) -> Bool {
@@ -60,9 +70,9 @@ pub fn Case.distance(self) -> Distance {
   if @ours is :keep or @theirs is :keep { return :one_sided }
   if touches_item_of(@ours, @theirs) or touches_item_of(@theirs, @ours) { return :same_item }
 
-  their_slots = touched_slots(@theirs)
-  distances =
-    touched_slots(@ours).flat_map(ours => their_slots.map(theirs => slot_distance(ours, theirs)))
+  their_slots = touched_slots(@theirs, @numbering())
+  distances = touched_slots(@ours, @numbering())
+    .flat_map(ours => their_slots.map(theirs => slot_distance(ours, theirs)))
   distances.min_by(distance => distance.rank()) else panic("an edit touches a slot")
 }
 
@@ -133,7 +143,7 @@ internal fn Case.must_precede(self, first: Item, second: Item) -> Bool {
 
 // Whether the base has this version of this item.
 internal fn Case.is_original(self, item: Item) -> Bool {
-  item.id < @size and item.version == first_version
+  @base_has(item.id) and item.version == first_version
 }
 
 // Whether either side moves this item, other than by a swap.
@@ -149,8 +159,10 @@ internal fn Case.swaps(self, first: Size, second: Size) -> Bool {
 // Whether a clean merge has to hold this item in the place that the base has for it, or in that of
 // the neighbor that it's swapped with.
 internal fn Case.stays(self, item: Item) -> Bool {
-  item.id < @size and not @moves(item.id) and @survives(item)
+  @base_has(item.id) and not @moves(item.id) and @survives(item)
 }
+
+fn Case.base_has(self, id: Size) -> Bool { @numbering().has(@size, id) }
 
 fn Case.slot_of(self, id: Size) -> Slot {
   @placement(id)?.slot else panic("only an item that survives has a slot")
@@ -158,8 +170,8 @@ fn Case.slot_of(self, id: Size) -> Slot {
 
 // What becomes of an item after both edits, or none if it isn't in the merged document.
 fn Case.placement(self, id: Size) -> Placement? {
-  original = if id < @size {
-    Placement { version: first_version, slot: item_slot(id) }
+  original = if @base_has(id) {
+    Placement { version: first_version, slot: item_slot(@numbering().position_of(id)) }
   } else {
     none
   }
@@ -180,17 +192,17 @@ fn placement_after(made: Edit, item_id: Size, before: Placement?) -> Placement? 
 }
 
 fn gap_slot(gap: Size) -> Slot { 2 * gap }
-fn item_slot(id: Size) -> Slot { 2 * id + 1 }
+fn item_slot(position: Size) -> Slot { 2 * position + 1 }
 
 fn touches_item_of(made: Edit, other: Edit) -> Bool {
   other.item_id() is some(id) and made.touches(id)
 }
 
-fn touched_slots(made: Edit) -> List<Slot> {
+fn touched_slots(made: Edit, ids: Numbering) -> List<Slot> {
   match made {
     :keep => []
     :insert(_, gap) => [gap_slot(gap)]
-    :delete(id) | :change(id, _) => [item_slot(id)]
+    :delete(id) | :change(id, _) => [item_slot(ids.position_of(id))]
     :move(id, gap) => [item_slot(id), gap_slot(gap)]
     :swap(id) => [item_slot(id), item_slot(id + 1)]
   }

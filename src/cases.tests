@@ -1,6 +1,7 @@
 import sim
 import tasks
 import ./helpers { document }
+import ./items { items_text }
 
 // The base is A1 B1 C1 D1, and the answer mustn't depend on which side made which edit.
 fn accepted(ours: Edit, theirs: Edit) -> List<List<Item>> {
@@ -44,8 +45,8 @@ test "a swap is combined with a change of either item, or with an edit that's cl
   expect accepted(:swap(1), :move(0, 4)) == [document("C1 B1 D1 A1")]
 }
 
-fn can_be_written(ours: Edit, theirs: Edit) -> Bool {
-  _ = tasks.isolated(() => Case { size: 6, ours, theirs }) catch _ { return false }
+fn can_be_written(ours: Edit, theirs: Edit, is_ordered: Bool = true) -> Bool {
+  _ = tasks.isolated(() => Case { size: 6, ours, theirs, is_ordered }) catch _ { return false }
   true
 }
 
@@ -108,4 +109,28 @@ test distance {
   :swap(2), :insert(6, 1)      => "1 item apart"
   :swap(2), :move(0, 5)        => "1 item apart"
   :swap(0), :swap(3)           => "1 item apart"
+}
+
+// The three documents, the right merge and the distance, where order doesn't matter.
+fn of_two(ours: Edit, theirs: Edit) -> Text {
+  case = Case { size: 2, ours, theirs, is_ordered: false }
+  documents = [case.base_items(), case.our_items(), case.their_items()].list() + case.accepted()
+  "{documents.map(items => items_text(items)).join(" / ")}, {case.distance()}"
+}
+
+test of_two {
+  :insert(1, 1), :keep         => "A1 C1 / A1 B1 C1 / A1 C1 / A1 B1 C1, one side only"
+  :insert(0, 0), :delete(2)    => "B1 C1 / A1 B1 C1 / B1 / A1 B1, 1 item apart"
+  :insert(0, 0), :change(1, 0) => "B1 C1 / A1 B1 C1 / B0 C1 / A1 B0 C1, adjacent"
+  :insert(1, 1), :insert(1, 1) => "A1 C1 / A1 B1 C1 / A1 B1 C1 / A1 B1 C1, same item"
+  :insert(2, 1), :insert(1, 1) => "A1 D1 / A1 C1 D1 / A1 B1 D1 / A1 B1 C1 D1, same place"
+  :insert(0, 0), :insert(3, 2) => "B1 C1 / A1 B1 C1 / B1 C1 D1 / A1 B1 C1 D1, 2 items apart"
+}
+
+test "a base only skips an id where order doesn't matter, and has no such item to edit" {
+  sim.allow_panics(3)
+  expect can_be_written(:insert(1, 1), :delete(6), is_ordered: false)
+  expect not can_be_written(:insert(1, 1), :keep)
+  expect not can_be_written(:insert(1, 1), :delete(1), is_ordered: false)
+  expect not can_be_written(:insert(1, 1), :delete(7), is_ordered: false)
 }

@@ -1,10 +1,12 @@
 // What one side does to the base document.
 //
-// A base of some size holds the items with ids 0 to size - 1, in that order. Gap n is the place
-// just before item n, and the last gap, whose number is the size, is the end. Edits name their
-// places by the base's gaps, so that the two sides' edits can be compared.
+// A base of some size holds the items with ids 0 to size - 1, in that order, unless its numbering
+// skips some. Gap n is the place after its first n items, so the last gap, whose number is the
+// size, is the end. Edits name their places by the base's gaps, so that the two sides' can be
+// compared.
 
 import ./items { Item, first_version, letters_for }
+import ./numbering { Numbering }
 
 pub type Edit =
   | keep
@@ -35,22 +37,27 @@ pub fn Edit.item_id(self) -> Size? {
   }
 }
 
+internal fn Edit.new_id(self) -> Size? {
+  if self is :insert(id, _) { id } else { none }
+}
+
 internal fn Edit.touches(self, id: Size) -> Bool {
   @item_id() == id or (self is :swap(first) and id == first + 1)
 }
 
 // Whether this edit can be made to a base of this size.
-pub fn Edit.fits(self, size: Size) -> Bool {
+pub fn Edit.fits(self, size: Size, ids: Numbering = Numbering {}) -> Bool {
   match self {
     :keep => true
     // Each of the two sides may bring in one new item.
-    :insert(id, gap) => size <= id <= size + 1 and gap <= size
-    :delete(id) => id < size
-    :change(id, version) => id < size and version != first_version
+    :insert(id, gap) => id <= size + 1 and not ids.has(size, id) and gap <= size
+    :delete(id) => ids.has(size, id)
+    :change(id, version) => ids.has(size, id) and version != first_version
     // A move passes at least two items. If it passed just one, the documents wouldn't show which of
     // the two had moved, so that's a swap.
-    :move(id, gap) => id < size and gap <= size and (gap <= id - 2 or gap >= id + 3)
-    :swap(id) => id + 1 < size
+    :move(id, gap) =>
+      ids.is_plain(size) and id < size and gap <= size and (gap <= id - 2 or gap >= id + 3)
+    :swap(id) => ids.is_plain(size) and id + 1 < size
   }
 }
 
@@ -73,20 +80,18 @@ fn stays_clear_of_swap(made: Edit, first: Size) -> Bool {
   }
 }
 
-pub fn base_items(size: Size) -> List<Item> { List.filled_by(size, id => Item { id }) }
-
 // Returns the document that this edit makes of a base of this size.
-pub fn Edit.applied(self, size: Size) -> List<Item> {
-  require @fits(size)
+pub fn Edit.applied(self, size: Size, ids: Numbering = Numbering {}) -> List<Item> {
+  require @fits(size, ids)
 
-  claim @produces(size, result)
+  claim @produces(size, ids, result)
 
-  var document = base_items(size)
+  var document = ids.base_items(size)
   match self {
     :keep => {}
     :insert(id, gap) => document.insert(gap, Item { id })
-    :delete(id) => _ = document.remove(id)
-    :change(id, version) => document[id].version = version
+    :delete(id) => _ = document.remove(ids.position_of(id))
+    :change(id, version) => document[ids.position_of(id)].version = version
     :move(id, gap) => {
       item = document.remove(id)
       document.insert(if gap > id { gap - 1 } else { gap }, item)
@@ -98,18 +103,18 @@ pub fn Edit.applied(self, size: Size) -> List<Item> {
 }
 
 // What's at each position once this edit is made. laws/documents.stet says what that comes to.
-pub spec fn Edit.produces(self, size: Size, document: [Item]) -> Bool {
+pub spec fn Edit.produces(self, size: Size, ids: Numbering, document: [Item]) -> Bool {
   document.size == size + Int(self is :insert(_, _)) - Int(self is :delete(_))
     and every at, item in document {
-      item.id == @id_at(at) and item.version == @version_of(item.id)
+      item.id == @id_at(ids, at) and item.version == @version_of(item.id)
     }
 }
 
-pub spec fn Edit.id_at(self, at: Int) -> Int {
+pub spec fn Edit.id_at(self, ids: Numbering, at: Int) -> Int {
   match self {
-    :keep | :change(_, _) => at
-    :insert(id, gap) => if at < gap { at } else if at == gap { id } else { at - 1 }
-    :delete(id) => if at < id { at } else { at + 1 }
+    :keep | :change(_, _) => ids.nth_id(at)
+    :insert(id, gap) => if at == gap { id } else { ids.nth_id(at - Int(at > gap)) }
+    :delete(id) => ids.nth_id(at + Int(ids.nth_id(at) >= id))
     :move(id, gap) if gap > id => if at == gap - 1 {
       id
     } else if id <= at < gap {
@@ -127,17 +132,17 @@ spec fn Edit.version_of(self, id: Int) -> Int {
 }
 
 // Completes a sentence about one side, as in "ours moves A before D".
-pub fn Edit.description(self, size: Size) -> Text {
+pub fn Edit.description(self, size: Size, ids: Numbering = Numbering {}) -> Text {
   match self {
     :keep => "changes nothing"
-    :insert(id, gap) => "inserts {letters_for(id)} {gap_description(gap, size, "at")}"
+    :insert(id, gap) => "inserts {letters_for(id)} {gap_description(gap, size, ids, "at")}"
     :delete(id) => "deletes {letters_for(id)}"
     :change(id, version) => "changes {Item { id }} to {Item { id, version }}"
-    :move(id, gap) => "moves {letters_for(id)} {gap_description(gap, size, "to")}"
+    :move(id, gap) => "moves {letters_for(id)} {gap_description(gap, size, ids, "to")}"
     :swap(id) => "swaps {letters_for(id)} and {letters_for(id + 1)}"
   }
 }
 
-fn gap_description(gap: Size, size: Size, preposition: Str) -> Text {
-  if gap < size { "before {letters_for(gap)}" } else { "{preposition} the end" }
+fn gap_description(gap: Size, size: Size, ids: Numbering, preposition: Str) -> Text {
+  if gap < size { "before {letters_for(ids.id_at(gap))}" } else { "{preposition} the end" }
 }

@@ -26,8 +26,16 @@ pub Trial<Doc: Owned> is Shown {
     case = @case
     versions: List<List<Text>> = [
       ["base", items_text(case.base_items())],
-      ["ours", items_text(case.our_items()), "({case.ours.description(case.size)})"],
-      ["theirs", items_text(case.their_items()), "({case.theirs.description(case.size)})"],
+      [
+        "ours",
+        items_text(case.our_items()),
+        "({case.ours.description(case.size, case.numbering())})",
+      ],
+      [
+        "theirs",
+        items_text(case.their_items()),
+        "({case.theirs.description(case.size, case.numbering())})",
+      ],
       ["merged", "{@answer}"],
     ]
 

@@ -74,3 +74,10 @@ test "no kind of damage is slow to judge, and nothing is reported twice" {
   merged = wrecked(case.base_items(), each(Wreck.all))
   expect judge(case, :clean(merged)) is :damaged(found) and Set.of(found).size == found.size
 }
+
+test "a base that skips an id is judged by the ids that it has" {
+  case = Case { size: 2, ours: :insert(1, 1), theirs: :delete(2), is_ordered: false }
+  expect judge(case, :clean(document("B1 A1"))) == :correct
+  expect "{judge(case, :clean(document("A1 C1 D1")))}"
+    == "Silent damage: B1 is missing; C1 was removed, but is back; D1 is in none of the three documents"
+}
