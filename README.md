@@ -90,8 +90,7 @@ nothing. Every such pair is tried, apart from some with swaps, and both ways rou
 15,977 merges, which takes the example above a twentieth of a second. A limit of 16 makes 260,000,
 and 32 makes 7 million. Nothing is random.
 
-Other edits of several items at once, and nested documents, aren't scripted. A new item always has
-the greatest id.
+Other edits of several items at once, and nested documents, aren't scripted.
 
 A swap counts as a move, and any other move passes at least two items. The documents don't show
 which of two neighbors moved, so a swap is only tried where that makes no difference. That's against
@@ -101,6 +100,11 @@ item between them. No other pairing is tried, and one that you write as a `Case`
 
 Each change is tried with a higher version and with a lower one, so B1 becomes B2 or B0. When both
 sides change one item, they're also tried with different versions: B2 against B3, and B0 against B2.
+
+If the document has an order, a new item always has the greatest id. With `is_ordered: false`,
+nothing is moved or swapped, and each insertion is also tried with an id that sorts just where it's
+put, so that A C becomes A B C. When both sides put different items at one place, each gets a turn
+at the lesser.
 
 ## Reading a report
 
@@ -133,7 +137,9 @@ example. If a result is garbled, `side_by_side` also draws spaces as ·, CRs as 
 
 You can also write a case yourself. The example above is
 `Case { size: 3, ours: :delete(0), theirs: :move(0, 3) }`, where item 0 is A, place n is just before
-item n, and the last place is the end. `:swap(0)` swaps A and B.
+item n, and the last place is the end. `:swap(0)` swaps A and B. Where order doesn't matter, the
+base skips any id that's inserted, and places count its items. So with a size of 2, `:insert(1, 1)`
+puts B between A and C, and the other side's `:delete(2)` deletes C.
 
 ## What's proved
 

@@ -4,8 +4,8 @@ type Items = List<Item>
 
 const small = Options { max_items: 4 }
 
-fn grade_lists(merge: fn(Items, Items, Items) -> Items?) -> Report<Items> {
-  grade(list => copy list, list => some(copy list), merge, small)
+fn grade_lists(merge: fn(Items, Items, Items) -> Items?, is_ordered: Bool = true) -> Report<Items> {
+  grade(list => copy list, list => some(copy list), merge, Options { ..small, is_ordered })
 }
 
 // The right answer to every case, looked up by nothing but its three documents.
@@ -131,8 +131,11 @@ fn arbitrary_merge(seed: u8, base: Items, ours: Items, theirs: Items) -> Items? 
 }
 
 test "a merge's grade doesn't depend on which side it calls ours" (seed: u8) {
-  report = grade_lists((base, ours, theirs) => arbitrary_merge(seed, base, ours, theirs))
-  mirrored = grade_lists((base, ours, theirs) => arbitrary_merge(seed, base, theirs, ours))
+  is_ordered = each(true, false)
+  report =
+    grade_lists((base, ours, theirs) => arbitrary_merge(seed, base, ours, theirs), is_ordered)
+  mirrored =
+    grade_lists((base, ours, theirs) => arbitrary_merge(seed, base, theirs, ours), is_ordered)
   expect mirrored.total == report.total
   expect mirrored.rows.map(row => row.by_distance) == report.rows.map(row => row.by_distance)
 }

@@ -9,7 +9,8 @@ pub data Options {
   // cases for one size grows with its fourth power.
   min_items: Size = 0,
   max_items: Size = 8,
-  // Turn this off for maps and sets. Then no moves are scripted, and any order is right.
+  // Turn this off for maps and sets. Then no moves are scripted, new items also get ids that sort
+  // among the base's, and the judge takes any order to be right.
   is_ordered: Bool = true,
 } where min_items <= max_items
 
@@ -31,6 +32,11 @@ pub fn each_case<E>(options: Options, visit: fn(Case) fails E) fails E {
           // A merge may compare the two contents, so each side gets a turn at the greater.
           visit(Case { size, ours, theirs: other, is_ordered })
           visit(Case { size, ours: other, theirs: ours, is_ordered })
+        }
+
+        if is_ordered { continue }
+        for pair in with_sorted_ids(size, ours, theirs) {
+          visit(Case { size, ours: pair.0, theirs: pair.1, is_ordered })
         }
       }
     }
@@ -59,5 +65,33 @@ fn rival(ours: Edit, theirs: Edit) -> Edit? {
     (:change(id, version), _) if theirs == ours and version == higher_version =>
       :change(id, version + 1)
     else => none
+  }
+}
+
+// A map may keep its entries sorted, and would then only ever see new items at its end. This
+// returns the same two edits with new ids that sort just where they're put, unless they already do.
+fn with_sorted_ids(size: Size, ours: Edit, theirs: Edit) -> List<(Edit, Edit)> {
+  match (ours, theirs) {
+    (:insert(_, gap), :insert(_, other)) if gap != other => [
+      (:insert(gap + Int(other < gap), gap), :insert(other + Int(gap < other), other)),
+    ]
+    // At one place, it's the same item, or each side gets a turn at the lesser.
+    (:insert(_, gap), :insert(_, _)) if gap < size => [
+      (:insert(gap, gap), :insert(gap, gap)),
+      (:insert(gap, gap), :insert(gap + 1, gap)),
+      (:insert(gap + 1, gap), :insert(gap, gap)),
+    ]
+    (:insert(_, gap), _) if gap < size => [(:insert(gap, gap), renumbered(theirs, gap))]
+    (_, :insert(_, gap)) if gap < size => [(renumbered(ours, gap), :insert(gap, gap))]
+    else => []
+  }
+}
+
+// The same edit of a base that skips this id.
+fn renumbered(made: Edit, skipped: Size) -> Edit {
+  match made {
+    :delete(id) if id >= skipped => :delete(id + 1)
+    :change(id, version) if id >= skipped => :change(id + 1, version)
+    else => made
   }
 }

@@ -96,7 +96,34 @@ test "each size has every pair of edits just once, with or without an order" {
   }
 
   found = cases_for(Options { min_items: size, max_items: size, is_ordered })
-  expect Set.of(found) == wanted and found.size == wanted.size
+  expect Set.of(found).size == found.size and Set.of(found).has_all(wanted)
+
+  // The only others are those same cases with sorted ids, where order doesn't matter.
+  var shown = Set.of(wanted.keys().map(case => documents_of(case)))
+  if not is_ordered {
+    shown.extend(wanted.keys().flat_map(case => documents_with_sorted_ids(case)))
+  }
+
+  expect Set.of(found.map(case => documents_of(case))) == shown and found.size == shown.size
+}
+
+fn documents_of(case: Case) -> List<List<Item>> {
+  [case.base_items(), case.our_items(), case.their_items()]
+}
+
+// Lays out all the items of a case in each order that its insertions allow, and numbers them so.
+fn documents_with_sorted_ids(case: Case) -> List<List<List<Item>>> {
+  [ours, theirs] = [case.ours, case.theirs].map(made => if made is :insert(_, _) {
+    made
+  } else {
+    :keep
+  }) else panic("there are two sides")
+
+  Case { size: case.size, ours, theirs }.accepted().map(layout => {
+    documents_of(case).map(items => items.map(item => {
+      Item { ..item, id: layout.find(Item { id: item.id }) else panic("every item is laid out") }
+    }))
+  })
 }
 
 test "by default, bases of 0 to 8 items are scripted, from the smallest up" {

@@ -1,6 +1,6 @@
 // Grades merges that are right but for one habit that loses work, with the default sizes.
 
-import mergeintent { Case, Harm, Item, Options, Report, Tally, grade }
+import mergeintent { Case, Harm, Item, Options, Report, Tally, grade, judge }
 import ../src/helpers { document }
 import ../src/script { each_case }
 
@@ -27,10 +27,16 @@ fn harms_found(tally: Tally) -> List<Harm> { Harm.all.filter(harm => tally.cases
 
 // Grades a merge that gives one answer to three documents, and is otherwise right. Returns none if
 // it's never given them.
-fn grade_answer(base: Str, ours: Str, theirs: Str, merged: Str) -> Report<Items>? {
+fn grade_answer(
+  base: Str,
+  ours: Str,
+  theirs: Str,
+  merged: Str,
+  is_ordered: Bool = true,
+) -> Report<Items>? {
   documents = (document(base), document(ours), document(theirs))
   answer = if merged == "conflict" { none } else { document(merged) }
-  options = Options { min_items: documents.0.size, max_items: documents.0.size }
+  options = Options { min_items: documents.0.size, max_items: documents.0.size, is_ordered }
   var times_tried = 0
   report = grade_spoiled(options, (given, right) => {
     if given != documents { return right }
@@ -134,4 +140,46 @@ test "a merge that keeps the greater of two versions loses a downgrade" {
   row = report.row(:change, :keep) else panic("a change is tried alone")
   expect row.tally.cases_with(:lost_work) == row.tally.cases() / 2
   expect "{row.examples[0]}".contains("(changes A1 to A0)")
+}
+
+test "a key that's put among a map's others has to survive, in any order" {
+  merged = each("A1 B1 C1", "A1 C1 B1", "B1 A1 C1", "B1 C1 A1", "C1 A1 B1", "C1 B1 A1")
+  right = grade_answer("A1 C1", "A1 B1 C1", "A1 C1", merged, false) else panic("it's tried")
+  expect right.total.correct == right.total.cases()
+
+  wrong = grade_answer("A1 C1", "A1 B1 C1", "A1 C1", "A1 C1", false) else panic("it's tried")
+  expect harms_found(wrong.total) == [:lost_work]
+  expect "{wrong.rows.flat_map(row => row.examples)[0]}" == """
+    Silent damage: insert alone, one side only
+      base    A1 C1
+      ours    A1 B1 C1  (inserts B before C)
+      theirs  A1 C1     (changes nothing)
+      merged  A1 C1
+      wanted  A1 B1 C1, in any order
+      - B1 is missing
+    """
+}
+
+test "when both sides put a key at one place in a map, each gets a turn at the lesser" {
+  (ours, theirs) = each(("A1 B1 D1", "A1 C1 D1"), ("A1 C1 D1", "A1 B1 D1"))
+  report = grade_answer("A1 D1", ours, theirs, "A1 D1", false) else panic("it's tried")
+  trial = report.rows.flat_map(row => row.examples)[0]
+  expect "{trial}".starts_with("Silent damage: insert + insert, same place")
+  expect "{trial.verdict}" == "Silent damage: B1 is missing; C1 is missing"
+  expect trial.case.accepted() == [document("A1 B1 C1 D1")]
+}
+
+test "a merge of maps that only keeps a new key if it sorts last loses work" {
+  report = grade_spoiled(Options { is_ordered: false }, ((base, _, _), right) => {
+    ids = base.map(item => item.id)
+    right.map(merged => merged.filter(item => ids.has(item.id) or ids.all(id => id < item.id)))
+  })
+
+  expect harms_found(report.total) == [:lost_work]
+  examples = report.rows.flat_map(row => row.examples)
+  expect examples.size == 4  // An insertion is paired with each kind of edit but a move.
+  for trial in examples {
+    expect documents_of(trial.case) == (trial.base, trial.ours, trial.theirs)
+    expect judge(trial.case, trial.answer) == trial.verdict
+  }
 }

@@ -35,7 +35,7 @@ fn overlay(_base: Versions, ours: Versions, theirs: Versions) -> Versions? {
 }
 
 test "a merge by key is perfect when order doesn't matter" {
-  report = grade(to_map, from_map, merge_by_key, unordered)
+  report = grade(to_map, from_map, merge_by_key, Options { is_ordered: false })
   expect report.total.correct == report.total.cases() and report.rows.size == 9
   expect report.row(:move, :move) is none
 }

@@ -27,6 +27,7 @@ test "a reader's or a builder's mistake stops the run, whether or not order matt
 }
 
 test "a builder that forgets versions is stopped before the merge sees a change" {
+  is_ordered = each(true, false)
   var merges = 0
   expect grade_text(
     items => items.map(item => "{item.name()}1\n").join(""),
@@ -34,14 +35,15 @@ test "a builder that forgets versions is stopped before the merge sees a change"
       merges += 1
       none
     },
-    Options { min_items: 1, max_items: 1, is_ordered: each(true, false) },
+    Options { min_items: 1, max_items: 1, is_ordered },
   ) fails Unreadable {
     built_from: [Item { id: 0, version: 2 }],
     read_back: some([Item { id: 0, version: 1 }]),
   }
 
-  // Only two insertions and a deletion are scripted before the change.
-  expect merges == 3
+  // Only two insertions and a deletion are scripted before the change. Without an order, the first
+  // insertion is also tried with an id that sorts first.
+  expect merges == if is_ordered { 3 } else { 4 }
 }
 
 // Keeps whatever either side added, which is right for any two edits of an empty base.
