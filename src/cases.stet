@@ -143,7 +143,7 @@ internal fn Case.must_precede(self, first: Item, second: Item) -> Bool {
 
 // Whether the base has this version of this item.
 internal fn Case.is_original(self, item: Item) -> Bool {
-  @base_has(item.id) and item.version == first_version
+  @base_position(item.id) is not none and item.version == first_version
 }
 
 // Whether either side moves this item, other than by a swap.
@@ -159,10 +159,19 @@ internal fn Case.swaps(self, first: Size, second: Size) -> Bool {
 // Whether a clean merge has to hold this item in the place that the base has for it, or in that of
 // the neighbor that it's swapped with.
 internal fn Case.stays(self, item: Item) -> Bool {
-  @base_has(item.id) and not @moves(item.id) and @survives(item)
+  @base_position(item.id) is not none and not @moves(item.id) and @survives(item)
 }
 
-fn Case.base_has(self, id: Size) -> Bool { @numbering().has(@size, id) }
+// Where the base has an item, or none if it doesn't.
+fn Case.base_position(self, id: Size) -> Size? {
+  // This is asked for each pair of items whose order is judged, and then no id is skipped.
+  if @is_ordered {
+    return if id < @size { id } else { none }
+  }
+
+  ids = @numbering()
+  if ids.has(@size, id) { ids.position_of(id) } else { none }
+}
 
 fn Case.slot_of(self, id: Size) -> Slot {
   @placement(id)?.slot else panic("only an item that survives has a slot")
@@ -170,8 +179,8 @@ fn Case.slot_of(self, id: Size) -> Slot {
 
 // What becomes of an item after both edits, or none if it isn't in the merged document.
 fn Case.placement(self, id: Size) -> Placement? {
-  original = if @base_has(id) {
-    Placement { version: first_version, slot: item_slot(@numbering().position_of(id)) }
+  original = if @base_position(id) is some(position) {
+    Placement { version: first_version, slot: item_slot(position) }
   } else {
     none
   }
