@@ -17,6 +17,19 @@ pub proof fn one_sided_edits_survive(case: Case, merged: List<Item>) {
 
   claim has_survived(case, case.ours, case.theirs, merged)
   claim has_survived(case, case.theirs, case.ours, merged)
+
+  if case.ours is :swap(id) { a_swap_is_made(case, id, merged) }
+  if case.theirs is :swap(id) { a_swap_is_made(case, id, merged) }
+}
+
+proof fn a_swap_is_made(case: Case, id: Size, merged: List<Item>) {
+  require judge(case, :clean(merged)) is :correct, is_swapped(case, id, id + 1)
+
+  claim is_before(merged, id + 1, id) and not is_before(merged, id, id + 1)
+
+  first = Item { id, version: kept_version(case, id) }
+  second = Item { id: id + 1, version: kept_version(case, id + 1) }
+  prove merged.has(first), merged.has(second)
 }
 
 pub proof fn either_order_is_accepted(
@@ -106,6 +119,14 @@ spec fn position_in_base(case: Case, id: Int) -> Int {
     - Int(
       inserted(case.theirs) is some(theirs) and theirs < id and inserted(case.ours) != some(theirs)
     )
+}
+
+spec fn kept_version(case: Case, id: Size) -> Size {
+  if version_after(case.ours, id) != first_version {
+    version_after(case.ours, id)
+  } else {
+    version_after(case.theirs, id)
+  }
 }
 
 spec fn inserted(made: Edit) -> Size? {

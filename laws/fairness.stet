@@ -57,42 +57,46 @@ pub proof fn the_items_settle_what_is_correct(
   claim (verdicts.0 is :correct) == (verdicts.1 is :correct)
 
   the_documents_show_the_edits(one)
-  an_edit_is_told_by_its_items(one, one.ours, other.ours, one.our_items(), other.our_items())
-  an_edit_is_told_by_its_items(
-    one,
-    one.theirs,
-    other.theirs,
-    one.their_items(),
-    other.their_items(),
-  )
+  the_documents_show_the_edits(other)
+  prove every id: Size { is_in_base(one, id) == is_in_base(other, id) } by {
+    prove one.base_items().has(Item { id }) == other.base_items().has(Item { id })
+  }
+
+  prove every item: Item {
+    is_left_by(one, one.ours, item) == is_left_by(other, other.ours, item)
+  } by {
+    prove one.our_items().has(item) == other.our_items().has(item)
+  }
+
+  prove every item: Item {
+    is_left_by(one, one.theirs, item) == is_left_by(other, other.theirs, item)
+  } by {
+    prove one.their_items().has(item) == other.their_items().has(item)
+  }
+
+  an_edit_is_told_by_its_items(one, other, one.ours, other.ours)
+  an_edit_is_told_by_its_items(one, other, one.theirs, other.theirs)
   prove every item: Item { one.survives(item) == other.survives(item) }
 }
 
-proof fn an_edit_is_told_by_its_items(
-  case: Case,
-  one: Edit,
-  other: Edit,
-  document: [Item],
-  reordered: [Item],
-) {
-  require one.fits(case.size, case.numbering()), one.kind() != :move, shows(case, one, document)
-  require other.fits(case.size, case.numbering()),
-    other.kind() != :move,
-    shows(case, other, reordered)
-  require is_permutation(document, reordered)
+proof fn an_edit_is_told_by_its_items(case: Case, other_case: Case, one: Edit, other: Edit) {
+  require not case.is_ordered, one == case.ours or one == case.theirs
+  require not other_case.is_ordered, other == other_case.ours or other == other_case.theirs
+  require every id: Size { is_in_base(case, id) == is_in_base(other_case, id) }
+  require every item: Item {
+    is_left_by(case, one, item) == is_left_by(other_case, other, item)
+  }
 
   claim one == other or (one is :insert(id, _) and other is :insert(other_id, _) and id == other_id)
 
-  prove every item: Item { is_left_by(case, one, item) == is_left_by(case, other, item) }
-
   if touched(one) is some(id) {
-    prove is_left_by(case, one, Item { id }) == is_left_by(case, other, Item { id })
-    prove is_left_by(case, other, Item { id, version: version_after(one, id) })
+    prove is_left_by(case, one, Item { id }) == is_left_by(other_case, other, Item { id })
+    prove is_left_by(other_case, other, Item { id, version: version_after(one, id) })
       == (one is not :delete(_))
   }
 
   if touched(other) is some(id) {
-    prove is_left_by(case, one, Item { id }) == is_left_by(case, other, Item { id })
+    prove is_left_by(case, one, Item { id }) == is_left_by(other_case, other, Item { id })
     prove is_left_by(case, one, Item { id, version: version_after(other, id) })
       == (other is not :delete(_))
   }

@@ -38,8 +38,23 @@ pub proof fn each_harm_has_its_column(
     if ours.has(item) or theirs.has(item) { base.has(item) or case.survives(item) }
   }
 
+  each_wrong_item_is_counted(case, merged, judge(case, :clean(merged)))
   if not is_item_missing {
     only_a_dropped_move_is_lost(case, merged, judge(case, :clean(merged)))
+  }
+}
+
+proof fn each_wrong_item_is_counted(case: Case, merged: List<Item>, verdict: Verdict) {
+  require not case.is_contradictory(), verdict == judge(case, :clean(merged))
+
+  claim every item: Item {
+    if case.survives(item) and not merged.has(item) { harms_in(verdict).has(:lost_work) }
+  }
+
+  claim harms_in(verdict).has(:resurrected)
+    == any item in merged { is_left_by(case, :keep, item) and not case.survives(item) }
+  claim harms_in(verdict).has(:corrupted) == any at, item in merged {
+    if case.survives(item) { merged[..at].has(item) } else { not is_left_by(case, :keep, item) }
   }
 }
 
@@ -63,6 +78,21 @@ proof fn only_a_dropped_move_is_lost(case: Case, merged: List<Item>, verdict: Ve
     }
   } by {
     an_unmade_move_is_named(case, merged, item, verdict)
+  }
+
+  prove every first in merged {
+    every second in merged {
+      is_left_unswapped(case, merged, first, second)
+        == (is_swapped(case, first.id, second.id) and is_reversed(case, merged, second, first))
+    }
+  }
+
+  if verdict is :damaged(found) {
+    prove every damage in found {
+      if damage is :lost_swap(first, second) {
+        merged.has(first) and merged.has(second) and is_left_unswapped(case, merged, first, second)
+      }
+    }
   }
 }
 
@@ -115,6 +145,13 @@ pub proof fn disorder_has_its_column(
   if is_permutation(merged, right)
       and verdict is :damaged(found)
       and not is_a_move_dropped(case, merged) {
+    prove not case.is_contradictory(), not cannot_both_hold(case)
+    prove holds_the_survivors(case, right)
+    prove holds_the_survivors(case, merged)
+    only_a_dropped_move_is_lost(case, merged, verdict)
+    prove not harms.has(:lost_work)
+    prove every damage in found { damage is not :lost(_) | :lost_move(_) | :lost_swap(_, _) }
+    prove every damage in found { damage is not :duplicated(_) }
     prove every damage in found { damage is :misordered(_, _) }
   }
 }

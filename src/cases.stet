@@ -95,6 +95,12 @@ pub fn Case.accepted(self) -> List<List<Item>> {
 
   one_way = survivors.sorted_by(item => @slot_of(item.id))
   other_way = survivors.reversed().sorted_by(item => @slot_of(item.id))
+  prove every one in survivors {
+    every other in survivors {
+      @must_precede(one, other) == (@slot_of(one.id) < @slot_of(other.id))
+    }
+  }
+
   prove is_faithful(self, one_way), is_faithful(self, other_way)
   prove one_way.strictly_sorted((one, other) => @sorts_before(one, other, true))
   prove other_way.strictly_sorted((one, other) => @sorts_before(one, other, false))
