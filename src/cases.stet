@@ -95,6 +95,12 @@ pub fn Case.accepted(self) -> List<List<Item>> {
 
   one_way = survivors.sorted_by(item => @slot_of(item.id))
   other_way = survivors.reversed().sorted_by(item => @slot_of(item.id))
+
+  // These two steps keep the search short.
+  prove every item: Item {
+    one_way.has(item) == @survives(item) and other_way.has(item) == @survives(item)
+  }
+
   prove every one in survivors {
     every other in survivors {
       @must_precede(one, other) == (@slot_of(one.id) < @slot_of(other.id))

@@ -33,6 +33,7 @@ pub fn grade<Doc: Owned, E>(
 
     trial = try_case(case, build, read_items, merge)
     spec (before, verdict) = (report, trial.verdict)
+    prove trial.case == case  // This keeps the search short.
     report.record(trial)
     proof counts_one_more(before, report, tried, case, verdict)
     spec tried += [(case, verdict)]
