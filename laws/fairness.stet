@@ -62,18 +62,6 @@ pub proof fn the_items_settle_what_is_correct(
     prove one.base_items().has(Item { id }) == other.base_items().has(Item { id })
   }
 
-  prove every item: Item {
-    is_left_by(one, one.ours, item) == is_left_by(other, other.ours, item)
-  } by {
-    prove one.our_items().has(item) == other.our_items().has(item)
-  }
-
-  prove every item: Item {
-    is_left_by(one, one.theirs, item) == is_left_by(other, other.theirs, item)
-  } by {
-    prove one.their_items().has(item) == other.their_items().has(item)
-  }
-
   an_edit_is_told_by_its_items(one, other, one.ours, other.ours)
   an_edit_is_told_by_its_items(one, other, one.theirs, other.theirs)
   prove every item: Item { one.survives(item) == other.survives(item) }
@@ -90,13 +78,11 @@ proof fn an_edit_is_told_by_its_items(case: Case, other_case: Case, one: Edit, o
   claim one == other or (one is :insert(id, _) and other is :insert(other_id, _) and id == other_id)
 
   if touched(one) is some(id) {
-    prove is_left_by(case, one, Item { id }) == is_left_by(other_case, other, Item { id })
     prove is_left_by(other_case, other, Item { id, version: version_after(one, id) })
       == (one is not :delete(_))
   }
 
   if touched(other) is some(id) {
-    prove is_left_by(case, one, Item { id }) == is_left_by(other_case, other, Item { id })
     prove is_left_by(case, one, Item { id, version: version_after(other, id) })
       == (other is not :delete(_))
   }

@@ -28,15 +28,7 @@ pub proof fn each_harm_has_its_column(
   claim harms.has(:lost_work) == (is_item_missing or is_a_move_dropped(case, merged))
 
   the_documents_show_the_edits(case)
-  prove not case.is_contradictory()
   the_wanted_items_survive(case, base, ours, theirs)
-  prove every item: Item {
-    base.has(item) == (is_in_base(case, item.id) and item.version == first_version)
-  }
-
-  prove every item: Item {
-    if ours.has(item) or theirs.has(item) { base.has(item) or case.survives(item) }
-  }
 
   each_wrong_item_is_counted(case, merged, judge(case, :clean(merged)))
   if not is_item_missing {
@@ -145,13 +137,7 @@ pub proof fn disorder_has_its_column(
   if is_permutation(merged, right)
       and verdict is :damaged(found)
       and not is_a_move_dropped(case, merged) {
-    prove not case.is_contradictory(), not cannot_both_hold(case)
-    prove holds_the_survivors(case, right)
-    prove holds_the_survivors(case, merged)
     only_a_dropped_move_is_lost(case, merged, verdict)
-    prove not harms.has(:lost_work)
-    prove every damage in found { damage is not :lost(_) | :lost_move(_) | :lost_swap(_, _) }
-    prove every damage in found { damage is not :duplicated(_) }
     prove every damage in found { damage is :misordered(_, _) }
   }
 }

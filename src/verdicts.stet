@@ -112,8 +112,6 @@ fn extra_items(case: Case, merged: [Item]) -> List<Damage> {
 
   var found = List<Damage>()
   for at, item in merged {
-    invariant names_extra_items(case, merged[..at], found)
-
     if not case.survives(item) {
       found.push_unique(if case.is_original(item) { :resurrected(item) } else { :invented(item) })
     } else if merged[..at].has(item) {
@@ -162,7 +160,6 @@ fn reversed_pairs(case: Case, merged: [Item]) -> List<(Item, Item)> {
   for at, later in merged {
     if merged[..at].has(later) { continue }
     for earlier_at, earlier in merged[..at] {
-      invariant every pair in pairs { is_reversed(case, merged, pair.0, pair.1) }
       invariant every first in merged[..at] {
         every second: Item {
           if is_reversed(case, merged, first, second) { pairs.has((first, second)) }
