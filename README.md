@@ -48,7 +48,9 @@ The builder writes each item's `marker()`, such as `itemB1`, once and in order, 
 around it. `name()`, such as `itemB`, stays the same when the item changes, so it suits a key. A
 clean result has to be just what the builder would write for its items, so a lost comma counts as
 damage. To check that, the builder is given whatever items the result has, so it mustn't fail on a
-repeated or unknown one. demo/main.stet also grades records of several lines.
+repeated or unknown one. A builder that sorts its items demands a sorted result, even with
+`is_ordered: false`, and any other order is Corrupted. demo/main.stet also grades records of several
+lines.
 
 ## Grading any other document
 
@@ -86,9 +88,9 @@ functions ends the run too, and is passed on to you.
 ## What's tried
 
 Each side inserts, deletes, changes or moves one item, or swaps two neighbors, or one side does
-nothing. Every such pair is tried, apart from some with swaps, and both ways round, on bases of `min_items` to `max_items` items. The default of 0 to 8 makes
-15,977 merges, which takes the example above a twentieth of a second. A limit of 16 makes 260,000,
-and 32 makes 7 million. Nothing is random.
+nothing. Every such pair is tried, apart from some with swaps, and both ways round, on bases of
+`min_items` to `max_items` items. The default of 0 to 8 makes 15,977 merges, which takes the example
+above a tenth of a second. A limit of 16 makes 330,000, and 32 makes 8 million. Nothing is random.
 
 Other edits of several items at once, and nested documents, aren't scripted.
 
@@ -104,7 +106,7 @@ sides change one item, they're also tried with different versions: B2 against B3
 If the document has an order, a new item always has the greatest id. With `is_ordered: false`,
 nothing is moved or swapped, and each insertion is also tried with an id that sorts just where it's
 put, so that A C becomes A B C. When both sides put different items at one place, each gets a turn
-at the lesser.
+at the lesser. One item that they put at two places has no such id, and isn't tried again.
 
 ## Reading a report
 
@@ -121,6 +123,10 @@ at the lesser.
 
 Two edits are contradictory if one deletes an item that the other changes or moves, or if they give
 one item different contents or different places.
+
+A distance is the number of the base's items between two edits. A move is measured from the closer
+of its ends, and a swap from the nearer of its items. Distances refer to the order in which items
+were given to the builder, even if it sorts them or order doesn't matter.
 
 | To get | Use |
 |-|-|
@@ -150,9 +156,10 @@ These are proved for bases of any size, and for calls that return.
 - The base, ours and theirs have just the edits that the merge is judged on.
 - A clean merge is called correct exactly when it's right: the edits don't contradict each other, it
   has once each item that both sides kept or either added, and it has nothing else. If the document
-  has an order, it also keeps each side's, apart from an item that only the other side moved.
+  has an order, it also keeps each side's, apart from an item that only the other side moved, and
+  the order between two that only the other side swapped.
 - A clean merge isn't called correct unless each edit survived, when the two sides touched different
-  items. For an insertion or a move, that includes its place, if the document has an order.
+  items. For an insertion, a move or a swap, that includes its place, if the document has an order.
 - When the two sides insert different items at one place, both orders are called correct.
 - Contradictory edits that are merged without a conflict are always called a missed conflict, and
   nothing else is.
@@ -170,9 +177,10 @@ each other, a garbled result is just Corrupted, and any other clean result is:
 
 - Resurrected exactly when it has an item of the base that a side deleted or overwrote.
 - Corrupted exactly when it repeats a wanted item, or has one that's in none of the three documents.
-- Lost exactly when a wanted item is missing, or a moved item is still in its old place.
+- Lost exactly when a wanted item is missing, a moved item is still in its old place, or two swapped
+  items are still in their old order.
 - Misordered only if each right merge has two of its items the other way round. If order is all
-  that's wrong, and no moved item is in its old place, it's just Misordered.
+  that's wrong, and no move or swap is lost, it's just Misordered.
 - Misordered whenever two wanted items of the base that nobody moved have changed places, if the
   document has an order.
 
@@ -192,13 +200,13 @@ with text and numbers as the documents. Those about your functions suppose that 
 
 ## What's only tested
 
-- That every pair of edits is scripted both ways round (on bases of up to 8 items), and the distance
-  between two.
+- That just the cases under "What's tried" are scripted, both ways round (on bases of up to 8
+  items), and the distance between two edits.
 - That a run finishes, without `Unreadable`, when the builder and the reader are sound.
 - That each example is the smallest.
 - Finding markers in text, and `grade_text`'s comparison of a result with what the builder writes.
-- Printing the tables and examples.
+- Printing the tables, examples and verdicts.
 
-Nothing checks your reader on documents that the builder didn't make, or on wrong ones. If it skips
-a repeated item, that damage is hidden. If it can't read a merge's own formatting, the merge is
+Your reader is trusted on documents that the builder didn't make, and on wrong ones. If it skips a
+repeated item, that damage is hidden. If it can't read a merge's own formatting, the merge is
 blamed.

@@ -7,8 +7,10 @@ import ./items { Item, first_version }
 import ./numbering { Numbering }
 import ./verdicts { is_faithful }
 
-// In a document that isn't ordered, such as a map, nothing moves and any order is right. Its new
-// items may also have lower ids than some of the base's, which then skip them.
+// In a document that isn't ordered, such as a map, nothing moves, and the items that are read from
+// a result may be in any order. (With `grade_text`, a builder that sorts still demands a sorted
+// text.) A new item may also have a lower id than some of the base's, and the base's ids then skip
+// it.
 pub data Case { size: Size, ours: Edit, theirs: Edit, is_ordered: Bool = true }
   where ours.fits(size, numbering_for(ours, theirs))
     and theirs.fits(size, numbering_for(ours, theirs))

@@ -10,7 +10,9 @@ pub data Options {
   min_items: Size = 0,
   max_items: Size = 8,
   // Turn this off for maps and sets. Then no moves are scripted, new items also get ids that sort
-  // among the base's, and the judge takes any order to be right.
+  // among the base's, and the items that are read from a result may be in any order. But
+  // `grade_text` wants just what the builder writes, so a builder that sorts demands a sorted
+  // result.
   is_ordered: Bool = true,
 } where min_items <= max_items
 

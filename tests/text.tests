@@ -71,6 +71,19 @@ test "any other difference from what the builder writes is damage too" {
   expect report.total.cases_with(:corrupted) == report.total.cases()
 }
 
+test "a builder that sorts demands a sorted result, even where order doesn't matter" {
+  is_sorting = each(true, false)
+  report = grade_text(
+    items => lines(if is_sorting { items.sorted_by(item => item.id) } else { copy items }),
+    (base, ours, theirs) => merge_by_union(base, ours, theirs),
+    Options { max_items: 0, is_ordered: false },
+  )
+
+  // The union has ours first, so it's out of order in the one case where ours is the greater.
+  expect report.total.cases_with(:corrupted) == Int(is_sorting)
+  expect report.total.damaged == Int(is_sorting)
+}
+
 test "a merge that reformats can be graded by its markers alone" {
   reformatted = grade(
     lines,
