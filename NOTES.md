@@ -4,10 +4,10 @@
 There are none.
 
 ## Rules that must always hold
-1. A merge that silently drops one side's edit is never called correct, unless the other side
-   touched the same item.
+1. A clean merge is only called correct if every edit of both sides is in it.
 2. When both sides insert at one place, either order is accepted.
-3. Contradictory edits that are merged without a conflict are always reported.
+3. Contradictory edits that are merged without a conflict are always reported, however well the
+   other edits merge.
 4. A conflict is never counted as silent damage, and silent damage is never counted as a conflict.
 5. A merge that sees only the three documents can get a perfect grade. The run stops if one of those
    doesn't read back as the items that it was built from, and a merge is only called damaged if the
@@ -32,8 +32,9 @@ There are none.
 - A swap touches both of its items, and its distance is measured from the nearer.
 - A swap is lost work whenever its two items are still in their old order, wherever they are.
 - Two swapped items are among those that mark the old place of an item that the other side moved.
-- Each change is tried with a lower version as well as a higher one. When both sides change one
-  item, a lower is also tried against a higher, and against the same lower.
+- Where neither side makes two edits, each change is tried with a lower version as well as a higher
+  one. When both sides change one item, a lower is also tried against a higher, and against the same
+  lower.
 - Where order doesn't matter, each insertion is also tried with an id that sorts just where it's
   put, among all the items of the case. At one place, each side gets a turn at the lesser id. One
   item that the sides put at two places has no such id, and isn't tried again.
@@ -48,3 +49,25 @@ There are none.
 - A move's distance from the other edit is measured from whichever of its ends is closer.
 - Where order doesn't matter, distances refer to the order in which items were given to the builder.
 - A combination that no case has, such as a move in a base of one item, has no row.
+
+## Rules for a side with two edits
+- A side may make any two insertions, deletions or changes of different items, or a move or a swap
+  and a change of any item. It's tried against every side of no, one or two edits, both ways round,
+  on bases of up to 5 items. An option changes that limit, or turns these cases off.
+- The rules above apply between each edit of ours and each of theirs. One contradictory pair makes
+  the case contradictory, and one pair that isn't allowed rules the case out.
+- Such a side is of the kind "two edits". A case's distance is that of its nearest pair of edits,
+  one from each side.
+- Where order matters, a side's two new items at one place are a block, and keep their order.
+  Another item that's put at that place may be before or after the block, and inside it is
+  misordered. If the sides share one of the two, any order that keeps each side's is right. The same
+  two in opposite orders are contradictory.
+- An item that's put between two that the other side deletes survives.
+- Items that are put at different places keep the order of those places, even if all that was
+  between them is deleted.
+- A move can't be lost if the other side deletes both of the items that it passes.
+- An insertion next to an item that its own side deletes is a replacement, and stands on both sides
+  of that item. Where order matters, it's only paired with a side that puts nothing at either place,
+  or that replaces the same item, which counts as inserting at one place.
+- Where order doesn't matter, a replacement is paired with any side. The builder is given the same
+  items whichever side of the old item it's on, so that's one case, and it's measured from both.
