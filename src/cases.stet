@@ -19,7 +19,7 @@ pub data Case { size: Size, ours: Edit, theirs: Edit, is_ordered: Bool = true }
     and (not is_ordered or numbering_for(ours, theirs).is_plain(size))
 
 fn numbering_for(ours: Edit, theirs: Edit) -> Numbering {
-  Numbering.skipping(ours.new_id(), theirs.new_id())
+  Numbering {}.skipping(ours.new_id()).skipping(theirs.new_id())
 }
 
 // How close two edits come. `:apart(n)` has n of the base's items between them, so 0 is adjacent.

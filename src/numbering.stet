@@ -3,16 +3,38 @@
 
 import ./items { Item }
 
-// The skipped ids, with the lower first. There are at most two, since each side makes one edit.
-pub data Numbering { low: Size? = none, high: Size? = none }
-  where high is not some(_) or (low is some(lower) and high is some(higher) and lower < higher)
+// The skipped ids, with the lowest first. There are at most four, since a side makes at most two
+// edits.
+pub data Numbering {
+  low: Size? = none,
+  high: Size? = none,
+  higher: Size? = none,
+  highest: Size? = none,
+} where may_follow(low, high) and may_follow(high, higher) and may_follow(higher, highest)
 
-internal fn Numbering.skipping(one: Size?, other: Size?) -> Numbering {
-  if one is some(a) and other is some(b) and a != b {
-    Numbering { low: min(a, b), high: max(a, b) }
+fn may_follow(earlier: Size?, later: Size?) -> Bool {
+  later is not some(_) or (later is some(id) and is_below(earlier, id))
+}
+
+// The numbering that skips this id too, if there is one.
+internal fn Numbering.skipping(self, skipped: Size?) -> Numbering {
+  require @highest is none
+
+  id = skipped else return self
+  if @skips(id) { return self }
+  if not is_below(@low, id) {
+    Numbering { low: id, high: @low, higher: @high, highest: @higher }
+  } else if not is_below(@high, id) {
+    Numbering { ..self, high: id, higher: @high, highest: @higher }
+  } else if not is_below(@higher, id) {
+    Numbering { ..self, higher: id, highest: @higher }
   } else {
-    Numbering { low: one else other }
+    Numbering { ..self, highest: id }
   }
+}
+
+internal fn Numbering.skips(self, id: Size) -> Bool {
+  @low == id or @high == id or @higher == id or @highest == id
 }
 
 internal fn Numbering.base_items(self, size: Size) -> List<Item> {
@@ -21,25 +43,31 @@ internal fn Numbering.base_items(self, size: Size) -> List<Item> {
 
 // Whether a base of this size has an item with this id.
 internal fn Numbering.has(self, size: Size, id: Size) -> Bool {
-  @low != id and @high != id and @position_of(id) < size
+  not @skips(id) and @position_of(id) < size
 }
 
 // Whether each item of a base of this size has its position as its id.
 internal fn Numbering.is_plain(self, size: Size) -> Bool { not is_below(@low, size) }
 
 internal fn Numbering.id_at(self, position: Size) -> Size {
-  id = position + Int(is_below(@low, position + 1))
-  id + Int(is_below(@high, id + 1))
+  var id = position
+  for skipped in [@low, @high, @higher, @highest] { id += Int(is_below(skipped, id + 1)) }
+  id
 }
 
 internal fn Numbering.position_of(self, id: Size) -> Size {
-  id - Int(is_below(@low, id)) - Int(is_below(@high, id))
+  id
+    - Int(is_below(@low, id))
+    - Int(is_below(@high, id))
+    - Int(is_below(@higher, id))
+    - Int(is_below(@highest, id))
 }
 
 fn is_below(skipped: Size?, limit: Int) -> Bool { skipped is some(id) and id < limit }
 
 // `id_at`, for claims, whose positions have no limit.
 internal spec fn Numbering.nth_id(self, position: Int) -> Int {
-  id = position + Int(@low is some(low) and low <= position)
-  id + Int(@high is some(high) and high <= id)
+  past(@highest, past(@higher, past(@high, past(@low, position))))
 }
+
+spec fn past(skipped: Size?, id: Int) -> Int { id + Int(skipped is some(other) and other <= id) }
