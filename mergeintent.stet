@@ -15,6 +15,7 @@ import ./src/verdicts
 // What's asked of a merge.
 pub type Item = items.Item
 pub type Edit = edits.Edit
+pub type SingleEdit = edits.SingleEdit
 pub type EditKind = edits.EditKind
 pub type Case = cases.Case
 pub type Numbering = numbering.Numbering

@@ -175,7 +175,7 @@ spec fn position_after_insertions(case: Case, id: Int, gap: Int, first: Int, sec
 // The item that an edit names. A swap also touches the next one.
 spec fn touched(made: Edit) -> Size? {
   match made {
-    :keep => none
+    :keep | :two(_, _) => none
     :insert(id, _) | :delete(id) | :change(id, _) | :move(id, _) | :swap(id) => id
   }
 }
@@ -209,6 +209,7 @@ spec fn removes(made: Edit, item: Item) -> Bool {
 spec fn has_survived(case: Case, made: Edit, other: Edit, merged: [Item]) -> Bool {
   match made {
     :keep => true
+    :two(_, _) => false
     :delete(id) => every item in merged { item.id != id }
     :change(id, version) => merged.has(Item { id, version })
     :insert(id, gap) | :move(id, gap) =>

@@ -26,7 +26,7 @@ proof fn an_edit_is_shown(case: Case, made: Edit, document: [Item]) {
 spec fn position_after(case: Case, made: Edit, item_id: Int) -> Int {
   at = position_in_base(case, item_id)
   match made {
-    :keep | :change(_, _) => at
+    :keep | :change(_, _) | :two(_, _) => at
     :insert(id, gap) => if item_id == id { gap } else { at + Int(at >= gap) }
     :delete(id) => at - Int(item_id > id)
     :move(id, gap) if item_id == id => gap - Int(gap > at)

@@ -1,8 +1,8 @@
-// A pair of edits to one base, and what the two of them together are meant to produce.
+// Two sides' edits to one base, and what all of them together are meant to produce.
 
 part proofs/cases
 
-import ./edits { Edit, can_pair }
+import ./edits { Edit, SingleEdit, Slot, any_pair, can_pair, gap_slot, item_slot }
 import ./items { Item, first_version }
 import ./numbering { Numbering }
 import ./verdicts { is_faithful }
@@ -12,14 +12,27 @@ import ./verdicts { is_faithful }
 // text.) A new item may also have a lower id than some of the base's, and the base's ids then skip
 // it.
 pub data Case { size: Size, ours: Edit, theirs: Edit, is_ordered: Bool = true }
-  where ours.fits(size, numbering_for(ours, theirs))
-    and theirs.fits(size, numbering_for(ours, theirs))
-    and can_pair(ours, theirs)
-    and (is_ordered or (ours.kind() != :move and theirs.kind() != :move))
-    and (not is_ordered or numbering_for(ours, theirs).is_plain(size))
+  where is_allowed(size, ours, theirs, is_ordered)
+
+fn is_allowed(size: Size, ours: Edit, theirs: Edit, is_ordered: Bool) -> Bool {
+  ids = numbering_for(ours, theirs)
+  ours.fits(size, ids)
+    and theirs.fits(size, ids)
+    // With one edit a side, there are only ids for two new items.
+    and (ours is :two(_, _)
+      or theirs is :two(_, _)
+      or not (ids.skips(size + 2) or ids.skips(size + 3)))
+    and if is_ordered {
+      ids.is_plain(size) and can_pair(ours, theirs)
+    } else {
+      not ours.reorders() and not theirs.reorders()
+    }
+}
 
 fn numbering_for(ours: Edit, theirs: Edit) -> Numbering {
-  Numbering {}.skipping(ours.new_id()).skipping(theirs.new_id())
+  (a, b) = ours.parts()
+  (c, d) = theirs.parts()
+  Numbering {}.skipping(a.new_id()).skipping(b.new_id()).skipping(c.new_id()).skipping(d.new_id())
 }
 
 // How close two edits come. `:apart(n)` has n of the base's items between them, so 0 is adjacent.
@@ -47,11 +60,6 @@ internal fn Distance.rank(self) -> Int {
   }
 }
 
-// A position in the base that covers both its gaps and its items. Gap n is slot 2n and the item
-// after it is slot 2n + 1, so a right merge has its items in order of their slots. Two items can
-// share a gap, and then either may come first.
-type Slot = Int
-
 data Placement { version: Size, slot: Slot }
 
 // Which ids the base has, for an edit's `fits`, `applied` and `description`.
@@ -61,16 +69,22 @@ pub fn Case.base_items(self) -> List<Item> { @numbering().base_items(@size) }
 pub fn Case.our_items(self) -> List<Item> { @ours.applied(@size, @numbering()) }
 pub fn Case.their_items(self) -> List<Item> { @theirs.applied(@size, @numbering()) }
 
-// Whether no document could hold both edits, so that the only right answer is a conflict.
+// Whether no document could hold all the edits, so that the only right answer is a conflict.
 pub fn Case.is_contradictory(self) -> Bool {
-  contradicts(@ours, @theirs, @is_ordered) or contradicts(@theirs, @ours, @is_ordered)
+  any_pair(
+    @ours,
+    @theirs,
+    (a, b) => contradicts(a, b, @is_ordered) or contradicts(b, a, @is_ordered),
+  )
 }
 
-// A move counts from where it starts or where it ends, whichever is closer to the other edit, and a
-// swap from the nearer of its items.
+// The distance of the nearest two edits, one from each side. A move counts from where it starts or
+// where it ends, whichever is closer to the other edit, and a swap from the nearer of its items.
 pub fn Case.distance(self) -> Distance {
   if @ours is :keep or @theirs is :keep { return :one_sided }
-  if touches_item_of(@ours, @theirs) or touches_item_of(@theirs, @ours) { return :same_item }
+  if any_pair(@ours, @theirs, (a, b) => touches_item_of(a, b) or touches_item_of(b, a)) {
+    return :same_item
+  }
 
   their_slots = touched_slots(@theirs, @numbering())
   distances = touched_slots(@ours, @numbering())
@@ -131,7 +145,7 @@ internal fn Case.survivors(self) -> List<Item> {
   claim result.strictly_sorted((one, other) => one.id < other.id)
 
   var survivors = List<Item>()
-  for id in 0..@size + 2 {
+  for id in 0..@size + 4 {
     invariant every item: Item {
       if item.id < id and @survives(item) { survivors.has(item) }
     }
@@ -161,13 +175,16 @@ internal fn Case.is_original(self, item: Item) -> Bool {
 }
 
 // Whether either side moves this item, other than by a swap.
-internal fn Case.moves(self, id: Size) -> Bool {
-  (@ours is :move(ours, _) and ours == id) or (@theirs is :move(theirs, _) and theirs == id)
+internal fn Case.moves(self, id: Size) -> Bool { moves_item(@ours, id) or moves_item(@theirs, id) }
+
+fn moves_item(side: Edit, id: Size) -> Bool {
+  (first, second) = side.parts()
+  (first is :move(moved, _) and moved == id) or (second is :move(other, _) and other == id)
 }
 
 // Whether either side swaps these two items, which the base has in this order.
 internal fn Case.swaps(self, first: Size, second: Size) -> Bool {
-  second == first + 1 and (@ours == :swap(first) or @theirs == :swap(first))
+  second == first + 1 and (@ours.makes(:swap(first)) or @theirs.makes(:swap(first)))
 }
 
 // Whether a clean merge has to hold this item in the place that the base has for it, or in that of
@@ -191,7 +208,7 @@ fn Case.slot_of(self, id: Size) -> Slot {
   @placement(id)?.slot else panic("only an item that survives has a slot")
 }
 
-// What becomes of an item after both edits, or none if it isn't in the merged document.
+// What becomes of an item after all the edits, or none if it isn't in the merged document.
 fn Case.placement(self, id: Size) -> Placement? {
   original = if @base_position(id) is some(position) {
     Placement { version: first_version, slot: item_slot(position) }
@@ -199,10 +216,15 @@ fn Case.placement(self, id: Size) -> Placement? {
     none
   }
 
-  placement_after(@theirs, id, placement_after(@ours, id, original))
+  placement_after_side(@theirs, id, placement_after_side(@ours, id, original))
 }
 
-fn placement_after(made: Edit, item_id: Size, before: Placement?) -> Placement? {
+fn placement_after_side(side: Edit, id: Size, before: Placement?) -> Placement? {
+  (first, second) = side.parts()
+  placement_after(second, id, placement_after(first, id, before))
+}
+
+fn placement_after(made: SingleEdit, item_id: Size, before: Placement?) -> Placement? {
   match made {
     :insert(id, gap) if id == item_id => Placement { version: first_version, slot: gap_slot(gap) }
     :delete(id) if id == item_id => none
@@ -214,14 +236,16 @@ fn placement_after(made: Edit, item_id: Size, before: Placement?) -> Placement? 
   }
 }
 
-fn gap_slot(gap: Size) -> Slot { 2 * gap }
-fn item_slot(position: Size) -> Slot { 2 * position + 1 }
-
-fn touches_item_of(made: Edit, other: Edit) -> Bool {
+fn touches_item_of(made: SingleEdit, other: SingleEdit) -> Bool {
   other.item_id() is some(id) and made.touches(id)
 }
 
-fn touched_slots(made: Edit, ids: Numbering) -> List<Slot> {
+fn touched_slots(side: Edit, ids: Numbering) -> List<Slot> {
+  (first, second) = side.parts()
+  slots_of(first, ids) + slots_of(second, ids)
+}
+
+fn slots_of(made: SingleEdit, ids: Numbering) -> List<Slot> {
   match made {
     :keep => []
     :insert(_, gap) => [gap_slot(gap)]
@@ -236,7 +260,7 @@ fn slot_distance(one: Slot, other: Slot) -> Distance {
   :apart(Size(max(one, other) / 2 - (min(one, other) + 1) / 2))
 }
 
-fn contradicts(one: Edit, other: Edit, is_ordered: Bool) -> Bool {
+fn contradicts(one: SingleEdit, other: SingleEdit, is_ordered: Bool) -> Bool {
   match (one, other) {
     (:delete(a), :change(b, _)) | (:delete(a), :move(b, _)) => a == b
     (:change(a, version), :change(b, other_version)) => a == b and version != other_version

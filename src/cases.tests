@@ -45,12 +45,53 @@ test "a swap is combined with a change of either item, or with an edit that's cl
   expect accepted(:swap(1), :move(0, 4)) == [document("C1 B1 D1 A1")]
 }
 
+test "each of a side's two edits is combined, and one that the sides share is applied once" {
+  expect accepted(:two(:change(0, 2), :delete(3)), :change(2, 2)) == [document("A2 B1 C2")]
+  expect accepted(:two(:change(0, 2), :change(2, 2)), :change(0, 2)) == [document("A2 B1 C2 D1")]
+  expect accepted(:two(:move(0, 3), :change(0, 2)), :two(:change(1, 2), :insert(4, 4)))
+    == [document("B2 C1 A2 D1 E1")]
+}
+
+test "an item that's put between two that the other side deletes survives" {
+  expect accepted(:two(:delete(0), :delete(1)), :insert(4, 1)) == [document("E1 C1 D1")]
+  expect accepted(:two(:delete(0), :delete(1)), :move(3, 1)) == [document("D1 C1")]
+}
+
+test "items that are put at two places keep that order when what was between them is deleted" {
+  expect accepted(:two(:insert(5, 1), :delete(2)), :two(:delete(1), :insert(4, 3)))
+    == [document("A1 F1 E1 D1")]
+}
+
 fn can_be_written(ours: Edit, theirs: Edit, is_ordered: Bool = true) -> Bool {
   _ = tasks.isolated(() => Case { size: 6, ours, theirs, is_ordered }) catch _ { return false }
   true
 }
 
 expect can_be_written(:swap(2), :move(0, 5))
+expect can_be_written(:two(:swap(2), :change(2, 2)), :two(:delete(1), :delete(4)))
+
+test "the limits on a swap apply to each of a side's two edits" {
+  swapping = each(Edit.swap(2), :two(:swap(2), :change(0, 2)), :two(:change(0, 2), :swap(2)))
+  other = each(Edit.two(:delete(2), :change(5, 2)), :two(:change(5, 2), :insert(6, 4)))
+  sim.allow_panics(2)
+  expect not can_be_written(swapping, other) and not can_be_written(other, swapping)
+}
+
+test "a move is refused as one of two edits too, where order doesn't matter" {
+  sim.allow_panics(1)
+  expect not can_be_written(
+    :two(:change(0, 2), each(SingleEdit.move(0, 3), :swap(0))),
+    :keep,
+    is_ordered: false,
+  )
+}
+
+test "a third and a fourth new id are only for cases in which a side makes two edits" {
+  sim.allow_panics(2)
+  expect can_be_written(:two(:insert(6, 0), :insert(7, 1)), :insert(9, 2))
+  expect not can_be_written(:two(:insert(6, 0), :insert(7, 1)), :insert(10, 2))
+  expect not can_be_written(:insert(6, 0), :insert(8, 2))
+}
 
 test "a swap can't be paired with an edit for which it matters which item moved" {
   other = each(
@@ -82,6 +123,12 @@ test "contradictory edits have no right clean merge" {
   expect accepted(:insert(4, 0), :insert(4, 3)).is_empty()
 }
 
+test "one contradictory pair is enough, wherever it's listed" {
+  ours = each(Edit.two(:change(0, 2), :delete(2)), :two(:delete(2), :change(0, 2)))
+  theirs = each(Edit.change(0, 3), :two(:delete(0), :delete(2)), :two(:change(0, 2), :move(2, 0)))
+  expect accepted(ours, theirs).is_empty()
+}
+
 fn distance(ours: Edit, theirs: Edit) -> Text {
   found = Case { size: 6, ours, theirs }.distance()
   expect Case { size: 6, ours: theirs, theirs: ours }.distance() == found
@@ -89,26 +136,30 @@ fn distance(ours: Edit, theirs: Edit) -> Text {
 }
 
 test distance {
-  :keep, :delete(0)            => "one side only"
-  :change(2, 2), :move(2, 0)   => "same item"
-  :insert(6, 2), :insert(7, 2) => "same place"
-  :insert(6, 2), :move(5, 2)   => "same place"
-  :insert(6, 2), :delete(1)    => "adjacent"
-  :insert(6, 2), :delete(2)    => "adjacent"
-  :delete(1), :change(2, 2)    => "adjacent"
-  :insert(6, 2), :insert(7, 3) => "1 item apart"
-  :move(0, 6), :delete(4)      => "1 item apart"
-  :move(0, 6), :delete(2)      => "1 item apart"
-  :delete(0), :delete(5)       => "4 items apart"
-  :swap(2), :swap(2)           => "same item"
-  :swap(2), :change(2, 2)      => "same item"
-  :swap(2), :change(3, 2)      => "same item"
-  :swap(2), :delete(1)         => "adjacent"
-  :swap(2), :delete(4)         => "adjacent"
-  :swap(0), :delete(3)         => "1 item apart"
-  :swap(2), :insert(6, 1)      => "1 item apart"
-  :swap(2), :move(0, 5)        => "1 item apart"
-  :swap(0), :swap(3)           => "1 item apart"
+  :keep, :delete(0)                        => "one side only"
+  :change(2, 2), :move(2, 0)               => "same item"
+  :insert(6, 2), :insert(7, 2)             => "same place"
+  :insert(6, 2), :move(5, 2)               => "same place"
+  :insert(6, 2), :delete(1)                => "adjacent"
+  :insert(6, 2), :delete(2)                => "adjacent"
+  :delete(1), :change(2, 2)                => "adjacent"
+  :insert(6, 2), :insert(7, 3)             => "1 item apart"
+  :move(0, 6), :delete(4)                  => "1 item apart"
+  :move(0, 6), :delete(2)                  => "1 item apart"
+  :delete(0), :delete(5)                   => "4 items apart"
+  :swap(2), :swap(2)                       => "same item"
+  :swap(2), :change(2, 2)                  => "same item"
+  :swap(2), :change(3, 2)                  => "same item"
+  :swap(2), :delete(1)                     => "adjacent"
+  :swap(2), :delete(4)                     => "adjacent"
+  :swap(0), :delete(3)                     => "1 item apart"
+  :swap(2), :insert(6, 1)                  => "1 item apart"
+  :swap(2), :move(0, 5)                    => "1 item apart"
+  :swap(0), :swap(3)                       => "1 item apart"
+  :two(:delete(0), :delete(5)), :keep      => "one side only"
+  :two(:delete(0), :delete(5)), :delete(5) => "same item"
+  :two(:delete(0), :delete(5)), :delete(3) => "1 item apart"
+  :two(:delete(0), :insert(6, 4)), :two(:delete(1), :insert(7, 4)) => "same place"
 }
 
 // The three documents, the right merge and the distance, where order doesn't matter.

@@ -8,6 +8,13 @@
 import ./items { Item, first_version, letters_for }
 import ./numbering { Numbering }
 
+// A position in the base that covers both its gaps and its items. Gap n is slot 2n and the item
+// after it is slot 2n + 1, so a right merge has its items in order of their slots.
+internal type Slot = Int
+
+internal fn gap_slot(gap: Size) -> Slot { 2 * gap }
+internal fn item_slot(position: Size) -> Slot { 2 * position + 1 }
+
 pub type Edit =
   | keep
   | insert(id: Size, gap: Size)
@@ -16,8 +23,49 @@ pub type Edit =
   | move(id: Size, gap: Size)
   // This item and the next one change places. It counts as a move.
   | swap(id: Size)
+  // Any two insertions, deletions or changes of different items, or a move or a swap and a change.
+  // Both name their places by the base. Their order only matters for two insertions at one place.
+  | two(first: SingleEdit, second: SingleEdit)
 
-pub type EditKind = insert | delete | change | move | keep
+// One of a side's edits. Each means what it does as an Edit.
+pub type SingleEdit =
+  | keep
+  | insert(id: Size, gap: Size)
+  | delete(id: Size)
+  | change(id: Size, version: Size)
+  | move(id: Size, gap: Size)
+  | swap(id: Size)
+
+// A side's two edits, with `:keep` for any that it doesn't make.
+pub fn Edit.parts(self) -> (SingleEdit, SingleEdit) {
+  match self {
+    :keep => (:keep, :keep)
+    :insert(id, gap) => (:insert(id, gap), :keep)
+    :delete(id) => (:delete(id), :keep)
+    :change(id, version) => (:change(id, version), :keep)
+    :move(id, gap) => (:move(id, gap), :keep)
+    :swap(id) => (:swap(id), :keep)
+    :two(first, second) => (first, second)
+  }
+}
+
+internal fn Edit.makes(self, made: SingleEdit) -> Bool {
+  (first, second) = @parts()
+  first == made or second == made
+}
+
+// Whether any edit of one side and any of the other pass a test.
+internal fn any_pair(
+  one: Edit,
+  other: Edit,
+  passes: pure fn(SingleEdit, SingleEdit) -> Bool,
+) -> Bool {
+  (a, b) = one.parts()
+  (c, d) = other.parts()
+  passes(a, c) or passes(a, d) or passes(b, c) or passes(b, d)
+}
+
+pub type EditKind = insert | delete | change | move | two_edits | keep
 
 pub fn Edit.kind(self) -> EditKind {
   match self {
@@ -26,31 +74,54 @@ pub fn Edit.kind(self) -> EditKind {
     :delete(_) => :delete
     :change(_, _) => :change
     :move(_, _) | :swap(_) => :move
+    :two(_, _) => :two_edits
   }
 }
 
-// The id of the item that this edit touches, or of the first of a swap's two.
-pub fn Edit.item_id(self) -> Size? {
+internal fn Edit.reorders(self) -> Bool {
+  (first, second) = @parts()
+  first is :move(_, _) | :swap(_) or second is :move(_, _) | :swap(_)
+}
+
+// The id of the item that this edit touches, or of the first if it touches several.
+pub fn Edit.item_id(self) -> Size? { @parts().0.item_id() }
+
+internal fn SingleEdit.item_id(self) -> Size? {
   match self {
     :keep => none
     :insert(id, _) | :delete(id) | :change(id, _) | :move(id, _) | :swap(id) => id
   }
 }
 
-internal fn Edit.new_id(self) -> Size? {
+internal fn SingleEdit.new_id(self) -> Size? {
   if self is :insert(id, _) { id } else { none }
 }
 
-internal fn Edit.touches(self, id: Size) -> Bool {
+internal fn SingleEdit.touches(self, id: Size) -> Bool {
   @item_id() == id or (self is :swap(first) and id == first + 1)
 }
 
 // Whether this edit can be made to a base of this size.
 pub fn Edit.fits(self, size: Size, ids: Numbering = Numbering {}) -> Bool {
+  (first, second) = @parts()
+  first.fits(size, ids)
+    and second.fits(size, ids)
+    and (self is not :two(_, _) or go_together(first, second))
+}
+
+fn go_together(one: SingleEdit, other: SingleEdit) -> Bool {
+  match (one, other) {
+    (:keep, _) | (_, :keep) => false
+    (:move(_, _) | :swap(_), made) | (made, :move(_, _) | :swap(_)) => made is :change(_, _)
+    else => one.item_id() != other.item_id()
+  }
+}
+
+fn SingleEdit.fits(self, size: Size, ids: Numbering) -> Bool {
   match self {
     :keep => true
-    // Each of the two sides may bring in one new item.
-    :insert(id, gap) => id <= size + 1 and not ids.has(size, id) and gap <= size
+    // Each of the two sides may bring in two new items.
+    :insert(id, gap) => id <= size + 3 and not ids.has(size, id) and gap <= size
     :delete(id) => ids.has(size, id)
     :change(id, version) => ids.has(size, id) and version != first_version
     // A move passes at least two items. If it passed just one, the documents wouldn't show which of
@@ -61,16 +132,16 @@ pub fn Edit.fits(self, size: Size, ids: Numbering = Numbering {}) -> Bool {
   }
 }
 
-// Whether two edits may make a case. They may not if one is a swap and it would matter which of its
-// items had moved, since a merge would be graded on something that it can't know.
+// Whether two sides may make a case. They may not if one makes a swap and it would matter which of
+// its items had moved, since a merge would be graded on something that it can't know.
 pub fn can_pair(one: Edit, other: Edit) -> Bool {
-  match (one, other) {
-    (:swap(first), made) | (made, :swap(first)) => stays_clear_of_swap(made, first)
-    else => true
-  }
+  not any_pair(one, other, (a, b) => match (a, b) {
+    (:swap(first), made) | (made, :swap(first)) => not stays_clear_of_swap(made, first)
+    else => false
+  })
 }
 
-fn stays_clear_of_swap(made: Edit, first: Size) -> Bool {
+fn stays_clear_of_swap(made: SingleEdit, first: Size) -> Bool {
   match made {
     :keep | :change(_, _) => true
     :insert(_, gap) => not (first <= gap <= first + 2)
@@ -87,6 +158,32 @@ pub fn Edit.applied(self, size: Size, ids: Numbering = Numbering {}) -> List<Ite
   claim @produces(size, ids, result)
 
   var document = ids.base_items(size)
+  (first, last) = @in_working_order(ids)
+  first.apply(edit document, ids)
+  last.apply(edit document, ids)
+  document
+}
+
+// Edits are made from the end backward, so that each finds its place where the base has it.
+fn Edit.in_working_order(self, ids: Numbering) -> (SingleEdit, SingleEdit) {
+  (first, second) = @parts()
+  if first.working_place(ids) > second.working_place(ids) {
+    (first, second)
+  } else {
+    (second, first)
+  }
+}
+
+fn SingleEdit.working_place(self, ids: Numbering) -> Slot {
+  match self {
+    :insert(_, gap) => gap_slot(gap)
+    :delete(id) | :change(id, _) => item_slot(ids.position_of(id))
+    // These come last, since they may shift any item.
+    :keep | :move(_, _) | :swap(_) => -1
+  }
+}
+
+fn SingleEdit.apply(self, edit document: List<Item>, ids: Numbering) {
   match self {
     :keep => {}
     :insert(id, gap) => document.insert(gap, Item { id })
@@ -98,41 +195,50 @@ pub fn Edit.applied(self, size: Size, ids: Numbering = Numbering {}) -> List<Ite
     }
     :swap(id) => document.swap(id, id + 1)
   }
-
-  document
 }
 
 // What's at each position once this edit is made. laws/documents.stet says what that comes to.
 pub spec fn Edit.produces(self, size: Size, ids: Numbering, document: [Item]) -> Bool {
-  document.size == size + Int(self is :insert(_, _)) - Int(self is :delete(_))
-    and every at, item in document {
-      item.id == @id_at(ids, at) and item.version == @version_of(item.id)
-    }
+  document.size == size + @parts().0.growth() + @parts().1.growth() and every at, item in document {
+    item.id == @id_at(ids, at) and item.version == @version_of(item.id)
+  }
 }
 
+spec fn SingleEdit.growth(self) -> Int { Int(self is :insert(_, _)) - Int(self is :delete(_)) }
+
 pub spec fn Edit.id_at(self, ids: Numbering, at: Int) -> Int {
+  (first, last) = @in_working_order(ids)
+  if last is :insert(id, gap) and at == gap { return id }
+  earlier_at = last.position_before(ids, at)
+  if first is :insert(id, gap) and earlier_at == gap { return id }
+  ids.nth_id(first.position_before(ids, earlier_at))
+}
+
+// Where the item that this edit leaves at a position was before it, unless it's new.
+spec fn SingleEdit.position_before(self, ids: Numbering, at: Int) -> Int {
   match self {
-    :keep | :change(_, _) => ids.nth_id(at)
-    :insert(id, gap) => if at == gap { id } else { ids.nth_id(at - Int(at > gap)) }
-    :delete(id) => ids.nth_id(at + Int(ids.nth_id(at) >= id))
-    :move(id, gap) if gap > id => if at == gap - 1 {
-      id
-    } else if id <= at < gap {
-      at + 1
-    } else {
-      at
-    }
-    :move(id, gap) => if at == gap { id } else if gap < at <= id { at - 1 } else { at }
+    :keep | :change(_, _) => at
+    :insert(_, gap) => at - Int(at > gap)
+    :delete(id) => at + Int(at >= ids.position_of(id))
+    :move(id, gap) if gap > id => if at == gap - 1 { id } else { at + Int(id <= at < gap) }
+    :move(id, gap) => if at == gap { id } else { at - Int(gap < at <= id) }
     :swap(id) => if at == id { id + 1 } else if at == id + 1 { id } else { at }
   }
 }
 
 spec fn Edit.version_of(self, id: Int) -> Int {
-  if self is :change(changed, version) and changed == id { version } else { first_version }
+  if @parts().0 is :change(changed, version) and changed == id { return version }
+  if @parts().1 is :change(changed, version) and changed == id { version } else { first_version }
 }
 
 // Completes a sentence about one side, as in "ours moves A before D".
 pub fn Edit.description(self, size: Size, ids: Numbering = Numbering {}) -> Text {
+  (first, second) = @parts()
+  if second is :keep { return first.description(size, ids) }
+  "{first.description(size, ids)}, and {second.description(size, ids)}"
+}
+
+fn SingleEdit.description(self, size: Size, ids: Numbering) -> Text {
   match self {
     :keep => "changes nothing"
     :insert(id, gap) => "inserts {letters_for(id)} {gap_description(gap, size, ids, "at")}"

@@ -14,6 +14,7 @@ type Mover = first | second
 fn touched(made: Edit, mover: Mover = :first) -> Size? {
   match made {
     :keep => none
+    :two(_, _) => panic("this model is of single edits")
     :insert(id, _) | :delete(id) | :change(id, _) | :move(id, _) => id
     :swap(id) => if mover is :first { id } else { id + 1 }
   }

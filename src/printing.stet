@@ -20,7 +20,7 @@ pub Report<Doc: Owned> is Shown {
   }
 }
 
-// Prints as the two edits, the items in each document, and what was wrong.
+// Prints as each side's edits, the items in each document, and what was wrong.
 pub Trial<Doc: Owned> is Shown {
   fn text(self) -> Text {
     case = @case
@@ -112,8 +112,11 @@ fn cells(title: Str, tally: Tally) -> List<Text> {
 }
 
 fn combination_title(kinds: (EditKind, EditKind)) -> Text {
-  if kinds.1 is :keep { "{kinds.0.name} alone" } else { "{kinds.0.name} + {kinds.1.name}" }
+  first = kind_title(kinds.0)
+  if kinds.1 is :keep { "{first} alone" } else { "{first} + {kind_title(kinds.1)}" }
 }
+
+fn kind_title(kind: EditKind) -> Text { kind.name.replace("_", " ") }
 
 fn wanted_text(case: Case) -> Text {
   if case.is_contradictory() { return "a conflict" }

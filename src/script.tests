@@ -71,6 +71,7 @@ fn is_disturbed_swap(size: Size, made: Edit, other: Edit) -> Bool {
   pair = [Item { id: first }, Item { id: first + 1 }]
   match other {
     :keep | :change(_, _) => false
+    :two(_, _) => panic("these are single edits")
     :delete(id) => pair.has(Item { id })
     :swap(id) => other != made and min(id, first) + 2 >= max(id, first)
     :insert(id, _) | :move(id, _) => {
