@@ -1,7 +1,5 @@
 // Two sides' edits to one base, and what all of them together are meant to produce.
 
-part proofs/cases
-
 import ./edits { Edit, SingleEdit, Slot, any_pair, can_pair, gap_slot, item_slot }
 import ./items { Item, first_version }
 import ./numbering { Numbering }
@@ -71,6 +69,10 @@ pub fn Case.their_items(self) -> List<Item> { @theirs.applied(@size, @numbering(
 
 // Whether no document could hold all the edits, so that the only right answer is a conflict.
 pub fn Case.is_contradictory(self) -> Bool {
+  if @is_ordered and @ours.block() is some((first, second)) and @theirs.block() == (second, first) {
+    return true
+  }
+
   any_pair(
     @ours,
     @theirs,
@@ -93,8 +95,8 @@ pub fn Case.distance(self) -> Distance {
 }
 
 // Lists every document that a clean merge may return. There are none for contradictory edits, and
-// two if each side puts a different item in the same gap. If the case isn't ordered, there's one,
-// which stands for all of its orders.
+// twice as many for each gap in which either side's items may come first. If the case isn't
+// ordered, there's one, which stands for all of its orders.
 pub fn Case.accepted(self) -> List<List<Item>> {
   claim result.is_empty() == @is_contradictory()
   claim every merged in result { is_faithful(self, merged) }
@@ -109,31 +111,55 @@ pub fn Case.accepted(self) -> List<List<Item>> {
   survivors = @survivors()
   if not @is_ordered { return [survivors] }
 
-  one_way = survivors.sorted_by(item => @slot_of(item.id))
-  other_way = survivors.reversed().sorted_by(item => @slot_of(item.id))
-
-  // These two steps keep the search short.
-  prove every item: Item {
-    one_way.has(item) == @survives(item) and other_way.has(item) == @survives(item)
+  var orders = List<List<Item>>()
+  for ties in @ways_to_break_ties() {
+    orders.push_unique(survivors.sorted_by(item => @sort_key(item.id, ties)))
   }
 
-  prove every one in survivors {
-    every other in survivors {
-      @must_precede(one, other) == (@slot_of(one.id) < @slot_of(other.id))
-    }
-  }
-
-  prove is_faithful(self, one_way), is_faithful(self, other_way)
-  prove one_way.strictly_sorted((one, other) => @sorts_before(one, other, true))
-  prove other_way.strictly_sorted((one, other) => @sorts_before(one, other, false))
-  prove every merged: List<Item> {
-    if is_faithful(self, merged) { merged == one_way or merged == other_way }
-  } by {
-    only_a_tie_is_free(self, merged, one_way, other_way)
-  }
-
-  if one_way == other_way { [one_way] } else { [one_way, other_way] }
+  orders
 }
+
+// Where either side's items may come first, this says whether those with the lower id do. There can
+// be two such gaps, if each side inserts in both.
+data Ties { is_lower_first_early: Bool, is_lower_first_late: Bool }
+
+fn Case.ways_to_break_ties(self) -> List<Ties> {
+  lower = Ties { is_lower_first_early: true, is_lower_first_late: true }
+  higher = Ties { is_lower_first_early: false, is_lower_first_late: false }
+  if @early_gap() is none { return [lower, higher] }
+  [
+    lower,
+    Ties { ..lower, is_lower_first_late: false },
+    Ties { ..higher, is_lower_first_late: true },
+    higher,
+  ]
+}
+
+// The earlier of the gaps, if our side makes two insertions.
+fn Case.early_gap(self) -> Size? {
+  if @ours is :two(:insert(_, one), :insert(_, other)) { min(one, other) } else { none }
+}
+
+// Within a slot, items go by their side of an item that both sides insert, then by the ties, and
+// then by their turn in a block.
+fn Case.sort_key(self, id: Size, ties: Ties) -> (Slot, Int, Int, Int) {
+  slot = @slot_of(id)
+  is_early = @early_gap() is some(gap) and slot == gap_slot(gap)
+  is_lower_first = if is_early { ties.is_lower_first_early } else { ties.is_lower_first_late }
+  rank = if is_lower_first { Int(id) } else { -id }
+  (first, second) =
+    block_with(@ours, id) else block_with(@theirs, id) else return (slot, 0, rank, 0)
+  (partner, turn) = if id == first { (second, -1) } else { (first, 1) }
+  if @is_shared(partner) { return (slot, turn, rank, 0) }
+  (slot, 0, if is_lower_first { Int(first) } else { -first }, turn)
+}
+
+fn block_with(side: Edit, id: Size) -> (Size, Size)? {
+  block = try side.block()
+  if block.0 == id or block.1 == id { block } else { none }
+}
+
+fn Case.is_shared(self, id: Size) -> Bool { @ours.inserts(id) and @theirs.inserts(id) }
 
 // The items that a clean merge has to hold, in order of their ids.
 internal fn Case.survivors(self) -> List<Item> {
@@ -166,7 +192,22 @@ internal fn Case.must_precede(self, first: Item, second: Item) -> Bool {
   @is_ordered
     and @survives(first)
     and @survives(second)
-    and @slot_of(first.id) < @slot_of(second.id)
+    and (@slot_of(first.id) < @slot_of(second.id) or @is_block(first.id, second.id))
+}
+
+// Whether either side inserts these two at one place, in this order.
+fn Case.is_block(self, first: Size, second: Size) -> Bool {
+  @ours.block() == (first, second) or @theirs.block() == (first, second)
+}
+
+// Whether the other side puts this item at a block's place, where it may come before or after the
+// block but not inside it. A block needn't stay whole if the sides share one of its items.
+internal fn Case.must_stay_outside(self, item: Item, first: Item, second: Item) -> Bool {
+  @is_block(first.id, second.id)
+    and @must_precede(first, second)
+    and not (@is_shared(first.id) or @is_shared(second.id))
+    and (item != first and item != second and @survives(item))
+    and @slot_of(item.id) == @slot_of(first.id)
 }
 
 // Whether the base has this version of this item.

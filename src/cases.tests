@@ -62,6 +62,43 @@ test "items that are put at two places keep that order when what was between the
     == [document("A1 F1 E1 D1")]
 }
 
+// The right merges of two sides that put items at the end of A B C D, after D.
+fn endings(ours: Edit, theirs: Edit) -> Text {
+  accepted(ours, theirs).map(items => items_text(items[index_after_d(items)..])).join(" or ")
+}
+
+fn index_after_d(items: [Item]) -> Size { (items.find(Item { id: 3 }) else panic("D is kept")) + 1 }
+
+fn block(first: Size, second: Size) -> Edit { :two(:insert(first, 4), :insert(second, 4)) }
+
+test endings {
+  block(5, 4), :keep                            => "F1 E1"
+  block(4, 6), :insert(5, 4)                    => "E1 G1 F1 or F1 E1 G1"
+  block(4, 5), :two(:move(0, 4), :change(0, 2)) => "A2 E1 F1 or E1 F1 A2"
+  block(4, 6), block(7, 5)                      => "E1 G1 H1 F1 or H1 F1 E1 G1"
+  block(4, 5), :insert(4, 4)                    => "E1 F1"
+  block(4, 5), :insert(5, 4)                    => "E1 F1"
+  block(4, 5), block(4, 6)                      => "E1 F1 G1 or E1 G1 F1"
+  block(4, 5), block(6, 5)                      => "E1 G1 F1 or G1 E1 F1"
+  block(4, 5), block(6, 4)                      => "G1 E1 F1"
+  block(5, 4), block(5, 4)                      => "F1 E1"
+  block(4, 5), block(5, 4)                      => ""
+}
+
+test "either side may come first at each of two places" {
+  expect accepted(:two(:insert(4, 0), :insert(5, 4)), :two(:insert(7, 4), :insert(6, 0))) == [
+    document("E1 G1 A1 B1 C1 D1 F1 H1"),
+    document("E1 G1 A1 B1 C1 D1 H1 F1"),
+    document("G1 E1 A1 B1 C1 D1 F1 H1"),
+    document("G1 E1 A1 B1 C1 D1 H1 F1"),
+  ]
+}
+
+test "one block in opposite orders is no contradiction where order doesn't matter" {
+  case = Case { size: 4, ours: block(4, 5), theirs: block(5, 4), is_ordered: false }
+  expect case.accepted() == [document("A1 B1 C1 D1 E1 F1")]
+}
+
 fn can_be_written(ours: Edit, theirs: Edit, is_ordered: Bool = true) -> Bool {
   _ = tasks.isolated(() => Case { size: 6, ours, theirs, is_ordered }) catch _ { return false }
   true

@@ -101,6 +101,17 @@ internal fn SingleEdit.touches(self, id: Size) -> Bool {
   @item_id() == id or (self is :swap(first) and id == first + 1)
 }
 
+internal fn Edit.inserts(self, id: Size) -> Bool {
+  (first, second) = @parts()
+  first.new_id() == id or second.new_id() == id
+}
+
+// The ids of two new items that are put at one place, in their order.
+internal fn Edit.block(self) -> (Size, Size)? {
+  :two(:insert(first, gap), :insert(second, other_gap)) = self else return none
+  if gap == other_gap { (first, second) } else { none }
+}
+
 // Whether this edit can be made to a base of this size.
 pub fn Edit.fits(self, size: Size, ids: Numbering = Numbering {}) -> Bool {
   (first, second) = @parts()

@@ -72,7 +72,7 @@ table harm_of(damage: Damage) -> Harm {
   :lost(_) or :lost_move(_) or :lost_swap(_, _) => :lost_work
   :resurrected(_)                               => :resurrected
   :missed_conflict                              => :missed_conflict
-  :misordered(_, _)                             => :misordered
+  :misordered(_, _) or :split_block(_, _, _)    => :misordered
   :duplicated(_) or :invented(_) or :garbled    => :corrupted
 }
 

@@ -40,4 +40,5 @@ test columns {
   :swap(0), :keep, "A1 C1 B1 D1"         => "Lost, Misordered"
   :swap(0), :keep, "A1 B1 B1 C1 D1"      => "Lost, Corrupted"
   :swap(0), :keep, "A1 B1 A1 C1 D1"      => "Corrupted"
+  :two(:insert(4, 4), :insert(5, 4)), :insert(6, 4), "A1 B1 C1 D1 E1 G1 F1" => "Misordered"
 }

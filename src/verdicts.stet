@@ -17,7 +17,7 @@ pub Answer is Shown {
 }
 
 pub type Verdict =
-  // A clean merge that holds both edits, or a conflict over edits that contradict each other.
+  // A clean merge that holds every edit, or a conflict over edits that contradict each other.
   | correct
   // A conflict over edits that could have been combined. It costs someone's time, but loses
   // nothing.
@@ -49,6 +49,8 @@ pub type Damage =
   | resurrected(Item)
   | duplicated(Item)
   | misordered(first: Item, second: Item)
+  // This item is between the two that the other side inserted together.
+  | split_block(item: Item, first: Item, second: Item)
   | invented(Item)
   | garbled
 
@@ -63,6 +65,7 @@ pub Damage is Shown {
       :resurrected(item) => "{item} was removed, but is back"
       :duplicated(item) => "{item} appears more than once"
       :misordered(first, second) => "{first} should come before {second}"
+      :split_block(item, first, second) => "{item} is inside the block {first} {second}"
       :invented(item) => "{item} is in none of the three documents"
       :garbled => "the result isn't a well-formed document"
     }
@@ -81,6 +84,7 @@ pub fn judge(case: Case, answer: Answer) -> Verdict {
       and names_missing_items(case, merged, found)
       and names_extra_items(case, merged, found)
       and names_broken_order(case, merged, found)
+      and names_split_blocks(case, merged, found)
   }
 
   if case.is_contradictory() {
@@ -91,7 +95,10 @@ pub fn judge(case: Case, answer: Answer) -> Verdict {
     :conflict => :cautious
     :garbled => :damaged([:garbled])
     :clean(merged) => {
-      damage = missing_items(case, merged) + extra_items(case, merged) + broken_order(case, merged)
+      damage = missing_items(case, merged)
+        + extra_items(case, merged)
+        + broken_order(case, merged)
+        + split_blocks(case, merged)
       if damage.is_empty() { :correct } else { :damaged(damage) }
     }
   }
@@ -203,9 +210,38 @@ fn is_unmoved(case: Case, merged: [Item], item: Item) -> Bool {
   true
 }
 
+fn split_blocks(case: Case, merged: [Item]) -> List<Damage> {
+  claim result.is_empty() == keeps_blocks(case, merged)
+  claim every damage in result { is_true_of(case, merged, damage) }
+  claim names_split_blocks(case, merged, result)
+
+  items_inside(case, merged, case.ours.block()) + items_inside(case, merged, case.theirs.block())
+}
+
+fn items_inside(case: Case, merged: [Item], block: (Size, Size)?) -> List<Damage> {
+  ids = block else return []
+  (first, second) = (Item { id: ids.0 }, Item { id: ids.1 })
+  inside = merged.filter(
+    item => case.must_stay_outside(item, first, second)
+      and comes_first(merged, first, item)
+      and comes_first(merged, item, second)
+  )
+  without_repeats(inside.map(item => Damage.split_block(item, first, second)))
+}
+
+// Whether both items are there, with each copy of first before each copy of second.
+fn comes_first(merged: [Item], first: Item, second: Item) -> Bool {
+  merged.find_last_where(item => item == first) is some(last)
+    and merged.find(second) is some(at)
+    and last < at
+}
+
 // What the judge asks of a clean merge. proved.stet derives the spec's rules from it.
 pub spec fn is_faithful(case: Case, merged: [Item]) -> Bool {
-  lacks_nothing(case, merged) and adds_nothing(case, merged) and is_in_order(case, merged)
+  lacks_nothing(case, merged)
+    and adds_nothing(case, merged)
+    and is_in_order(case, merged)
+    and keeps_blocks(case, merged)
 }
 
 spec fn lacks_nothing(case: Case, merged: [Item]) -> Bool {
@@ -226,6 +262,14 @@ pub spec fn is_in_order(case: Case, merged: [Item]) -> Bool {
   }
 }
 
+pub spec fn keeps_blocks(case: Case, merged: [Item]) -> Bool {
+  every item: Item {
+    every first: Item {
+      every second: Item { not is_inside(case, merged, item, first, second) }
+    }
+  }
+}
+
 // What each kind of damage says of a clean merge, when the edits don't contradict each other.
 spec fn is_true_of(case: Case, merged: [Item], damage: Damage) -> Bool {
   match damage {
@@ -242,18 +286,27 @@ spec fn is_true_of(case: Case, merged: [Item], damage: Damage) -> Bool {
       and any at, other in merged { other == item and merged[..at].has(item) }
     :misordered(first, second) =>
       is_reversed(case, merged, first, second) and not case.swaps(second.id, first.id)
+    :split_block(item, first, second) => is_inside(case, merged, item, first, second)
     :missed_conflict | :garbled => false
   }
 }
 
 // Each copy of second is before each copy of first, though it should be after.
 pub spec fn is_reversed(case: Case, merged: [Item], first: Item, second: Item) -> Bool {
-  case.must_precede(first, second)
-    and merged.has(first)
-    and merged.has(second)
-    and every at, item in merged {
-      every i in 0..at { not (merged[i] == first and item == second) }
-    }
+  case.must_precede(first, second) and is_wholly_before(merged, second, first)
+}
+
+// Each copy of the item is inside a block that it should be outside.
+pub spec fn is_inside(case: Case, merged: [Item], item: Item, first: Item, second: Item) -> Bool {
+  case.must_stay_outside(item, first, second)
+    and is_wholly_before(merged, first, item)
+    and is_wholly_before(merged, item, second)
+}
+
+pub spec fn is_wholly_before(merged: [Item], first: Item, second: Item) -> Bool {
+  merged.has(first) and merged.has(second) and every at, item in merged {
+    every i in 0..at { not (merged[i] == second and item == first) }
+  }
 }
 
 pub spec fn is_in_old_place(case: Case, merged: [Item], item: Item) -> Bool {
@@ -284,6 +337,18 @@ spec fn names_broken_order(case: Case, merged: [Item], found: [Damage]) -> Bool 
   every first: Item {
     every second: Item {
       if is_reversed(case, merged, first, second) { names_pair(case, merged, found, first, second) }
+    }
+  }
+}
+
+spec fn names_split_blocks(case: Case, merged: [Item], found: [Damage]) -> Bool {
+  every item: Item {
+    every first: Item {
+      every second: Item {
+        if is_inside(case, merged, item, first, second) {
+          found.has(:split_block(item, first, second))
+        }
+      }
     }
   }
 }

@@ -33,6 +33,24 @@ test damage {
   :swap(1), :move(0, 4), "A1 C1 B1 D1"                 => "A is back where it was before the move"
 }
 
+// The same, where our side inserts E and then F at the start.
+fn damage_to_block(theirs: Edit, merged: Str) -> Text {
+  damage(:two(:insert(4, 0), :insert(5, 0)), theirs, merged)
+}
+
+test damage_to_block {
+  :keep, "F1 E1 A1 B1 C1 D1"                                    => "E1 should come before F1"
+  :keep, "E1 A1 F1 B1 C1 D1"                                    => "F1 should come before A1"
+  :insert(6, 0), "E1 G1 F1 A1 B1 C1 D1"                         => "G1 is inside the block E1 F1"
+  :insert(6, 0), "E1 G1 G1 F1 A1 B1 C1 D1"                      => "G1 appears more than once; G1 is inside the block E1 F1"
+  :insert(6, 0), "E1 G1 F1 G1 A1 B1 C1 D1"                      => "G1 appears more than once"
+  :insert(6, 0), "E1 G1 A1 B1 C1 D1"                            => "F1 is missing"
+  :move(3, 0), "E1 D1 F1 A1 B1 C1"                              => "D1 is inside the block E1 F1"
+  :move(0, 4), "E1 A1 F1 B1 C1 D1"                              => "A is back where it was before the move"
+  :two(:insert(6, 0), :insert(7, 0)), "E1 G1 F1 H1 A1 B1 C1 D1" => "G1 is inside the block E1 F1; F1 is inside the block G1 H1"
+  :two(:insert(4, 0), :insert(6, 0)), "E1 G1 F1 A1 B1 C1 D1"    => ""
+}
+
 test "a conflict is right only when the edits contradict each other" {
   expect judge(Case { size: 1, ours: :delete(0), theirs: :change(0, 2) }, :conflict) == :correct
   expect judge(Case { size: 1, ours: :delete(0), theirs: :delete(0) }, :conflict) == :cautious
