@@ -74,8 +74,8 @@ pub fn Case.is_contradictory(self) -> Bool {
   }
 
   any_pair(
-    @ours,
-    @theirs,
+    @ours.settled(),
+    @theirs.settled(),
     (a, b) => contradicts(a, b, @is_ordered) or contradicts(b, a, @is_ordered),
   )
 }
@@ -261,7 +261,7 @@ fn Case.placement(self, id: Size) -> Placement? {
 }
 
 fn placement_after_side(side: Edit, id: Size, before: Placement?) -> Placement? {
-  (first, second) = side.parts()
+  (first, second) = side.settled().parts()
   placement_after(second, id, placement_after(first, id, before))
 }
 
@@ -282,6 +282,10 @@ fn touches_item_of(made: SingleEdit, other: SingleEdit) -> Bool {
 }
 
 fn touched_slots(side: Edit, ids: Numbering) -> List<Slot> {
+  if side.replaced(ids) is some(position) {
+    return [gap_slot(position), item_slot(position), gap_slot(position + 1)]
+  }
+
   (first, second) = side.parts()
   slots_of(first, ids) + slots_of(second, ids)
 }

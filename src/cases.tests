@@ -114,6 +114,71 @@ test "the limits on a swap apply to each of a side's two edits" {
   expect not can_be_written(swapping, other) and not can_be_written(other, swapping)
 }
 
+// Each way to write that a side replaces an item with a new one.
+fn replacement(old_id: Size, new_id: Size) -> Edit {
+  (gap, is_deleted_first) = (each(old_id, old_id + 1), each(true, false))
+  if is_deleted_first {
+    :two(:delete(old_id), :insert(new_id, gap))
+  } else {
+    :two(:insert(new_id, gap), :delete(old_id))
+  }
+}
+
+test "two replacements of one item are insertions at one place, however they're written" {
+  (ours, theirs) = (replacement(1, 4), replacement(1, Size(each(4, 5))))
+  expect accepted(ours, theirs)
+    == if theirs.inserts(4) {
+      [document("A1 E1 C1 D1")].list()
+    } else {
+      [document("A1 E1 F1 C1 D1"), document("A1 F1 E1 C1 D1")].list()
+    }
+
+  expect distance(replacement(1, 6), :delete(1)) == "same item"
+}
+
+test "a replacement contradicts a change of its old item, and another place for its new one" {
+  expect accepted(
+    replacement(1, 4),
+    each(Edit.change(1, 2), :move(1, 4), :insert(4, 0), :two(:delete(3), :insert(4, 3))),
+  ).is_empty()
+}
+
+test "where order matters, nothing else may be put on either side of a replaced item" {
+  other = each(
+    Edit.insert(7, 2),
+    :insert(7, 3),
+    :insert(6, 2),
+    :move(5, 2),
+    :move(0, 3),
+    :swap(0),
+    :swap(3),
+    :two(:delete(1), :insert(7, 1)),
+    :two(:delete(3), :insert(7, 4)),
+    :two(:insert(7, 3), :delete(5)),
+  )
+  side = replacement(2, 6)
+  sim.allow_panics(3)
+  expect not can_be_written(side, other) and not can_be_written(other, side)
+  expect can_be_written(side, other, is_ordered: false) == not other.reorders()
+}
+
+test "a replacement can be paired with an edit that's just clear of both its places" {
+  other =
+    each(Edit.insert(7, 1), :insert(7, 4), :swap(4), :delete(1), :two(:delete(4), :insert(7, 4)))
+  expect can_be_written(replacement(2, 6), other)
+}
+
+test "where order doesn't matter, a replacement is measured from both of its places" {
+  case = Case {
+    size: 2,
+    ours: replacement(1, 2),
+    theirs: :insert(3, Size(each(1, 2))),
+    is_ordered: false,
+  }
+
+  expect case.distance() == :same_place
+}
+
 test "a move is refused as one of two edits too, where order doesn't matter" {
   sim.allow_panics(1)
   expect not can_be_written(

@@ -112,6 +112,28 @@ internal fn Edit.block(self) -> (Size, Size)? {
   if gap == other_gap { (first, second) } else { none }
 }
 
+// Where the base has an item that this side replaces, by deleting it and inserting another just
+// before or after it. The documents don't show which, so the new item stands at both places.
+internal fn Edit.replaced(self, ids: Numbering = Numbering {}) -> Size? {
+  match self {
+    :two(:insert(_, gap), :delete(id)) | :two(:delete(id), :insert(_, gap)) => {
+      position = ids.position_of(id)
+      if position <= gap <= position + 1 { position } else { none }
+    }
+    else => none
+  }
+}
+
+// The same edit, with any replacement put after the item that it replaces, so that two can be
+// compared. This is for a base that skips no ids.
+internal fn Edit.settled(self) -> Edit {
+  match self {
+    :two(:insert(new, gap), :delete(id)) | :two(:delete(id), :insert(new, gap)) if gap == id =>
+      :two(:delete(id), :insert(new, gap + 1))
+    else => self
+  }
+}
+
 // Whether this edit can be made to a base of this size.
 pub fn Edit.fits(self, size: Size, ids: Numbering = Numbering {}) -> Bool {
   (first, second) = @parts()
@@ -143,21 +165,44 @@ fn SingleEdit.fits(self, size: Size, ids: Numbering) -> Bool {
   }
 }
 
-// Whether two sides may make a case. They may not if one makes a swap and it would matter which of
-// its items had moved, since a merge would be graded on something that it can't know.
+// Whether two sides may make a case that has an order. They may not if it would matter which of two
+// swapped items had moved, or on which side of an old item its replacement was put, since a merge
+// would be graded on something that it can't know.
 pub fn can_pair(one: Edit, other: Edit) -> Bool {
-  not any_pair(one, other, (a, b) => match (a, b) {
-    (:swap(first), made) | (made, :swap(first)) => not stays_clear_of_swap(made, first)
-    else => false
-  })
+  stays_clear_of(one, other) and stays_clear_of(other, one)
 }
 
-fn stays_clear_of_swap(made: SingleEdit, first: Size) -> Bool {
+fn stays_clear_of(side: Edit, other: Edit) -> Bool {
+  if other.replaced() is some(id) {
+    return side.replaced() == id or not side.puts_within(id, id + 1)
+  }
+
+  first = other.swapped() else return true
+  (a, b) = side.parts()
+  not side.puts_within(first, first + 2)
+    and leaves_swap_alone(a, first)
+    and leaves_swap_alone(b, first)
+}
+
+fn Edit.swapped(self) -> Size? {
+  match @parts() {
+    (:swap(id), _) | (_, :swap(id)) => id
+    else => none
+  }
+}
+
+// Whether this side inserts or moves an item to any gap from low to high.
+fn Edit.puts_within(self, low: Int, high: Int) -> Bool {
+  if @replaced() is some(id) { return low <= id + 1 and id <= high }
+  (first, second) = @parts()
+  (first is :insert(_, gap) | :move(_, gap) and low <= gap <= high)
+    or (second is :insert(_, other) | :move(_, other) and low <= other <= high)
+}
+
+fn leaves_swap_alone(made: SingleEdit, first: Size) -> Bool {
   match made {
-    :keep | :change(_, _) => true
-    :insert(_, gap) => not (first <= gap <= first + 2)
-    :delete(id) => not (first <= id <= first + 1)
-    :move(id, gap) => not (first <= id <= first + 1 or first <= gap <= first + 2)
+    :keep | :change(_, _) | :insert(_, _) => true
+    :delete(id) | :move(id, _) => not (first <= id <= first + 1)
     :swap(id) => id == first or (id - first).abs() > 2
   }
 }
