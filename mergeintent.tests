@@ -2,7 +2,7 @@ import ./src/script { each_case }
 
 type Items = List<Item>
 
-const small = Options { max_items: 4 }
+const small = Options { max_items: 4, max_items_for_two_edits: 1 }
 
 fn grade_lists(merge: fn(Items, Items, Items) -> Items?, is_ordered: Bool = true) -> Report<Items> {
   grade(list => copy list, list => some(copy list), merge, Options { ..small, is_ordered })
@@ -24,7 +24,7 @@ test "a perfect grade is possible" {
   key = answer_key()
   report = grade_lists((base, ours, theirs) => key[(base, ours, theirs)])
   expect report.total.correct == key.size and report.total.cases() == key.size
-  expect report.rows.size == 14 and report.rows.all(row => row.examples.is_empty())
+  expect report.rows.size == 19 and report.rows.all(row => row.examples.is_empty())
 }
 
 test "a merge that always gives up is cautious, and does no damage" {
@@ -36,7 +36,7 @@ test "a merge that always gives up is cautious, and does no damage" {
 
 test "by default, every scripted case is graded" {
   expect grade(list => copy list, list => some(copy list), (_, _, _) => none).total.cases()
-    == 15_977
+    == 192_652
 }
 
 test "a merge that takes one side loses the other's work" {

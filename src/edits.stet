@@ -49,6 +49,18 @@ pub fn Edit.parts(self) -> (SingleEdit, SingleEdit) {
   }
 }
 
+// The side that makes just this edit.
+internal fn SingleEdit.alone(self) -> Edit {
+  match self {
+    :keep => :keep
+    :insert(id, gap) => :insert(id, gap)
+    :delete(id) => :delete(id)
+    :change(id, version) => :change(id, version)
+    :move(id, gap) => :move(id, gap)
+    :swap(id) => :swap(id)
+  }
+}
+
 internal fn Edit.makes(self, made: SingleEdit) -> Bool {
   (first, second) = @parts()
   first == made or second == made

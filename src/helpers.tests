@@ -4,3 +4,13 @@ import ./items { Item, find_items }
 pub fn document(text: Str) -> List<Item> {
   text.words().list().flat_map(word => find_items("item{word}"))
 }
+
+// The ids of the nearest items of the base on either side of an item, where the base's ids are
+// below its size. The start is -1, and the end is the size.
+pub fn neighbors(size: Size, items: [Item], id: Size) -> (Int, Int) {
+  at = items.find_where(item => item.id == id) else panic("the document has the item")
+  (
+    items[..at].last_where(item => item.id < size).map(item => Int(item.id)) else -1,
+    items[at + 1..].first_where(item => item.id < size)?.id else size,
+  )
+}

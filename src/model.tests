@@ -74,7 +74,7 @@ fn permutations(items: [Item]) -> List<List<Item>> {
 
 test "the model and the judge accept the same orders" {
   set_time_limit(120s)
-  each_case(Options { max_items: 4 }, case => {
+  each_case(Options { max_items_for_two_edits: none, max_items: 4 }, case => {
     var right = Set<List<Item>>()
     for merged in permutations(wanted_items(case).keys()) {
       expect (judge(case, :clean(merged)) == :correct) == is_right(case, merged)
@@ -100,7 +100,7 @@ test "the model and the judge agree on larger documents" {
 }
 
 test "a right merge is spoiled by dropping or adding any one item" {
-  each_case(Options { max_items: 4 }, case => {
+  each_case(Options { max_items_for_two_edits: none, max_items: 4 }, case => {
     known = Set.of(case.base_items() + case.our_items() + case.their_items() + [Item { id: 99 }])
     for merged in case.accepted() {
       for at, item in merged {
@@ -126,25 +126,28 @@ fn harms_of_adding(case: Case, item: Item) -> List<Harm> {
 }
 
 test "each slip in a right merge is counted in its own column, and in no other" {
-  each_case(Options { max_items: 4, is_ordered: each(true, false) }, case => {
-    for merged in case.accepted() {
-      for id in 0..case.size + 3 {
-        for version in 0..=3 {
-          item = Item { id, version }
-          expect harms_in(judge(case, :clean(merged + [item]))) == harms_of_adding(case, item)
+  each_case(
+    Options { max_items_for_two_edits: none, max_items: 4, is_ordered: each(true, false) },
+    case => {
+      for merged in case.accepted() {
+        for id in 0..case.size + 3 {
+          for version in 0..=3 {
+            item = Item { id, version }
+            expect harms_in(judge(case, :clean(merged + [item]))) == harms_of_adding(case, item)
+          }
+        }
+
+        for at in 0..merged.size {
+          expect harms_in(judge(case, :clean(merged[..at] + merged[at + 1..]))) == [:lost_work]
         }
       }
-
-      for at in 0..merged.size {
-        expect harms_in(judge(case, :clean(merged[..at] + merged[at + 1..]))) == [:lost_work]
-      }
-    }
-  })
+    },
+  )
 }
 
 test "wrong order is misordered, unless it's a move that wasn't made" {
   set_time_limit(120s)
-  each_case(Options { max_items: 4 }, case => {
+  each_case(Options { max_items_for_two_edits: none, max_items: 4 }, case => {
     if is_contradiction(case) { return }
     movers =
       [case.ours, case.theirs].filter(made => made is :move(_, _)).filter_map(made => touched(made))

@@ -1,7 +1,7 @@
 // Scripts every pair of edits to small documents. Nothing is random, so grades can be compared.
 
 import ./cases { Case }
-import ./edits { Edit, can_pair }
+import ./edits { Edit, SingleEdit, can_pair }
 import ./items { first_version }
 
 pub data Options {
@@ -14,6 +14,9 @@ pub data Options {
   // `grade_text` wants just what the builder writes, so a builder that sorts demands a sorted
   // result.
   is_ordered: Bool = true,
+  // The largest base on which a side also makes two edits, or none to try no such cases. The limits
+  // above apply too. The number of these cases for one size grows with up to its sixth power.
+  max_items_for_two_edits: Size? = 5,
 } where min_items <= max_items
 
 // A merge may compare two versions, so each change is tried in both directions.
@@ -22,24 +25,30 @@ const lower_version = first_version - 1
 
 // Calls visit with each case, starting from the smallest base, and stops if it fails.
 pub fn each_case<E>(options: Options, visit: fn(Case) fails E) fails E {
-  is_ordered = options.is_ordered
   for size in options.min_items..=options.max_items {
-    edits = all_edits(size).filter(made => is_ordered or made.kind() != :move)
-    for ours in edits {
-      for theirs in edits {
-        if ours is :keep and theirs is :keep { continue }
-        if not can_pair(ours, theirs) { continue }
-        visit(Case { size, ours, theirs, is_ordered })
-        if rival(ours, theirs) is some(other) {
-          // A merge may compare the two contents, so each side gets a turn at the greater.
-          visit(Case { size, ours, theirs: other, is_ordered })
-          visit(Case { size, ours: other, theirs: ours, is_ordered })
-        }
+    each_case_with_single_edits(size, options.is_ordered, visit)
+    if options.max_items_for_two_edits is some(limit) and size <= limit {
+      each_case_with_two_edits(size, options.is_ordered, visit)
+    }
+  }
+}
 
-        if is_ordered { continue }
-        for pair in with_sorted_ids(size, ours, theirs) {
-          visit(Case { size, ours: pair.0, theirs: pair.1, is_ordered })
-        }
+fn each_case_with_single_edits<E>(size: Size, is_ordered: Bool, visit: fn(Case) fails E) fails E {
+  edits = all_edits(size).filter(made => is_ordered or made.kind() != :move)
+  for ours in edits {
+    for theirs in edits {
+      if ours is :keep and theirs is :keep { continue }
+      if not can_pair(ours, theirs) { continue }
+      visit(Case { size, ours, theirs, is_ordered })
+      if rival(ours, theirs) is some(other) {
+        // A merge may compare the two contents, so each side gets a turn at the greater.
+        visit(Case { size, ours, theirs: other, is_ordered })
+        visit(Case { size, ours: other, theirs: ours, is_ordered })
+      }
+
+      if is_ordered { continue }
+      for pair in with_sorted_ids(size, ours, theirs) {
+        visit(Case { size, ours: pair.0, theirs: pair.1, is_ordered })
       }
     }
   }
@@ -96,4 +105,59 @@ fn renumbered(made: Edit, skipped: Size) -> Edit {
     :change(id, version) if id >= skipped => :change(id + 1, version)
     else => made
   }
+}
+
+fn each_case_with_two_edits<E>(size: Size, is_ordered: Bool, visit: fn(Case) fails E) fails E {
+  sides = all_sides(size).filter(side => is_ordered or not side.reorders())
+  for ours in sides {
+    for theirs in sides {
+      if ours is not :two(_, _) and theirs is not :two(_, _) { continue }
+      if is_out_of_turn(size, ours, theirs) or is_out_of_turn(size, theirs, ours) { continue }
+      if is_ordered and not can_pair(ours, theirs) { continue }
+
+      // A replacement makes the same document on either side of the old item.
+      if ours == ours.settled() and theirs == theirs.settled() {
+        visit(Case { size, ours, theirs, is_ordered })
+      }
+    }
+  }
+}
+
+// Every side of no, one or two edits, with each id and higher version that it may need.
+fn all_sides(size: Size) -> List<Edit> {
+  singles = single_edits(size)
+  var sides: List<Edit> = [:keep]
+  for made in singles { sides.push(made.alone()) }
+  for first_at, first in singles {
+    for second_at, second in singles {
+      // Two edits are listed just one way, unless their order shows in the document.
+      side = Edit.two(first, second)
+      if first_at < second_at or side.block() is not none { sides.push(side) }
+    }
+  }
+
+  sides.filter(side => side.fits(size))
+}
+
+// These are in the base's order, which is how an example lists them. Some don't fit the base.
+fn single_edits(size: Size) -> List<SingleEdit> {
+  var edits = List<SingleEdit>()
+  for at in 0..=size {
+    for id in size..size + 4 { edits.push(:insert(id, at)) }
+    for gap in 0..=size { edits.push(:move(at, gap)) }
+    edits += [:swap(at), :delete(at), :change(at, higher_version), :change(at, higher_version + 1)]
+  }
+
+  edits
+}
+
+// Whether a side uses an id or a version though nobody uses the one before it. The case would only
+// repeat another under new names.
+fn is_out_of_turn(size: Size, side: Edit, other: Edit) -> Bool {
+  (first, second) = side.parts()
+  [first, second].any(made => match made {
+    :insert(id, _) => id > size and not side.inserts(id - 1) and not other.inserts(id - 1)
+    :change(id, version) => version > higher_version and not other.makes(:change(id, version - 1))
+    else => false
+  })
 }

@@ -1,3 +1,4 @@
+import ./helpers { neighbors }
 import ./items { Item }
 
 fn cases_for(options: Options) -> List<Case> {
@@ -6,8 +7,10 @@ fn cases_for(options: Options) -> List<Case> {
   found
 }
 
+const single = Options { max_items_for_two_edits: none }
+
 test "an empty base has only insertions" {
-  pairs = cases_for(Options { max_items: 0 }).map(case => (case.ours, case.theirs))
+  pairs = cases_for(Options { ..single, max_items: 0 }).map(case => (case.ours, case.theirs))
   expect pairs == [
     (:keep, :insert(0, 0)),
     (:insert(0, 0), :keep),
@@ -22,21 +25,22 @@ test "every pair of edits is scripted" {
   // Each pair of insertions, and each upgrade that both sides make, has a rival on either side.
   // Each of the 3 swaps is paired with itself, and either way round with no edit, 2 insertions, 2
   // deletions and 8 changes. The middle one is also clear of the 2 moves from end to end.
-  found = cases_for(Options { min_items: 4, max_items: 4 })
+  found = cases_for(Options { ..single, min_items: 4, max_items: 4 })
   expect found.size == 24 * 24 - 1 + 2 * (5 * 5 + 4) + 3 * (1 + 2 * 13) + 2 * 2
   expect found.has(Case { size: 4, ours: :change(1, 2), theirs: :change(1, 3) })
 }
 
 // Otherwise one answer would be right for one case and wrong for another.
 test "no two cases show a merge the same three documents" {
+  set_time_limit(120s)
   var seen = Set<(List<Item>, List<Item>, List<Item>)>()
-  each_case(Options {}, case => {
+  each_case(Options { is_ordered: each(true, false) }, case => {
     documents = (case.base_items(), case.our_items(), case.their_items())
     expect not seen.has(documents)
     seen.add(documents)
   })
 
-  expect seen.size > 10_000
+  expect seen.size > 100_000
 }
 
 // Every edit of a base, as the README words it, with both of the new items and contents it may use.
@@ -96,7 +100,7 @@ test "each size has every pair of edits just once, with or without an order" {
     }
   }
 
-  found = cases_for(Options { min_items: size, max_items: size, is_ordered })
+  found = cases_for(Options { ..single, min_items: size, max_items: size, is_ordered })
   expect Set.of(found).size == found.size and Set.of(found).has_all(wanted)
 
   // The only others are those same cases with sorted ids, where order doesn't matter.
@@ -129,5 +133,105 @@ fn documents_with_sorted_ids(case: Case) -> List<List<List<Item>>> {
 
 test "by default, bases of 0 to 8 items are scripted, from the smallest up" {
   sizes = cases_for(Options {}).map(case => case.size)
-  expect sizes.size == 15_977 and sizes.is_sorted() and Set.of(sizes).size == 9
+  expect sizes.size == 192_652 and sizes.is_sorted() and Set.of(sizes).size == 9
+}
+
+fn has_two_edits(case: Case) -> Bool { case.ours is :two(_, _) or case.theirs is :two(_, _) }
+
+test "two edits only add cases, and can be turned off" {
+  is_ordered = each(true, false)
+  without = cases_for(Options { ..single, is_ordered })
+  expect without.size == if is_ordered { 15_977 } else { 6153 }
+  expect cases_for(Options { is_ordered }).filter(case => not has_two_edits(case)) == without
+}
+
+fn sizes_with_two_edits(options: Options) -> List<Size> {
+  Set.of(cases_for(options).filter(case => has_two_edits(case)).map(case => case.size)).keys()
+}
+
+test sizes_with_two_edits {
+  Options {}                             => [0, 1, 2, 3, 4, 5]
+  Options { max_items_for_two_edits: 0 } => [0]
+  Options { min_items: 1, max_items: 2 } => [1, 2]
+  Options { min_items: 6 }               => []
+}
+
+// Every side that the README pairs with two edits, in each way that it can be written.
+fn possible_sides(size: Size, is_ordered: Bool) -> List<Edit> {
+  var singles = possible_edits(size, is_ordered).filter(made => made is not :change(_, 0))
+  for gap in 0..=size { singles += [:insert(size + 2, gap), :insert(size + 3, gap)] }
+
+  var sides = copy singles
+  for one in singles {
+    for other in singles {
+      kinds = [one.kind(), other.kind()]
+      is_pair = if kinds.has(:move) {
+        kinds.has(:change)
+      } else {
+        not kinds.has(:keep) and one.item_id() != other.item_id()
+      }
+
+      if is_pair { sides.push(:two(one.parts().0, other.parts().0)) }
+    }
+  }
+
+  sides
+}
+
+// What a side's document shows, with the neighbors of each item that it inserts or moves.
+data Side { made: Edit, items: List<Item>, places: List<(Int, Int)> }
+
+fn side_of(size: Size, made: Edit) -> Side {
+  items = made.applied(size)
+  places = [made.parts().0, made.parts().1].filter_map(part => {
+    if part is :insert(id, _) | :move(id, _) { neighbors(size, items, id) } else { none }
+  })
+
+  Side { made, items, places }
+}
+
+// Whether the documents leave it open where one side's edit is, in a way that matters to the other.
+fn is_unclear(size: Size, side: Side, other: Side) -> Bool {
+  for part in [side.made.parts().0, side.made.parts().1] {
+    :swap(first) = part else continue
+    for made in [other.made.parts().0, other.made.parts().1] {
+      if is_disturbed_swap(size, :swap(first), made.alone()) { return true }
+    }
+
+    if other.places.any(place => place.0 == first + 1 or place.1 == first) { return true }
+  }
+
+  side.places.any(one => other.places.any(two => one != two and one.0 < two.1 and two.0 < one.1))
+}
+
+// Whether new ids count up from the size, and a third version is only set against a second.
+fn takes_the_first_names(size: Size, ours: [Item], theirs: [Item]) -> Bool {
+  [(ours, theirs), (theirs, ours)].all(((side, other)) => side.all(item => {
+    before = Item { id: max(item.id - 1, 0) }
+    (item.id <= size or side.has(before) or other.has(before))
+      and (item.version != 3 or other.has(Item { ..item, version: 2 }))
+  }))
+}
+
+test "each size has every pair of sides with two edits, with or without an order" {
+  set_time_limit(120s)
+  (size, is_ordered) = (Size(each(0..=5)), each(true, false))
+  base = Edit.keep.applied(size)
+  sides = possible_sides(size, is_ordered).map(made => side_of(size, made))
+  var wanted = Set<List<List<Item>>>()
+  for ours in sides {
+    for theirs in sides {
+      if ours.made.kind() != :two_edits and theirs.made.kind() != :two_edits { continue }
+      if not takes_the_first_names(size, ours.items, theirs.items) { continue }
+      if is_ordered and (is_unclear(size, ours, theirs) or is_unclear(size, theirs, ours)) {
+        continue
+      }
+
+      wanted.add([base, ours.items, theirs.items])
+    }
+  }
+
+  found = cases_for(Options { min_items: size, max_items: size, is_ordered })
+    .filter(case => has_two_edits(case))
+  expect Set.of(found.map(case => documents_of(case))) == wanted and found.size == wanted.size
 }

@@ -36,7 +36,7 @@ fn overlay(_base: Versions, ours: Versions, theirs: Versions) -> Versions? {
 
 test "a merge by key is perfect when order doesn't matter" {
   report = grade(to_map, from_map, merge_by_key, Options { is_ordered: false })
-  expect report.total.correct == report.total.cases() and report.rows.size == 9
+  expect report.total.correct == report.total.cases() and report.rows.size == 14
   expect report.row(:move, :move) is none
 }
 
@@ -62,7 +62,8 @@ fn favor_greater(base: Versions, ours: Versions, theirs: Versions) -> Versions? 
 }
 
 test "a contradiction that's only missed when ours is the greater is reported" {
-  report = grade(to_map, from_map, favor_greater, unordered)
+  report =
+    grade(to_map, from_map, favor_greater, Options { ..unordered, max_items_for_two_edits: none })
 
   // For each item, that's version 3 against 2, and 2 against 0.
   expect report.total.cases_with(:missed_conflict) == 2 * (1 + 2 + 3 + 4)

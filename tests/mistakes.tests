@@ -46,14 +46,14 @@ test "a builder that forgets versions is stopped before the merge sees a change"
   expect merges == if is_ordered { 3 } else { 4 }
 }
 
-// Keeps whatever either side added, which is right for any two edits of an empty base.
+// Keeps whatever either side added, which is right for one edit a side of an empty base.
 fn union(_base: List<Item>, ours: List<Item>, theirs: List<Item>) -> List<Item>? {
   ours + theirs.filter(item => not ours.has(item))
 }
 
 test "a reader's mistake that only a right merge would show isn't blamed on it" {
   // No base or side has two items here, but the merge of two insertions does.
-  options = Options { max_items: 0, is_ordered: each(true, false) }
+  options = Options { max_items: 0, is_ordered: each(true, false), max_items_for_two_edits: none }
   both = [Item { id: 0 }, Item { id: 1 }].list()
   expect grade(items => copy items, list => some(copy list), union, options).total.damaged == 0
   expect grade(

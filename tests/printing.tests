@@ -8,7 +8,8 @@ fn careless_report(options: Options) -> Report<Text> {
 }
 
 test "a report prints its tables, then its damage and then its cautious conflicts" {
-  expect "{careless_report(Options { max_items: 0 })}" == """
+  options = Options { max_items: 0, max_items_for_two_edits: none }
+  expect "{careless_report(options)}" == """
     Edits            Cases  Correct  Cautious  Damaged  Lost  Resurrected  Missed conflict  Misordered  Corrupted
     insert + insert      3        .         1        2     2            .                .           .          .
     insert alone         2        1         .        1     1            .                .           .          .
@@ -143,7 +144,8 @@ test "every count is printed in its own line and column" {
   for row in report.rows {
     (one, other) = row.kinds
     title = if other is :keep { "{one.name} alone" } else { "{one.name} + {other.name}" }
-    expect printed_counts(report.table(), title) == counts(row.tally)
+    expect printed_counts(report.table(), title.replace("two_edits", "two edits"))
+      == counts(row.tally)
     for distance, tally in row.by_distance {
       expect printed_counts(row.distance_table(), "{distance}") == counts(tally)
     }

@@ -54,7 +54,7 @@ test "a union merge is right about insertions at one place, and resurrects delet
 fn comma_list(items: [Item]) -> Text { "[\n{items.map(item => item.marker()).join(",\n")}\n]\n" }
 
 test "a missing comma is damage, though every item is in its place" {
-  options = Options { max_items: 0 }
+  options = Options { max_items: 0, max_items_for_two_edits: none }
   report =
     grade_text(comma_list, (base, ours, theirs) => merge_by_union(base, ours, theirs), options)
   expect report.total.damaged == 2
@@ -68,7 +68,9 @@ test "any other difference from what the builder writes is damage too" {
     max_items: 0,
   })
 
-  expect report.total.cases_with(:corrupted) == report.total.cases()
+  // The two cases with one block in opposite orders are missed conflicts, whatever the result.
+  expect report.total.cases_with(:missed_conflict) == 2
+  expect report.total.cases_with(:corrupted) == report.total.cases() - 2
 }
 
 test "a builder that sorts demands a sorted result, even where order doesn't matter" {
@@ -76,7 +78,7 @@ test "a builder that sorts demands a sorted result, even where order doesn't mat
   report = grade_text(
     items => lines(if is_sorting { items.sorted_by(item => item.id) } else { copy items }),
     (base, ours, theirs) => merge_by_union(base, ours, theirs),
-    Options { max_items: 0, is_ordered: false },
+    Options { max_items: 0, is_ordered: false, max_items_for_two_edits: none },
   )
 
   // The union has ours first, so it's out of order in the one case where ours is the greater.
