@@ -27,7 +27,7 @@ fn is_allowed(size: Size, ours: Edit, theirs: Edit, is_ordered: Bool) -> Bool {
     }
 }
 
-fn numbering_for(ours: Edit, theirs: Edit) -> Numbering {
+internal fn numbering_for(ours: Edit, theirs: Edit) -> Numbering {
   (a, b) = ours.parts()
   (c, d) = theirs.parts()
   Numbering {}.skipping(a.new_id()).skipping(b.new_id()).skipping(c.new_id()).skipping(d.new_id())

@@ -1,8 +1,9 @@
 // Scripts every pair of edits to small documents. Nothing is random, so grades can be compared.
 
-import ./cases { Case }
+import ./cases { Case, numbering_for }
 import ./edits { Edit, SingleEdit, can_pair }
 import ./items { first_version }
+import ./numbering { Numbering }
 
 pub data Options {
   // The sizes of base document to try. A larger one lets edits be farther apart, but the number of
@@ -119,6 +120,8 @@ fn each_case_with_two_edits<E>(size: Size, is_ordered: Bool, visit: fn(Case) fai
       if ours == ours.settled() and theirs == theirs.settled() {
         visit(Case { size, ours, theirs, is_ordered })
       }
+
+      if not is_ordered and sorted_case(size, ours, theirs) is some(case) { visit(case) }
     }
   }
 }
@@ -160,4 +163,50 @@ fn is_out_of_turn(size: Size, side: Edit, other: Edit) -> Bool {
     :change(id, version) => version > higher_version and not other.makes(:change(id, version - 1))
     else => false
   })
+}
+
+// Gives new items ids that sort just where they're put, and keep their order among themselves. This
+// is none if no ids can do both, or if theirs already do.
+fn sorted_case(size: Size, ours: Edit, theirs: Edit) -> Case? {
+  edits = [ours.parts().0, ours.parts().1, theirs.parts().0, theirs.parts().1]
+  if not edits.any(made => made is :insert(_, gap) and gap < size) { return none }
+  if [ours, theirs].any(side => side.block() is some((first, second)) and first > second) {
+    return none
+  }
+
+  if edits.any(one => edits.any(other => sorts_wrongly(one, other))) { return none }
+
+  our_side = with_each(ours, made => with_sorted_id(made, size))
+  their_side = with_each(theirs, made => with_sorted_id(made, size))
+  ids = numbering_for(our_side, their_side)
+  Case {
+    size,
+    ours: with_each(our_side, made => with_base_ids(made, ids)),
+    theirs: with_each(their_side, made => with_base_ids(made, ids)),
+    is_ordered: false,
+  }
+}
+
+fn sorts_wrongly(one: SingleEdit, other: SingleEdit) -> Bool {
+  (one, other) is (:insert(id, gap), :insert(other_id, other_gap))
+    and id <= other_id
+    and gap > other_gap
+}
+
+// Before a new item come the base's items up to its gap, and the new items that have lower ids.
+fn with_sorted_id(made: SingleEdit, size: Size) -> SingleEdit {
+  if made is :insert(id, gap) { :insert(gap + id - size, gap) } else { made }
+}
+
+fn with_base_ids(made: SingleEdit, ids: Numbering) -> SingleEdit {
+  match made {
+    :delete(position) => :delete(ids.id_at(position))
+    :change(position, version) => :change(ids.id_at(position), version)
+    else => made
+  }
+}
+
+fn with_each(side: Edit, rewrite: fn(SingleEdit) -> SingleEdit) -> Edit {
+  (first, second) = side.parts()
+  if second is :keep { rewrite(first).alone() } else { :two(rewrite(first), rewrite(second)) }
 }

@@ -213,6 +213,23 @@ fn takes_the_first_names(size: Size, ours: [Item], theirs: [Item]) -> Bool {
   }))
 }
 
+// Lays out all the items with each new one where it's put, and numbers them so, if that leaves both
+// sides sorted. Items at one place go by their ids, and those are tried in every order.
+fn sorted_documents(base: List<Item>, ours: Side, theirs: Side) -> List<List<List<Item>>> {
+  var places = Set.of(base.map(item => (2 * item.id + 1, item.id)))
+  for part in [ours.made, theirs.made].flat_map(made => [made.parts().0, made.parts().1].list()) {
+    if part is :insert(id, gap) { places.add((2 * gap, id)) }
+  }
+
+  layout = places.keys().sorted().map(place => place.1)
+  documents = [base, ours.items, theirs.items].map(items => items.map(item => {
+    Item { ..item, id: layout.find(item.id) else panic("every item is laid out") }
+  }))
+
+  is_sorted = documents.all(items => items.map(item => item.id).is_sorted())
+  if is_sorted and Set.of(layout).size == layout.size { [documents] } else { [] }
+}
+
 test "each size has every pair of sides with two edits, with or without an order" {
   set_time_limit(120s)
   (size, is_ordered) = (Size(each(0..=5)), each(true, false))
@@ -228,6 +245,7 @@ test "each size has every pair of sides with two edits, with or without an order
       }
 
       wanted.add([base, ours.items, theirs.items])
+      if not is_ordered { wanted.extend(sorted_documents(base, ours, theirs)) }
     }
   }
 

@@ -177,7 +177,9 @@ test "a merge of maps that only keeps a new key if it sorts last loses work" {
 
   expect harms_found(report.total) == [:lost_work]
   examples = report.rows.flat_map(row => row.examples)
-  expect examples.size == 4  // An insertion is paired with each kind of edit but a move.
+
+  // An insertion is paired with each kind of edit but a move, and five rows have two edits.
+  expect examples.size == 4 + 5
   for trial in examples {
     expect documents_of(trial.case) == (trial.base, trial.ours, trial.theirs)
     expect judge(trial.case, trial.answer) == trial.verdict
