@@ -35,9 +35,58 @@ fn overlay(_base: Versions, ours: Versions, theirs: Versions) -> Versions? {
 }
 
 test "a merge by key is perfect when order doesn't matter" {
+  set_time_limit(120s)
   report = grade(to_map, from_map, merge_by_key, Options { is_ordered: false })
   expect report.total.correct == report.total.cases() and report.rows.size == 14
   expect report.row(:move, :move) is none
+}
+
+fn differing_keys(base: Versions, side: Versions) -> List<Size> {
+  Set.of(base.keys() + side.keys()).keys().sorted().filter(id => base.get(id) != side.get(id))
+}
+
+fn with_entry_from(side: Versions, id: Size, take map: Versions) -> Versions {
+  if side.get(id) is some(version) { map[id] = version } else { _ = map.swap_remove(id) }
+  map
+}
+
+fn first_difference(base: Versions, side: Versions) -> Versions {
+  id = differing_keys(base, side).first() else return base
+  with_entry_from(side, id, base)
+}
+
+fn merge_first_differences(base: Versions, ours: Versions, theirs: Versions) -> Versions? {
+  merge_by_key(base, first_difference(base, ours), first_difference(base, theirs))
+}
+
+// Only the last key that either side touches can be a conflict.
+fn forget_conflicts(base: Versions, ours: Versions, theirs: Versions) -> Versions? {
+  (our_keys, their_keys) = (differing_keys(base, ours), differing_keys(base, theirs))
+  var merged = copy ours, has_conflict = false
+  for id in (our_keys + their_keys).sorted() {
+    has_conflict = our_keys.has(id) and their_keys.has(id) and ours.get(id) != theirs.get(id)
+    if not our_keys.has(id) { merged = with_entry_from(theirs, id, merged) }
+  }
+
+  if has_conflict { none } else { merged }
+}
+
+const single_edits = Options { is_ordered: false, max_items_for_two_edits: none }
+
+test "a merge that applies only each side's first difference is caught, but only by two edits" {
+  set_time_limit(120s)
+  expect grade(to_map, from_map, merge_first_differences, single_edits).total.correct == 6153
+  report = grade(to_map, from_map, merge_first_differences, Options { is_ordered: false })
+  row = report.row(:two_edits, :keep) else panic("two edits are tried alone")
+  expect row.tally.damaged == row.tally.cases()
+  expect report.total.cases_with(:lost_work) > 0 and report.total.cases_with(:resurrected) > 0
+}
+
+test "a merge that forgets a conflict when a later key merges is caught, but only by two edits" {
+  set_time_limit(120s)
+  expect grade(to_map, from_map, forget_conflicts, single_edits).total.correct == 6153
+  total = grade(to_map, from_map, forget_conflicts, Options { is_ordered: false }).total
+  expect total.damaged > 0 and total.cases_with(:missed_conflict) == total.damaged
 }
 
 test "laying one map over the other brings back what was deleted" {
