@@ -1,8 +1,9 @@
 // Compares the judge with a model that's written from the spec. The model knows nothing of gaps or
-// slots. It looks at the three documents, and at which item each side touched and how.
+// slots. It looks at the three documents, and at which item each side moved.
 
 import ./cases { Case }
-import ./edits { Edit }
+import ./edits { Edit, SingleEdit }
+import ./helpers { neighbors }
 import ./items { Item }
 import ./script { Options, each_case }
 import ./tallies { Harm, harms_in }
@@ -11,20 +12,48 @@ import ./verdicts { judge }
 // The model takes a swap to be a move of one of its items, and the judge has to agree either way.
 type Mover = first | second
 
-fn touched(made: Edit, mover: Mover = :first) -> Size? {
-  match made {
-    :keep => none
-    :two(_, _) => panic("this model is of single edits")
-    :insert(id, _) | :delete(id) | :change(id, _) | :move(id, _) => id
-    :swap(id) => if mover is :first { id } else { id + 1 }
+data Side { made: Edit, items: List<Item> }
+
+fn sides(case: Case) -> (Side, Side) {
+  (
+    Side { made: case.ours, items: case.our_items() },
+    Side { made: case.theirs, items: case.their_items() },
+  )
+}
+
+fn Side.item(self, id: Size) -> Item? { @items.first_where(item => item.id == id) }
+
+fn Side.moved(self, mover: Mover) -> Size? {
+  match @made.parts() {
+    (:move(id, _), _) | (_, :move(id, _)) => id
+    (:swap(id), _) | (_, :swap(id)) => if mover is :first { id } else { id + 1 }
+    else => none
   }
 }
 
+// The ids of the items that a side inserts or moves, in its order, if the document has an order.
+fn Side.placed(self, case: Case, mover: Mover = :first) -> List<Size> {
+  @items
+    .map(item => item.id)
+    .filter(id => case.is_ordered and (id >= case.size or @moved(mover) == id))
+}
+
+fn Side.place(self, case: Case, id: Size) -> (Int, Int) { neighbors(case.size, @items, id) }
+
 fn is_contradiction(case: Case) -> Bool {
-  kinds = [case.ours.kind(), case.theirs.kind()]
-  touched(case.ours) == touched(case.theirs)
-    and case.our_items() != case.their_items()
-    and not (kinds.has(:change) and kinds.has(:move))
+  (ours, theirs) = sides(case)
+  for item in case.base_items() {
+    (mine, yours) = (ours.item(item.id), theirs.item(item.id))
+    if mine != item and yours != item and mine != yours { return true }
+    if (mine is none or yours is none) and [ours.moved(:first), theirs.moved(:first)].has(item.id) {
+      return true
+    }
+  }
+
+  (our_ids, their_ids) = (ours.placed(case), theirs.placed(case))
+  shared = our_ids.filter(id => their_ids.has(id))
+  shared != their_ids.filter(id => our_ids.has(id))
+    or shared.any(id => ours.place(case, id) != theirs.place(case, id))
 }
 
 // What both sides kept, and what either side added.
@@ -36,12 +65,29 @@ fn wanted_items(case: Case) -> Set<Item> {
 }
 
 // Whether the merge keeps one side's order, apart from an item that only the other side moved.
-fn keeps_order(merged: [Item], side: [Item], own: Edit, other: Edit, mover: Mover) -> Bool {
-  exempt = if other.kind() == :move and other != own { touched(other, mover) } else { none }
-  side_ids = side.map(item => item.id).filter(id => some(id) != exempt)
-  merged_ids = merged.map(item => item.id)
-  side_ids.filter(id => merged_ids.has(id)) == merged_ids.filter(id => side_ids.has(id))
+fn keeps_order(merged: [Size], side: Side, other: Side, mover: Mover) -> Bool {
+  exempt = if other.moved(mover) != side.moved(mover) { other.moved(mover) } else { none }
+  side_ids = side.items.map(item => item.id).filter(id => some(id) != exempt)
+  side_ids.filter(id => merged.has(id)) == merged.filter(id => side_ids.has(id))
 }
+
+// Whether what one side puts at a place comes before what the other puts at a later one.
+fn keeps_places(case: Case, merged: [Size], side: Side, other: Side, mover: Mover) -> Bool {
+  side.placed(case, mover).all(one => other.placed(case, mover).all(two => {
+    side.place(case, one).1 > other.place(case, two).0
+      or position(merged, one) < position(merged, two)
+  }))
+}
+
+fn keeps_block(case: Case, merged: [Size], side: Side, other: Side) -> Bool {
+  [first, second] = side.placed(case) else return true
+  side.place(case, first) != side.place(case, second)
+    or other.item(first) is not none
+    or other.item(second) is not none
+    or position(merged, second) == position(merged, first) + 1
+}
+
+fn position(ids: [Size], id: Size) -> Size { ids.find(id) else panic("the item is wanted") }
 
 fn is_right(case: Case, merged: [Item]) -> Bool {
   wanted = wanted_items(case)
@@ -49,10 +95,13 @@ fn is_right(case: Case, merged: [Item]) -> Bool {
     return false
   }
 
-  keeps_both = Mover.all.map(mover => {
-    keeps_order(merged, case.our_items(), case.ours, case.theirs, mover)
-      and keeps_order(merged, case.their_items(), case.theirs, case.ours, mover)
-  })
+  (ours, theirs) = sides(case)
+  ids = merged.map(item => item.id)
+  keeps_both = Mover.all.map(mover => [(ours, theirs), (theirs, ours)].all(((side, other)) => {
+    keeps_order(ids, side, other, mover)
+      and keeps_places(case, ids, side, other, mover)
+      and keeps_block(case, ids, side, other)
+  }))
 
   expect keeps_both[0] == keeps_both[1]
   keeps_both[0]
@@ -72,13 +121,16 @@ fn permutations(items: [Item]) -> List<List<Item>> {
   found
 }
 
+const small = Options { max_items: 4, max_items_for_two_edits: 1 }
+
 test "the model and the judge accept the same orders" {
   set_time_limit(120s)
-  each_case(Options { max_items_for_two_edits: none, max_items: 4 }, case => {
+  each_case(small, case => {
     var right = Set<List<Item>>()
     for merged in permutations(wanted_items(case).keys()) {
-      expect (judge(case, :clean(merged)) == :correct) == is_right(case, merged)
-      if is_right(case, merged) { right.add(merged) }
+      is_right_merge = is_right(case, merged)
+      expect (judge(case, :clean(merged)) == :correct) == is_right_merge
+      if is_right_merge { right.add(merged) }
     }
 
     expect Set.of(case.accepted()) == right
@@ -99,8 +151,53 @@ test "the model and the judge agree on larger documents" {
   })
 }
 
+// Each list that moving one item makes of this one, which is among them.
+fn with_one_moved(items: [Item]) -> List<List<Item>> {
+  var found = Set<List<Item>>()
+  for from, item in items {
+    rest = items[..from] + items[from + 1..]
+    for to in 0..items.size { found.add(rest[..to] + [item] + rest[to..]) }
+  }
+
+  found.keys()
+}
+
+test "the model and the judge agree on every case with two edits" {
+  set_time_limit(300s)
+  size = Size(each(0..=5))
+  each_case(Options { min_items: size, max_items: size }, case => {
+    accepted = case.accepted()
+    expect accepted.is_empty() == is_contradiction(case)
+    expect accepted.all(
+      merged => is_right(case, merged) and judge(case, :clean(merged)) == :correct
+    )
+    expect accepted == Case { ..case, ours: case.theirs, theirs: case.ours }.accepted()
+  })
+}
+
+test "a right merge of two edits with one item moved is judged as the model judges it" {
+  set_time_limit(300s)
+  size = Size(each(2..=3))
+  each_case(Options { min_items: size, max_items: size }, case => {
+    accepted = case.accepted()
+    for merged in with_one_moved(accepted.first() else []) {
+      expect is_right(case, merged) == accepted.has(merged)
+      if accepted.has(merged) { continue }
+      expect_disorder(case, merged)
+    }
+  })
+}
+
+test "the model and the judge find the same contradictions where order doesn't matter" {
+  set_time_limit(120s)
+  each_case(Options { is_ordered: false }, case => {
+    expect case.accepted().map(items => Set.of(items))
+      == if is_contradiction(case) { [] } else { [wanted_items(case)].list() }
+  })
+}
+
 test "a right merge is spoiled by dropping or adding any one item" {
-  each_case(Options { max_items_for_two_edits: none, max_items: 4 }, case => {
+  each_case(small, case => {
     known = Set.of(case.base_items() + case.our_items() + case.their_items() + [Item { id: 99 }])
     for merged in case.accepted() {
       for at, item in merged {
@@ -126,40 +223,45 @@ fn harms_of_adding(case: Case, item: Item) -> List<Harm> {
 }
 
 test "each slip in a right merge is counted in its own column, and in no other" {
-  each_case(
-    Options { max_items_for_two_edits: none, max_items: 4, is_ordered: each(true, false) },
-    case => {
-      for merged in case.accepted() {
-        for id in 0..case.size + 3 {
-          for version in 0..=3 {
-            item = Item { id, version }
-            expect harms_in(judge(case, :clean(merged + [item]))) == harms_of_adding(case, item)
-          }
-        }
-
-        for at in 0..merged.size {
-          expect harms_in(judge(case, :clean(merged[..at] + merged[at + 1..]))) == [:lost_work]
+  each_case(Options { ..small, is_ordered: each(true, false) }, case => {
+    for merged in case.accepted() {
+      for id in 0..case.size + 5 {
+        for version in 0..=3 {
+          item = Item { id, version }
+          expect harms_in(judge(case, :clean(merged + [item]))) == harms_of_adding(case, item)
         }
       }
-    },
-  )
+
+      for at in 0..merged.size {
+        expect harms_in(judge(case, :clean(merged[..at] + merged[at + 1..]))) == [:lost_work]
+      }
+    }
+  })
 }
 
 test "wrong order is misordered, unless it's a move that wasn't made" {
   set_time_limit(120s)
-  each_case(Options { max_items_for_two_edits: none, max_items: 4 }, case => {
+  each_case(small, case => {
     if is_contradiction(case) { return }
-    movers =
-      [case.ours, case.theirs].filter(made => made is :move(_, _)).filter_map(made => touched(made))
     for merged in permutations(wanted_items(case).keys()) {
-      if is_right(case, merged) { continue }
-      harms = harms_in(judge(case, :clean(merged)))
-      is_move_dropped = movers.any(mover => is_in_old_place(case, merged, mover, movers))
-        or [case.ours, case.theirs].any(made => is_unmade_swap(merged, made))
-      expect harms == [:misordered] or harms == [:lost_work] or harms == [:lost_work, :misordered]
-      expect harms.has(:lost_work) == is_move_dropped
+      if not is_right(case, merged) { expect_disorder(case, merged) }
     }
   })
+}
+
+fn expect_disorder(case: Case, merged: [Item]) {
+  edits = [case.ours.parts().0, case.ours.parts().1, case.theirs.parts().0, case.theirs.parts().1]
+  movers = edits.filter_map(made => if made is :move(id, _) { id } else { none })
+  harms = harms_in(judge(case, :clean(merged)))
+
+  // If all that a move passes is deleted, the item's old place is the right one.
+  is_move_dropped = edits.any(made => is_unmade_swap(merged, made)) or movers.any(mover => {
+    is_in_old_place(case, merged, mover, movers)
+      and not is_in_old_place(case, case.accepted()[0], mover, movers)
+  })
+
+  expect harms == [:misordered] or harms == [:lost_work] or harms == [:lost_work, :misordered]
+  expect harms.has(:lost_work) == is_move_dropped
 }
 
 // Whether the same items are before this one as in the base, of those that nobody moved.
@@ -171,7 +273,7 @@ fn is_in_old_place(case: Case, merged: [Item], id: Size, movers: [Size]) -> Bool
   Set.of(ids[..at]) == Set.of(ids.filter(other => other < id))
 }
 
-fn is_unmade_swap(merged: [Item], made: Edit) -> Bool {
+fn is_unmade_swap(merged: [Item], made: SingleEdit) -> Bool {
   :swap(first) = made else return false
   merged.map(item => item.id).filter(id => first <= id <= first + 1).is_sorted()
 }
