@@ -189,10 +189,11 @@ pub fn Case.survives(self, item: Item) -> Bool {
 
 // Whether both items survive, and a clean merge has to have them in this order.
 internal fn Case.must_precede(self, first: Item, second: Item) -> Bool {
-  @is_ordered
-    and @survives(first)
-    and @survives(second)
-    and (@slot_of(first.id) < @slot_of(second.id) or @is_block(first.id, second.id))
+  if not @is_ordered { return false }
+  (some(one), some(other)) = (@placement(first.id), @placement(second.id)) else return false
+  one.version == first.version
+    and other.version == second.version
+    and (one.slot < other.slot or @is_block(first.id, second.id))
 }
 
 // Whether either side inserts these two at one place, in this order.

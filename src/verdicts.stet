@@ -162,6 +162,8 @@ fn reversed_pairs(case: Case, merged: [Item]) -> List<(Item, Item)> {
     }
   }
 
+  if not case.is_ordered { return [] }
+
   is_last_copy = List.filled_by(merged.size, at => not merged[at + 1..].has(merged[at]))
   var pairs = List<(Item, Item)>()
   for at, later in merged {
