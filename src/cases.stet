@@ -1,9 +1,11 @@
 // Two sides' edits to one base, and what all of them together are meant to produce.
 
+part proofs/cases
+
 import ./edits { Edit, SingleEdit, Slot, any_pair, can_pair, gap_slot, item_slot }
 import ./items { Item, first_version }
 import ./numbering { Numbering }
-import ./verdicts { is_faithful }
+import ./verdicts { is_faithful, is_inside }
 
 // In a document that isn't ordered, such as a map, nothing moves, and the items that are read from
 // a result may be in any order. (With `grade_text`, a builder that sorts still demands a sorted
@@ -111,12 +113,47 @@ pub fn Case.accepted(self) -> List<List<Item>> {
   survivors = @survivors()
   if not @is_ordered { return [survivors] }
 
+  ways = @ways_to_break_ties()
   var orders = List<List<Item>>()
-  for ties in @ways_to_break_ties() {
-    orders.push_unique(survivors.sorted_by(item => @sort_key(item.id, ties)))
+  for done, ties in ways {
+    invariant every order in orders { is_faithful(self, order) }
+    invariant every i in 0..done {
+      any order in orders { @is_arranged(order, ways[i]) }
+    }
+
+    orders.push_unique(@arranged(survivors, ties))
+  }
+
+  prove every merged: List<Item> {
+    if is_faithful(self, merged) { orders.has(merged) }
+  } by {
+    a_right_merge_is_listed(self, merged, ways, orders)
   }
 
   orders
+}
+
+fn Case.arranged(self, survivors: [Item], ties: Ties) -> List<Item> {
+  proved require @has_a_right_order()
+  proved require every item: Item { survivors.has(item) == @survives(item) }
+  proved require survivors.all_distinct(item => item.id)
+
+  claim @is_arranged(result, ties), is_faithful(self, result)
+
+  order = survivors.sorted_by(item => @sort_key(item.id, @slot_of(item.id), ties))
+  prove every one in survivors {
+    every other in survivors {
+      if one != other {
+        @sorts_before(one, other, ties) != @sorts_before(other, one, ties)
+      }
+    }
+  } by {
+    keys_give_a_right_order(self, ties, one, other)
+  }
+
+  prove @is_arranged(order, ties)
+  proof an_arrangement_is_right(self, order, ties)
+  order
 }
 
 // Where either side's items may come first, this says whether those with the lower id do. There can
@@ -142,8 +179,7 @@ fn Case.early_gap(self) -> Size? {
 
 // Within a slot, items go by their side of an item that both sides insert, then by the ties, and
 // then by their turn in a block.
-fn Case.sort_key(self, id: Size, ties: Ties) -> (Slot, Int, Int, Int) {
-  slot = @slot_of(id)
+fn Case.sort_key(self, id: Size, slot: Slot, ties: Ties) -> (Slot, Int, Int, Int) {
   is_early = @early_gap() is some(gap) and slot == gap_slot(gap)
   is_lower_first = if is_early { ties.is_lower_first_early } else { ties.is_lower_first_late }
   rank = if is_lower_first { Int(id) } else { -id }
@@ -204,6 +240,10 @@ fn Case.is_block(self, first: Size, second: Size) -> Bool {
 // Whether the other side puts this item at a block's place, where it may come before or after the
 // block but not inside it. A block needn't stay whole if the sides share one of its items.
 internal fn Case.must_stay_outside(self, item: Item, first: Item, second: Item) -> Bool {
+  claim if result {
+    first.version == first_version and second.version == first_version
+  }
+
   @is_block(first.id, second.id)
     and @must_precede(first, second)
     and not (@is_shared(first.id) or @is_shared(second.id))

@@ -252,6 +252,9 @@ fn SingleEdit.working_place(self, ids: Numbering) -> Slot {
 }
 
 fn SingleEdit.apply(self, edit document: List<Item>, ids: Numbering) {
+  claim document.size == (old document).size + @growth()
+  claim every at, item in document { @leaves_at(ids, old document, at, item) }
+
   match self {
     :keep => {}
     :insert(id, gap) => document.insert(gap, Item { id })
@@ -262,6 +265,16 @@ fn SingleEdit.apply(self, edit document: List<Item>, ids: Numbering) {
       document.insert(if gap > id { gap - 1 } else { gap }, item)
     }
     :swap(id) => document.swap(id, id + 1)
+  }
+}
+
+spec fn SingleEdit.leaves_at(self, ids: Numbering, before: [Item], at: Int, item: Item) -> Bool {
+  if self is :insert(id, gap) and at == gap { return item == Item { id } }
+  earlier = before.get(@position_before(ids, at)) else return false
+  if self is :change(id, version) and at == ids.position_of(id) {
+    item == Item { ..earlier, version }
+  } else {
+    item == earlier
   }
 }
 

@@ -1,7 +1,7 @@
 // Which ids a base's items have. They count up from 0, and skip the ids of the case's new items. So
 // if a side inserts B, a base of two items is A C.
 
-import ./items { Item }
+import ./items { Item, first_version }
 
 // The skipped ids, with the lowest first. There are at most four, since a side makes at most two
 // edits.
@@ -38,6 +38,13 @@ internal fn Numbering.skips(self, id: Size) -> Bool {
 }
 
 internal fn Numbering.base_items(self, size: Size) -> List<Item> {
+  claim result.size == size
+  claim every position, item in result {
+    item.id == @nth_id(position) and item.version == first_version
+  }
+
+  claim every position, item in result { not @skips(item.id) and @position_of(item.id) == position }
+
   List.filled_by(size, position => Item { id: @id_at(position) })
 }
 
@@ -50,12 +57,16 @@ internal fn Numbering.has(self, size: Size, id: Size) -> Bool {
 internal fn Numbering.is_plain(self, size: Size) -> Bool { not is_below(@low, size) }
 
 internal fn Numbering.id_at(self, position: Size) -> Size {
+  claim result == @nth_id(position), not @skips(result), @position_of(result) == position
+
   var id = position
   for skipped in [@low, @high, @higher, @highest] { id += Int(is_below(skipped, id + 1)) }
   id
 }
 
 internal fn Numbering.position_of(self, id: Size) -> Size {
+  claim if not @skips(id) { @nth_id(result) == id }
+
   id
     - Int(is_below(@low, id))
     - Int(is_below(@high, id))
@@ -67,6 +78,8 @@ fn is_below(skipped: Size?, limit: Int) -> Bool { skipped is some(id) and id < l
 
 // `id_at`, for claims, whose positions have no limit.
 internal spec fn Numbering.nth_id(self, position: Int) -> Int {
+  opaque
+
   past(@highest, past(@higher, past(@high, past(@low, position))))
 }
 

@@ -221,6 +221,20 @@ fn split_blocks(case: Case, merged: [Item]) -> List<Damage> {
 }
 
 fn items_inside(case: Case, merged: [Item], block: (Size, Size)?) -> List<Damage> {
+  claim every damage in result {
+    damage is :split_block(item, first, second) and is_inside(case, merged, item, first, second)
+  }
+
+  claim every item: Item {
+    every first: Item {
+      every second: Item {
+        if block == (first.id, second.id) and is_inside(case, merged, item, first, second) {
+          result.has(:split_block(item, first, second))
+        }
+      }
+    }
+  }
+
   ids = block else return []
   (first, second) = (Item { id: ids.0 }, Item { id: ids.1 })
   inside = merged.filter(
@@ -233,6 +247,8 @@ fn items_inside(case: Case, merged: [Item], block: (Size, Size)?) -> List<Damage
 
 // Whether both items are there, with each copy of first before each copy of second.
 fn comes_first(merged: [Item], first: Item, second: Item) -> Bool {
+  claim if first != second { result == is_wholly_before(merged, first, second) }
+
   merged.find_last_where(item => item == first) is some(last)
     and merged.find(second) is some(at)
     and last < at
