@@ -2,24 +2,50 @@
 // of the edits and the documents, and don't use the judge's own idea of slots or contradictions.
 // The package's users can't import this file.
 
-part laws/documents, laws/right_merges, laws/fairness, laws/harms
+part laws/sides, laws/judge, laws/documents, laws/right_merges, laws/fairness, laws/harms
 
 import ./src/cases { Case }
-import ./src/edits { Edit }
+import ./src/edits { Edit, SingleEdit }
 import ./src/items { Item, first_version }
 import ./src/numbering { Numbering }
 import ./src/tallies { Harm, harms_in }
-import ./src/verdicts { Answer, Verdict, is_in_old_place, is_in_order, is_reversed, judge }
+import ./src/verdicts {
+  Answer, Verdict, has_slot, is_faithful, is_in_old_place, is_in_order, is_inside, is_original,
+  is_reversed, judge, keeps_blocks, must_precede, must_stay_outside,
+}
 
-pub proof fn one_sided_edits_survive(case: Case, merged: List<Item>) {
+pub proof fn every_edit_survives(case: Case, merged: List<Item>, side: Edit, made: SingleEdit) {
   require judge(case, :clean(merged)) is :correct
-  require not share_an_item(case)
+  require side == case.ours or side == case.theirs, makes(side, made)
 
-  claim has_survived(case, case.ours, case.theirs, merged)
-  claim has_survived(case, case.theirs, case.ours, merged)
+  claim has_survived(case, made, merged)
 
-  if case.ours is :swap(id) { a_swap_is_made(case, id, merged) }
-  if case.theirs is :swap(id) { a_swap_is_made(case, id, merged) }
+  the_judge_reads_the_edits(case)
+  if made is :swap(id) { a_swap_is_made(case, id, merged) }
+  if made is :change(id, version) { prove is_kept(case, Item { id, version }) }
+  if made is :insert(id, gap) | :move(id, gap) {
+    an_item_is_put_in_place(case, side, id, gap, merged)
+  }
+}
+
+proof fn an_item_is_put_in_place(case: Case, side: Edit, id: Size, gap: Size, merged: List<Item>) {
+  require judge(case, :clean(merged)) is :correct
+  require side == case.ours or side == case.theirs, gap_for(side, id) == gap
+
+  claim merged.has(Item { id, version: kept_version(case, id) })
+  claim if case.is_ordered { is_at_gap(case, id, gap, merged) }
+
+  the_judge_reads_the_edits(case)
+  prove is_kept(case, Item { id, version: kept_version(case, id) })
+  prove every neighbor: Item {
+    if case.is_ordered and is_kept(case, neighbor) and stays_put(case, neighbor) {
+      if neighbor.id < gap {
+        goes_before(case, neighbor.id, id)
+      } else {
+        goes_before(case, id, neighbor.id)
+      }
+    }
+  }
 }
 
 proof fn a_swap_is_made(case: Case, id: Size, merged: List<Item>) {
@@ -27,8 +53,10 @@ proof fn a_swap_is_made(case: Case, id: Size, merged: List<Item>) {
 
   claim is_before(merged, id + 1, id) and not is_before(merged, id, id + 1)
 
+  the_judge_reads_the_edits(case)
   first = Item { id, version: kept_version(case, id) }
   second = Item { id: id + 1, version: kept_version(case, id + 1) }
+  prove is_kept(case, first), is_kept(case, second), goes_before(case, id + 1, id)
   prove merged.has(first), merged.has(second)
 }
 
@@ -62,12 +90,16 @@ pub proof fn contradictions_are_reported(case: Case, answer: Answer) {
   require cannot_both_hold(case), answer is not :conflict
 
   claim judge(case, answer) is :damaged(found) and found.has(:missed_conflict)
+
+  contradictions_are_found(case)
 }
 
 pub proof fn caution_is_never_confused_with_damage(case: Case, answer: Answer) {
   claim if answer is :conflict { judge(case, answer) is not :damaged(_) }
   claim (judge(case, answer) is :cautious) == (answer is :conflict and not cannot_both_hold(case))
   claim if answer is :garbled { judge(case, answer) is :damaged(_) }
+
+  contradictions_are_found(case)
 }
 
 // The harm that a pass must never hide, whatever the edits were: something that nobody deleted is
@@ -76,7 +108,7 @@ pub proof fn a_pass_hides_no_harm(case: Case, merged: List<Item>) {
   require judge(case, :clean(merged)) is :correct
 
   claim every id: Size {
-    if is_in_base(case, id) and case.ours != :delete(id) and case.theirs != :delete(id) {
+    if is_in_base(case, id) and not deletes(case.ours, id) and not deletes(case.theirs, id) {
       any item in merged { item.id == id }
     }
   }
@@ -87,6 +119,13 @@ pub proof fn a_pass_hides_no_harm(case: Case, merged: List<Item>) {
 
   claim every at, item in merged {
     every i in 0..at { merged[i].id != item.id }
+  }
+
+  the_judge_reads_the_edits(case)
+  prove every id: Size {
+    if is_in_base(case, id) and not deletes(case.ours, id) and not deletes(case.theirs, id) {
+      is_kept(case, Item { id, version: kept_version(case, id) })
+    }
   }
 }
 
@@ -104,21 +143,27 @@ pub proof fn the_rest_is_left_alone(case: Case, merged: List<Item>) {
       }
     }
   }
+
+  the_judge_reads_the_edits(case)
 }
 
 // The base has the lowest ids that neither side inserts.
 spec fn is_in_base(case: Case, id: Size) -> Bool {
-  inserted(case.ours) != some(id)
-    and inserted(case.theirs) != some(id)
-    and position_in_base(case, id) < case.size
+  not is_new(case, id) and position_in_base(case, id) < case.size
 }
 
+spec fn is_new(case: Case, id: Int) -> Bool { inserts(case.ours, id) or inserts(case.theirs, id) }
+
 spec fn position_in_base(case: Case, id: Int) -> Int {
+  opaque
+
+  (a, b) = edits_of(case.ours)
+  (c, d) = edits_of(case.theirs)
   id
-    - Int(inserted(case.ours) is some(ours) and ours < id)
-    - Int(
-      inserted(case.theirs) is some(theirs) and theirs < id and inserted(case.ours) != some(theirs)
-    )
+    - Int(inserted(a) is some(new) and new < id)
+    - Int(inserted(b) is some(new) and new < id)
+    - Int(inserted(c) is some(new) and new < id and not inserts(case.ours, new))
+    - Int(inserted(d) is some(new) and new < id and not inserts(case.ours, new))
 }
 
 spec fn kept_version(case: Case, id: Size) -> Size {
@@ -129,23 +174,22 @@ spec fn kept_version(case: Case, id: Size) -> Size {
   }
 }
 
-spec fn inserted(made: Edit) -> Size? {
-  if made is :insert(id, _) { id } else { none }
+// A side wrote this item, or both left it.
+spec fn is_kept(case: Case, item: Item) -> Bool {
+  writes(case.ours, item)
+    or writes(case.theirs, item)
+    or (is_left_by(case, case.ours, item) and is_left_by(case, case.theirs, item))
 }
 
 spec fn is_untouched(case: Case, item: Item) -> Bool {
-  not touches(case.ours, item.id) and not touches(case.theirs, item.id)
+  (a, b) = edits_of(case.ours)
+  (c, d) = edits_of(case.theirs)
+  not (touches(a, item.id) or touches(b, item.id) or touches(c, item.id) or touches(d, item.id))
 }
 
 // A swap doesn't count here, since it only changes the order of its own two items.
 spec fn stays_put(case: Case, item: Item) -> Bool {
-  is_in_base(case, item.id) and not moves(case.ours, item) and not moves(case.theirs, item)
-}
-
-spec fn moves(made: Edit, item: Item) -> Bool { made is :move(id, _) and id == item.id }
-
-spec fn swaps(made: Edit, first: Size, second: Size) -> Bool {
-  made is :swap(id) and first == id and second == id + 1
+  is_in_base(case, item.id) and not moves(case.ours, item.id) and not moves(case.theirs, item.id)
 }
 
 spec fn is_swapped(case: Case, first: Size, second: Size) -> Bool {
@@ -172,63 +216,55 @@ spec fn position_after_insertions(case: Case, id: Int, gap: Int, first: Int, sec
   if position < gap { position } else { position + 2 }
 }
 
-// The item that an edit names. A swap also touches the next one.
-spec fn touched(made: Edit) -> Size? {
-  match made {
-    :keep | :two(_, _) => none
-    :insert(id, _) | :delete(id) | :change(id, _) | :move(id, _) | :swap(id) => id
-  }
-}
-
-spec fn touches(made: Edit, id: Size) -> Bool {
-  touched(made) == some(id) or (made is :swap(first) and id == first + 1)
-}
-
-spec fn share_an_item(case: Case) -> Bool {
-  (touched(case.ours) is some(ours) and touches(case.theirs, ours))
-    or (touched(case.theirs) is some(theirs) and touches(case.ours, theirs))
+// An edit of ours clashes with one of theirs, or the sides give one block opposite orders.
+spec fn cannot_both_hold(case: Case) -> Bool {
+  (a, b) = edits_of(case.ours)
+  (c, d) = edits_of(case.theirs)
+  clash(case, a, c)
+    or clash(case, a, d)
+    or clash(case, b, c)
+    or clash(case, b, d)
+    or (case.is_ordered
+      and (inserted(a), inserted(b)) is (some(first), some(second))
+      and is_block(case.ours, first, second)
+      and is_block(case.theirs, second, first))
 }
 
 // Two different edits of one item, unless one is about its content and the other about its place.
-spec fn cannot_both_hold(case: Case) -> Bool {
-  share_an_item(case) and case.ours != case.theirs and match (case.ours, case.theirs) {
+spec fn clash(case: Case, ours: SingleEdit, theirs: SingleEdit) -> Bool {
+  share_an_item(ours, theirs) and ours != theirs and match (ours, theirs) {
     (:change(_, _), :move(_, _) | :swap(_)) | (:move(_, _) | :swap(_), :change(_, _)) => false
-    (:insert(_, _), :insert(_, _)) => case.is_ordered
+    (:insert(_, _), :insert(_, _)) => case.is_ordered and not replace_one_item(case)
     else => true
   }
 }
 
-spec fn removes(made: Edit, item: Item) -> Bool {
-  match made {
-    :delete(id) => item.id == id
-    :change(id, _) => item.id == id and item.version == first_version
-    else => false
-  }
+spec fn share_an_item(one: SingleEdit, other: SingleEdit) -> Bool {
+  (touched(one) is some(id) and touches(other, id))
+    or (touched(other) is some(other_id) and touches(one, other_id))
 }
 
-spec fn has_survived(case: Case, made: Edit, other: Edit, merged: [Item]) -> Bool {
+spec fn replace_one_item(case: Case) -> Bool {
+  replaced(case.ours) is not none and replaced(case.ours) == replaced(case.theirs)
+}
+
+spec fn has_survived(case: Case, made: SingleEdit, merged: [Item]) -> Bool {
   match made {
     :keep => true
-    :two(_, _) => false
     :delete(id) => every item in merged { item.id != id }
     :change(id, version) => merged.has(Item { id, version })
-    :insert(id, gap) | :move(id, gap) =>
-      merged.has(Item { id }) and (not case.is_ordered or is_at_gap(case, id, gap, other, merged))
+    :insert(id, gap) | :move(id, gap) => merged.has(Item { id, version: kept_version(case, id) })
+      and (not case.is_ordered or is_at_gap(case, id, gap, merged))
     :swap(id) => is_before(merged, id + 1, id) and not is_before(merged, id, id + 1)
   }
 }
 
-// The item comes after just those of the base's items that were before the gap. One that the other
-// side moved may be anywhere.
-spec fn is_at_gap(case: Case, id: Size, gap: Size, other: Edit, merged: [Item]) -> Bool {
+// The item comes after just those of the base's items that were before the gap. One that was moved
+// may be anywhere.
+spec fn is_at_gap(case: Case, id: Size, gap: Size, merged: [Item]) -> Bool {
   every at, item in merged {
     every neighbor_at, neighbor in merged {
-      if item.id == id
-          and neighbor.id != id
-          and neighbor.id < case.size
-          and not moves(other, neighbor) {
-        (neighbor_at < at) == (neighbor.id < gap)
-      }
+      if item.id == id and stays_put(case, neighbor) { (neighbor_at < at) == (neighbor.id < gap) }
     }
   }
 }

@@ -27,6 +27,7 @@ pub proof fn each_harm_has_its_column(
 
   claim harms.has(:lost_work) == (is_item_missing or is_a_move_dropped(case, merged))
 
+  contradictions_are_found(case)
   the_documents_show_the_edits(case)
   the_wanted_items_survive(case, base, ours, theirs)
 
@@ -48,6 +49,10 @@ proof fn each_wrong_item_is_counted(case: Case, merged: List<Item>, verdict: Ver
   claim harms_in(verdict).has(:corrupted) == any at, item in merged {
     if case.survives(item) { merged[..at].has(item) } else { not is_left_by(case, :keep, item) }
   }
+
+  prove every item: Item { is_original(case, item) == is_left_by(case, :keep, item) } by {
+    the_base_is_read(case, item)
+  }
 }
 
 proof fn only_a_dropped_move_is_lost(case: Case, merged: List<Item>, verdict: Verdict) {
@@ -58,14 +63,15 @@ proof fn only_a_dropped_move_is_lost(case: Case, merged: List<Item>, verdict: Ve
 
   claim harms_in(verdict).has(:lost_work) == is_a_move_dropped(case, merged)
 
-  prove not case.is_contradictory()
-  prove every item: Item { is_kept(case, item) == case.survives(item) }
+  the_judge_reads_the_edits(case)
   prove every item: Item {
     is_left_behind(case, merged, item) == is_in_old_place(case, merged, item)
   }
 
   prove every item in merged {
-    if case.survives(item) and is_in_old_place(case, merged, item) {
+    if case.survives(item)
+        and is_in_old_place(case, merged, item)
+        and not passes_only_deleted_items(case, item.id) {
       verdict is :damaged(found) and found.has(:lost_move(item))
     }
   } by {
@@ -79,12 +85,57 @@ proof fn only_a_dropped_move_is_lost(case: Case, merged: List<Item>, verdict: Ve
     }
   }
 
+  prove every first in merged {
+    every second in merged {
+      if is_left_unswapped(case, merged, first, second) {
+        verdict is :damaged(found) and found.has(:lost_swap(first, second))
+      }
+    }
+  }
+
   if verdict is :damaged(found) {
     prove every damage in found {
       if damage is :lost_swap(first, second) {
         merged.has(first) and merged.has(second) and is_left_unswapped(case, merged, first, second)
       }
     }
+
+    prove every item in merged {
+      every other in merged {
+        if is_in_old_place(case, merged, item) and passes_only_deleted_items(case, item.id) {
+          not is_reversed(case, merged, item, other) and not is_reversed(case, merged, other, item)
+        }
+      }
+    } by {
+      a_move_past_nothing_changes_no_order(case, merged, item, other)
+    }
+
+    prove every damage in found {
+      if damage is :lost_move(item) {
+        merged.has(item)
+          and is_kept(case, item)
+          and is_left_behind(case, merged, item)
+          and not passes_only_deleted_items(case, item.id)
+      }
+    }
+
+    prove if harms_in(verdict).has(:lost_work) {
+      any damage in found { damage is :lost_move(_) | :lost_swap(_, _) }
+    }
+  }
+}
+
+proof fn a_move_past_nothing_changes_no_order(case: Case, merged: [Item], item: Item, other: Item) {
+  require not cannot_both_hold(case), passes_only_deleted_items(case, item.id)
+  require is_in_old_place(case, merged, item), is_left_behind(case, merged, item)
+
+  claim not is_reversed(case, merged, item, other), not is_reversed(case, merged, other, item)
+
+  the_judge_reads_the_edits(case)
+  if case.is_ordered and is_kept(case, other) and is_kept(case, item) and other != item {
+    prove stays_put(case, other)
+    prove goes_before(case, other.id, item.id) == (other.id < item.id),
+      goes_before(case, item.id, other.id) == (item.id < other.id)
   }
 }
 
@@ -95,20 +146,42 @@ proof fn an_unmade_move_is_named(case: Case, merged: List<Item>, item: Item, ver
   }
 
   require case.survives(item), is_in_old_place(case, merged, item)
+  require not passes_only_deleted_items(case, item.id)
 
   claim verdict is :damaged(found) and found.has(:lost_move(item))
 
-  // The move passes two items, and the other side can only have touched one of them.
-  made = if moves(case.ours, item) { case.ours } else { case.theirs }
-  step = if made is :move(id, gap) and gap > id { 1 } else { -1 }
-  next = Item { id: item.id + step }
-  passed = if is_untouched(case, next) { next } else { Item { id: item.id + 2 * step } }
-  prove case.survives(passed) and stays_put(case, passed) and merged.has(passed)
+  // The other side can only have taken away two of the items that the move passes.
+  the_judge_reads_the_edits(case)
+  step = if gap_in(case, item.id) is some(gap) and gap > item.id { 1 } else { -1 }
+  passed = first_passed(case, item.id, step)
+  prove is_kept(case, passed) and stays_put(case, passed)
+  prove if step > 0 {
+    goes_before(case, passed.id, item.id)
+  } else {
+    goes_before(case, item.id, passed.id)
+  }
+
+  prove merged.has(passed)
   prove if step > 0 {
     is_reversed(case, merged, passed, item)
   } else {
     is_reversed(case, merged, item, passed)
   }
+}
+
+spec fn first_passed(case: Case, id: Size, step: Int) -> Item {
+  passed = Size.of(
+    if is_gone(case, id + step) {
+      if is_gone(case, id + 2 * step) { id + 3 * step } else { id + 2 * step }
+    } else {
+      id + step
+    }
+  ) else id
+  Item { id: passed, version: kept_version(case, passed) }
+}
+
+spec fn is_gone(case: Case, id: Int) -> Bool {
+  is_deleted(case, id) or (Size.of(id) is some(moved) and gap_in(case, moved) is not none)
 }
 
 // Here `right` is any right merge of the case.
@@ -122,24 +195,78 @@ pub proof fn disorder_has_its_column(
   require judge(case, :clean(right)) is :correct
   require verdict == judge(case, :clean(merged)), harms == harms_in(verdict)
 
-  claim if harms.has(:misordered) {
-    case.is_ordered and any at, later in merged {
-      any i in 0..at { is_before(right, later.id, merged[i].id) }
-    }
-  }
-
+  claim if harms.has(:misordered) { differs_in_order(case, right, merged) }
   claim if is_permutation(merged, right)
       and verdict is not :correct
       and not is_a_move_dropped(case, merged) {
     every harm: Harm { harms.has(harm) == (harm == :misordered) }
   }
 
+  contradictions_are_found(case)
+  if verdict is :damaged(found) {
+    prove every damage in found {
+      if damage is :misordered(_, _) | :split_block(_, _, _) {
+        differs_in_order(case, right, merged)
+      }
+    } by {
+      if damage is :misordered(first, second) {
+        a_reversed_pair_differs(case, right, merged, first, second)
+      }
+
+      if damage is :split_block(item, first, second) {
+        a_split_block_differs(case, right, merged, item, first, second)
+      }
+    }
+  }
+
   if is_permutation(merged, right)
       and verdict is :damaged(found)
       and not is_a_move_dropped(case, merged) {
     only_a_dropped_move_is_lost(case, merged, verdict)
-    prove every damage in found { damage is :misordered(_, _) }
+    prove every damage in found { damage is :misordered(_, _) | :split_block(_, _, _) }
   }
+}
+
+spec fn differs_in_order(case: Case, right: [Item], merged: [Item]) -> Bool {
+  case.is_ordered and any at, later in merged {
+    any i in 0..at { is_before(right, later.id, merged[i].id) }
+  }
+}
+
+proof fn a_reversed_pair_differs(
+  case: Case,
+  right: [Item],
+  merged: [Item],
+  first: Item,
+  second: Item,
+) {
+  require not case.is_contradictory(),
+    is_faithful(case, right),
+    is_reversed(case, merged, first, second)
+
+  claim differs_in_order(case, right, merged)
+
+  prove first != second, right.has(first), right.has(second)
+  prove is_before(right, first.id, second.id)
+}
+
+proof fn a_split_block_differs(
+  case: Case,
+  right: [Item],
+  merged: [Item],
+  item: Item,
+  first: Item,
+  second: Item,
+) {
+  require is_faithful(case, right), is_inside(case, merged, item, first, second)
+
+  claim differs_in_order(case, right, merged)
+
+  prove right.has(item),
+    right.has(first),
+    right.has(second),
+    not is_inside(case, right, item, first, second)
+  prove is_before(right, item.id, first.id) or is_before(right, second.id, item.id)
 }
 
 pub proof fn other_damage_hides_no_disorder(
@@ -157,6 +284,7 @@ pub proof fn other_damage_hides_no_disorder(
   claim harms.has(:misordered)
 
   // These steps keep the search short.
+  the_judge_reads_the_edits(case)
   prove case.survives(first), case.survives(second), not case.is_contradictory()
   prove is_reversed(case, merged, first, second)
   prove not is_in_old_place(case, merged, first), not is_in_old_place(case, merged, second)
@@ -171,18 +299,40 @@ pub proof fn damage_always_has_a_column(case: Case, answer: Answer, verdict: Ver
   claim if answer is :garbled and not cannot_both_hold(case) {
     every harm: Harm { harms_in(verdict).has(harm) == (harm == :corrupted) }
   }
+
+  contradictions_are_found(case)
 }
 
 spec fn is_a_move_dropped(case: Case, merged: [Item]) -> Bool {
-  (any item in merged { is_kept(case, item) and is_left_behind(case, merged, item) })
+  (any item in merged {
+    is_kept(case, item)
+      and is_left_behind(case, merged, item)
+      and not passes_only_deleted_items(case, item.id)
+  })
     or any first in merged {
       any second in merged { is_left_unswapped(case, merged, first, second) }
     }
 }
 
+// A move passes just two items, and the other side deletes both, so its old place is its new one.
+spec fn passes_only_deleted_items(case: Case, id: Size) -> Bool {
+  (gap_in(case, id) is some(later)
+      and later == id + 3
+      and is_deleted(case, id + 1)
+      and is_deleted(case, id + 2))
+    or (gap_in(case, id) is some(earlier)
+      and earlier == id - 2
+      and is_deleted(case, id - 1)
+      and is_deleted(case, id - 2))
+}
+
+spec fn is_deleted(case: Case, id: Int) -> Bool {
+  deletes(case.ours, id) or deletes(case.theirs, id)
+}
+
 // Each copy of a moved item is still in its old place among the wanted items that nobody moved.
 spec fn is_left_behind(case: Case, merged: [Item], item: Item) -> Bool {
-  (moves(case.ours, item) or moves(case.theirs, item)) and every at, found in merged {
+  (moves(case.ours, item.id) or moves(case.theirs, item.id)) and every at, found in merged {
     every other_at, other in merged {
       if found == item and is_kept(case, other) and stays_put(case, other) {
         (other_at < at) == (other.id < item.id)
@@ -210,11 +360,4 @@ spec fn have_changed_places(case: Case, merged: [Item], first: Item, second: Ite
     and every at, item in merged {
       if item == second { not merged[..at].has(first) }
     }
-}
-
-// A side wrote this item, or both left it.
-spec fn is_kept(case: Case, item: Item) -> Bool {
-  writes(case.ours, item)
-    or writes(case.theirs, item)
-    or (is_left_by(case, case.ours, item) and is_left_by(case, case.theirs, item))
 }

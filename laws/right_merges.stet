@@ -1,5 +1,5 @@
 // Every right merge is called correct, and no other is. What's right is read from the three
-// documents, apart from which item a side moved.
+// documents, apart from which item a side moved, and the places that it put items at.
 
 part of proved
 
@@ -17,6 +17,7 @@ pub proof fn just_the_right_merges_are_correct(
   claim (verdict is :correct)
     == (not cannot_both_hold(case) and combines(case, base, ours, theirs, merged))
 
+  contradictions_are_found(case)
   the_documents_show_the_edits(case)
   if not cannot_both_hold(case) {
     the_wanted_items_survive(case, base, ours, theirs)
@@ -26,23 +27,29 @@ pub proof fn just_the_right_merges_are_correct(
 
         // The same goes for their side.
         the_judges_order_is_each_sides(case, case.theirs, case.ours, theirs, merged)
+        the_judges_order_keeps_places(case, merged)
+        the_judges_blocks_are_whole(case, merged)
       }
 
       if keeps_order(merged, ours, case.ours, case.theirs)
-          and keeps_order(merged, theirs, case.theirs, case.ours) {
+          and keeps_order(merged, theirs, case.theirs, case.ours)
+          and keeps_places(case, merged) {
         the_sides_order_is_the_judges(case, ours, theirs, merged)
       }
     }
   }
 }
 
-// The merge holds each wanted item once and nothing else, and keeps both sides' orders.
+// The merge holds each wanted item once and nothing else, and keeps both sides' orders, places and
+// blocks.
 spec fn combines(case: Case, base: [Item], ours: [Item], theirs: [Item], merged: [Item]) -> Bool {
   (every item: Item { merged.has(item) == is_wanted(base, ours, theirs, item) })
     and merged.all_distinct(item => item)
     and (not case.is_ordered
       or (keeps_order(merged, ours, case.ours, case.theirs)
-        and keeps_order(merged, theirs, case.theirs, case.ours)))
+        and keeps_order(merged, theirs, case.theirs, case.ours)
+        and keeps_places(case, merged)
+        and has_whole_blocks(case, merged)))
 }
 
 // Both sides kept it, or either side added it.
@@ -59,14 +66,54 @@ spec fn is_wanted(base: [Item], ours: [Item], theirs: [Item], item: Item) -> Boo
 spec fn keeps_order(merged: [Item], side: [Item], own: Edit, other: Edit) -> Bool {
   every at, later in merged {
     every i in 0..at {
-      if other == own
-          or not (moves(other, later)
-            or moves(other, merged[i])
-            or swaps(other, later.id, merged[i].id)) {
+      if not is_reordered_by(other, own, later.id, merged[i].id) {
         not is_before(side, later.id, merged[i].id)
       }
     }
   }
+}
+
+spec fn is_reordered_by(other: Edit, own: Edit, first: Size, second: Size) -> Bool {
+  (moves(other, first) and not moves(own, first))
+    or (moves(other, second) and not moves(own, second))
+    or (swaps(other, first, second) and not swaps(own, first, second))
+}
+
+// Items that are put at different places are in the order of those places. With one edit a side,
+// there's no need to ask that, since an item is always left between them.
+spec fn keeps_places(case: Case, merged: [Item]) -> Bool {
+  every at, later in merged {
+    every i in 0..at {
+      if case.ours is :two(_, _) or case.theirs is :two(_, _) {
+        not is_put_earlier(case, later.id, merged[i].id)
+      }
+    }
+  }
+}
+
+// Two replacements of one item are at one place.
+spec fn is_put_earlier(case: Case, first: Size, second: Size) -> Bool {
+  (gap_in(case, first), gap_in(case, second)) is (some(gap), some(other))
+    and gap < other
+    and not replace_one_item(case)
+}
+
+// Nothing is inside a block, unless the other side inserts one of its items too.
+spec fn has_whole_blocks(case: Case, merged: [Item]) -> Bool {
+  every at, later in merged {
+    every i in 0..at {
+      if is_one_sides_block(case, merged[i].id, later.id) { i + 1 == at }
+    }
+  }
+}
+
+spec fn is_one_sides_block(case: Case, first: Size, second: Size) -> Bool {
+  (is_block(case.ours, first, second)
+      and not inserts(case.theirs, first)
+      and not inserts(case.theirs, second))
+    or (is_block(case.theirs, first, second)
+      and not inserts(case.ours, first)
+      and not inserts(case.ours, second))
 }
 
 spec fn is_before(document: [Item], first: Size, second: Size) -> Bool {
@@ -80,6 +127,8 @@ proof fn the_wanted_items_survive(case: Case, base: [Item], ours: [Item], theirs
   require shows(case, :keep, base), shows(case, case.ours, ours), shows(case, case.theirs, theirs)
 
   claim every item: Item { is_wanted(base, ours, theirs, item) == case.survives(item) }
+
+  the_judge_reads_the_edits(case)
 }
 
 spec fn holds_the_survivors(case: Case, merged: [Item]) -> Bool {
@@ -102,30 +151,136 @@ proof fn the_judges_order_is_each_sides(
   require shows(case, own, side), holds_the_survivors(case, merged), is_in_order(case, merged)
 
   claim keeps_order(merged, side, own, other)
+
+  the_judge_reads_the_edits(case)
+  prove every at, later in merged {
+    every i in 0..at {
+      if not is_reordered_by(other, own, later.id, merged[i].id) {
+        not is_before(side, later.id, merged[i].id)
+      }
+    }
+  } by {
+    a_document_has_its_order(case, own, side, later.id, merged[i].id)
+    a_sides_order_is_wanted(case, own, other, later, merged[i])
+  }
+}
+
+// The side's document has some version of this item.
+spec fn has_id(size: Size, side: Edit, id: Size) -> Bool {
+  inserts(side, id) or (id < size and not deletes(side, id))
+}
+
+proof fn a_sides_order_is_wanted(case: Case, own: Edit, other: Edit, first: Item, second: Item) {
+  require case.is_ordered, not cannot_both_hold(case), are_the_edits(case, own, other)
+  require is_kept(case, first), is_kept(case, second)
+
+  claim if insists(case, own, other, first.id, second.id) { goes_before(case, first.id, second.id) }
+
+  an_ordered_base_skips_no_id(case, first.id)
+  an_ordered_base_skips_no_id(case, second.id)
+}
+
+proof fn the_judges_order_keeps_places(case: Case, merged: [Item]) {
+  require case.is_ordered, not cannot_both_hold(case)
+  require holds_the_survivors(case, merged), is_in_order(case, merged)
+
+  claim keeps_places(case, merged)
+
+  the_judge_reads_the_edits(case)
+}
+
+proof fn the_judges_blocks_are_whole(case: Case, merged: [Item]) {
+  require case.is_ordered, not cannot_both_hold(case)
+  require holds_the_survivors(case, merged), is_in_order(case, merged)
+
+  claim keeps_blocks(case, merged) == has_whole_blocks(case, merged)
+
+  if keeps_blocks(case, merged) {
+    prove every at, later in merged {
+      every i in 0..at - 1 { not is_one_sides_block(case, merged[i].id, later.id) }
+    } by {
+      nothing_may_be_inside(case, merged[i + 1], merged[i], later)
+      prove not is_inside(case, merged, merged[i + 1], merged[i], later)
+    }
+  }
+
+  if has_whole_blocks(case, merged) {
+    prove every item: Item {
+      every first: Item {
+        every second: Item { not is_inside(case, merged, item, first, second) }
+      }
+    } by {
+      nothing_may_be_inside(case, item, first, second)
+    }
+  }
+}
+
+proof fn nothing_may_be_inside(case: Case, item: Item, first: Item, second: Item) {
+  require case.is_ordered, not cannot_both_hold(case)
+  require case.survives(item), case.survives(first), case.survives(second)
+
+  claim must_stay_outside(case, item, first, second)
+    == (is_one_sides_block(case, first.id, second.id)
+      and item != first
+      and item != second
+      and not must_precede(case, item, first)
+      and not must_precede(case, second, item))
+
+  contradictions_are_found(case)
 }
 
 proof fn the_sides_order_is_the_judges(case: Case, ours: [Item], theirs: [Item], merged: [Item]) {
   require case.is_ordered, not cannot_both_hold(case), holds_the_survivors(case, merged)
   require shows(case, case.ours, ours), shows(case, case.theirs, theirs)
   require keeps_order(merged, ours, case.ours, case.theirs)
-  require keeps_order(merged, theirs, case.theirs, case.ours)
+  require keeps_order(merged, theirs, case.theirs, case.ours), keeps_places(case, merged)
 
   claim is_in_order(case, merged)
 
+  the_judge_reads_the_edits(case)
   a_sides_order_is_its_edits(case, case.ours, case.theirs, ours, merged)
   a_sides_order_is_its_edits(case, case.theirs, case.ours, theirs, merged)
+  prove every at, later in merged {
+    every i in 0..at {
+      if goes_before(case, later.id, merged[i].id) { is_put_earlier(case, later.id, merged[i].id) }
+    }
+  } by {
+    a_side_has_each_other_order(case, later, merged[i])
+  }
 
-  // No side has an order for two items that were put in place by different sides. But if their gaps
-  // differ, an item that stays put is between them, and each side has an order for that.
+  // With one edit a side, an item that stays put is between two different gaps, and each side has
+  // an order for that.
   if (case.ours, case.theirs)
-        is (:insert(_, one) | :move(_, one), :insert(_, other) | :move(_, other))
+        is (
+          :insert(our_id, one) | :move(our_id, one),
+          :insert(their_id, other) | :move(their_id, other),
+        )
       and one != other
-      and touched(case.ours) != touched(case.theirs) {
+      and our_id != their_id {
     low = min(one, other)
     between = if is_untouched(case, Item { id: low }) { low } else { low + 1 }
     prove between < max(one, other) and is_untouched(case, Item { id: between })
     prove case.survives(Item { id: between }) and merged.has(Item { id: between })
   }
+}
+
+// A side's document has first before second, and the other side leaves that alone.
+spec fn insists(case: Case, own: Edit, other: Edit, first: Size, second: Size) -> Bool {
+  has_id(case.size, own, first)
+    and has_id(case.size, own, second)
+    and comes_before(case, own, first, second)
+    and not is_reordered_by(other, own, first, second)
+}
+
+proof fn a_side_has_each_other_order(case: Case, first: Item, second: Item) {
+  require case.is_ordered, not cannot_both_hold(case), is_kept(case, first), is_kept(case, second)
+  require goes_before(case, first.id, second.id), not is_put_earlier(case, first.id, second.id)
+
+  claim insists(case, case.ours, case.theirs, first.id, second.id)
+    or insists(case, case.theirs, case.ours, first.id, second.id)
+
+  an_ordered_base_skips_no_id(case, first.id)
+  an_ordered_base_skips_no_id(case, second.id)
 }
 
 proof fn a_sides_order_is_its_edits(
@@ -135,32 +290,39 @@ proof fn a_sides_order_is_its_edits(
   side: [Item],
   merged: [Item],
 ) {
-  require case.is_ordered, not cannot_both_hold(case), are_the_edits(case, own, other)
-  require shows(case, own, side), holds_the_survivors(case, merged)
-  require keeps_order(merged, side, own, other)
+  require case.is_ordered, are_the_edits(case, own, other)
+  require shows(case, own, side), keeps_order(merged, side, own, other)
 
   claim every at, later in merged {
-    every i in 0..at {
-      if other == own
-          or not (places(other, later)
-            or places(other, merged[i])
-            or swaps(other, later.id, merged[i].id)) {
-        comes_before(case, own, merged[i].id, later.id)
-      }
-    }
+    every i in 0..at { not insists(case, own, other, later.id, merged[i].id) }
   }
 
-  prove every item in merged {
-    if other == own or not places(other, item) {
-      side.has(Item { ..item, version: version_after(own, item.id) })
-    }
+  prove every at, later in merged {
+    every i in 0..at { not insists(case, own, other, later.id, merged[i].id) }
+  } by {
+    a_document_has_its_order(case, own, side, later.id, merged[i].id)
   }
 }
 
-spec fn version_after(made: Edit, id: Size) -> Size {
-  if made is :change(changed, version) and changed == id { version } else { first_version }
-}
+proof fn a_document_has_its_order(
+  case: Case,
+  side: Edit,
+  document: [Item],
+  first: Size,
+  second: Size,
+) {
+  require case.is_ordered, is_a_side(case, side), shows(case, side, document)
 
-spec fn places(made: Edit, item: Item) -> Bool {
-  made is :insert(id, _) | :move(id, _) and id == item.id
+  claim is_before(document, first, second)
+    == (has_id(case.size, side, first)
+      and has_id(case.size, side, second)
+      and comes_before(case, side, first, second))
+
+  an_ordered_base_skips_no_id(case, first)
+  an_ordered_base_skips_no_id(case, second)
+  one = Item { id: first, version: version_after(side, first) }
+  other = Item { id: second, version: version_after(side, second) }
+  prove has_id(case.size, side, first) == document.has(one),
+    has_id(case.size, side, second) == document.has(other)
+  prove not (comes_before(case, side, first, second) and comes_before(case, side, second, first))
 }

@@ -101,6 +101,7 @@ pub fn Case.distance(self) -> Distance {
 // ordered, there's one, which stands for all of its orders.
 pub fn Case.accepted(self) -> List<List<Item>> {
   claim result.is_empty() == @is_contradictory()
+  claim @is_ordered or result.size <= 1
   claim every merged in result { is_faithful(self, merged) }
   claim if @is_ordered and not @is_contradictory() {
     every merged: List<Item> {
@@ -288,6 +289,10 @@ fn Case.base_position(self, id: Size) -> Size? {
 
 fn Case.slot_of(self, id: Size) -> Slot {
   @placement(id)?.slot else panic("only an item that survives has a slot")
+}
+
+internal spec fn Case.has_slot(self, id: Size, slot: Int) -> Bool {
+  @placement(id) is some(placement) and placement.slot == slot
 }
 
 // What becomes of an item after all the edits, or none if it isn't in the merged document.

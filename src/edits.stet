@@ -136,12 +136,12 @@ internal fn Edit.replaced(self, ids: Numbering = Numbering {}) -> Size? {
   }
 }
 
-// The same edit, with any replacement put after the item that it replaces, so that two can be
+// The same edit, with any replacement put before the item that it replaces, so that two can be
 // compared. This is for a base that skips no ids.
 internal fn Edit.settled(self) -> Edit {
   match self {
-    :two(:insert(new, gap), :delete(id)) | :two(:delete(id), :insert(new, gap)) if gap == id =>
-      :two(:delete(id), :insert(new, gap + 1))
+    :two(:insert(new, gap), :delete(id)) | :two(:delete(id), :insert(new, gap)) if gap == id + 1 =>
+      :two(:insert(new, id), :delete(id))
     else => self
   }
 }

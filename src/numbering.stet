@@ -80,7 +80,19 @@ fn is_below(skipped: Size?, limit: Int) -> Bool { skipped is some(id) and id < l
 internal spec fn Numbering.nth_id(self, position: Int) -> Int {
   opaque
 
+  claim @is_nth(position, result)
+
   past(@highest, past(@higher, past(@high, past(@low, position))))
 }
 
 spec fn past(skipped: Size?, id: Int) -> Int { id + Int(skipped is some(other) and other <= id) }
+
+// Whether the base would have this id at this position, if it were long enough.
+pub spec fn Numbering.is_nth(self, position: Int, id: Int) -> Bool {
+  not (is_at(@low, id) or is_at(@high, id) or is_at(@higher, id) or is_at(@highest, id))
+    and position
+      == id - below(@low, id) - below(@high, id) - below(@higher, id) - below(@highest, id)
+}
+
+spec fn is_at(skipped: Size?, id: Int) -> Bool { skipped is some(other) and other == id }
+spec fn below(skipped: Size?, id: Int) -> Int { Int(skipped is some(other) and other < id) }

@@ -295,7 +295,9 @@ spec fn is_true_of(case: Case, merged: [Item], damage: Damage) -> Bool {
     :lost_move(item) => case.survives(item)
       and merged.has(item)
       and is_in_old_place(case, merged, item)
-      and not is_in_order(case, merged)
+      and any other in merged {
+        is_reversed(case, merged, item, other) or is_reversed(case, merged, other, item)
+      }
     :lost_swap(first, second) =>
       case.swaps(first.id, second.id) and is_reversed(case, merged, second, first)
     :resurrected(item) => merged.has(item) and not case.survives(item) and case.is_original(item)
@@ -377,3 +379,16 @@ spec fn names_pair(case: Case, merged: [Item], found: [Damage], first: Item, sec
   if is_in_old_place(case, merged, second) { return found.has(:lost_move(second)) }
   found.has(:misordered(first, second))
 }
+
+// These let the laws name what's internal to this folder.
+pub spec fn must_precede(case: Case, first: Item, second: Item) -> Bool {
+  case.must_precede(first, second)
+}
+
+pub spec fn must_stay_outside(case: Case, item: Item, first: Item, second: Item) -> Bool {
+  case.must_stay_outside(item, first, second)
+}
+
+pub spec fn is_original(case: Case, item: Item) -> Bool { case.is_original(item) }
+
+pub spec fn has_slot(case: Case, id: Size, slot: Int) -> Bool { case.has_slot(id, slot) }

@@ -1,0 +1,91 @@
+// The laws' words for what a side does, whether it makes no edit, one or two.
+
+part of proved
+
+spec fn edits_of(side: Edit) -> (SingleEdit, SingleEdit) {
+  match side {
+    :two(first, second) => (first, second)
+    :keep => (:keep, :keep)
+    :insert(id, gap) => (:insert(id, gap), :keep)
+    :delete(id) => (:delete(id), :keep)
+    :change(id, version) => (:change(id, version), :keep)
+    :move(id, gap) => (:move(id, gap), :keep)
+    :swap(id) => (:swap(id), :keep)
+  }
+}
+
+spec fn makes(side: Edit, made: SingleEdit) -> Bool {
+  edits_of(side).0 == made or edits_of(side).1 == made
+}
+
+spec fn inserted(made: SingleEdit) -> Size? {
+  if made is :insert(id, _) { id } else { none }
+}
+
+spec fn inserts(side: Edit, id: Int) -> Bool {
+  (first, second) = edits_of(side)
+  (inserted(first) is some(one) and one == id) or (inserted(second) is some(other) and other == id)
+}
+
+spec fn deletes(side: Edit, id: Int) -> Bool {
+  (first, second) = edits_of(side)
+  (first is :delete(one) and one == id) or (second is :delete(other) and other == id)
+}
+
+spec fn moves(side: Edit, id: Size) -> Bool {
+  gap_for(side, id) is not none and not inserts(side, id)
+}
+
+spec fn swaps(side: Edit, first: Size, second: Int) -> Bool {
+  makes(side, :swap(first)) and second == first + 1
+}
+
+spec fn version_after(side: Edit, id: Size) -> Size {
+  (first, second) = edits_of(side)
+  if first is :change(changed, version) and changed == id { return version }
+  if second is :change(changed, version) and changed == id { version } else { first_version }
+}
+
+// Where a side puts an item, if it inserts or moves it.
+spec fn gap_for(side: Edit, id: Size) -> Size? {
+  (first, second) = edits_of(side)
+  if first is :insert(put, gap) | :move(put, gap) and put == id { return gap }
+  if second is :insert(put, gap) | :move(put, gap) and put == id { gap } else { none }
+}
+
+// The side inserts these two at one place, in this order.
+spec fn is_block(side: Edit, first: Size, second: Size) -> Bool {
+  side is :two(:insert(one, gap), :insert(other, other_gap))
+    and (one == first and other == second and gap == other_gap)
+}
+
+// The item that a side deletes and inserts another next to, where the document has an order.
+spec fn replaced(side: Edit) -> Size? {
+  match side {
+    :two(:insert(_, gap), :delete(id)) | :two(:delete(id), :insert(_, gap))
+      if id <= gap <= id + 1 => id
+    else => none
+  }
+}
+
+spec fn writes(side: Edit, item: Item) -> Bool {
+  (inserts(side, item.id) and item.version == first_version)
+    or makes(side, :change(item.id, item.version))
+}
+
+spec fn removes(side: Edit, item: Item) -> Bool {
+  deletes(side, item.id)
+    or (item.version == first_version and version_after(side, item.id) != first_version)
+}
+
+// The item that an edit names. A swap also touches the next one.
+spec fn touched(made: SingleEdit) -> Size? {
+  match made {
+    :keep => none
+    :insert(id, _) | :delete(id) | :change(id, _) | :move(id, _) | :swap(id) => id
+  }
+}
+
+spec fn touches(made: SingleEdit, id: Size) -> Bool {
+  touched(made) == some(id) or (made is :swap(first) and id == first + 1)
+}
