@@ -53,6 +53,22 @@ proof fn each_wrong_item_is_counted(case: Case, merged: List<Item>, verdict: Ver
   prove every item: Item { is_original(case, item) == is_left_by(case, :keep, item) } by {
     the_base_is_read(case, item)
   }
+
+  prove every at, item in merged {
+    if (if case.survives(item) { merged[..at].has(item) } else { not is_original(case, item) }) {
+      harms_in(verdict).has(:corrupted)
+    }
+  }
+
+  if verdict is :damaged(found) {
+    prove every damage in found {
+      if damage is :duplicated(_) | :invented(_) | :garbled {
+        any at, item in merged {
+          if case.survives(item) { merged[..at].has(item) } else { not is_original(case, item) }
+        }
+      }
+    }
+  }
 }
 
 proof fn only_a_dropped_move_is_lost(case: Case, merged: List<Item>, verdict: Verdict) {
@@ -150,33 +166,43 @@ proof fn an_unmade_move_is_named(case: Case, merged: List<Item>, item: Item, ver
 
   claim verdict is :damaged(found) and found.has(:lost_move(item))
 
-  // The other side can only have taken away two of the items that the move passes.
   the_judge_reads_the_edits(case)
-  step = if gap_in(case, item.id) is some(gap) and gap > item.id { 1 } else { -1 }
-  passed = first_passed(case, item.id, step)
-  prove is_kept(case, passed) and stays_put(case, passed)
-  prove if step > 0 {
-    goes_before(case, passed.id, item.id)
-  } else {
-    goes_before(case, item.id, passed.id)
-  }
-
-  prove merged.has(passed)
-  prove if step > 0 {
+  passed = first_passed(case, item.id)
+  a_move_passes_a_wanted_item(case, item, passed)
+  prove merged.has(passed), merged.has(item)
+  prove if passed.id > item.id {
     is_reversed(case, merged, passed, item)
   } else {
     is_reversed(case, merged, item, passed)
   }
 }
 
-spec fn first_passed(case: Case, id: Size, step: Int) -> Item {
-  passed = Size.of(
-    if is_gone(case, id + step) {
-      if is_gone(case, id + 2 * step) { id + 3 * step } else { id + 2 * step }
-    } else {
-      id + step
-    }
-  ) else id
+proof fn a_move_passes_a_wanted_item(case: Case, item: Item, passed: Item) {
+  require not cannot_both_hold(case), moves(case.ours, item.id) or moves(case.theirs, item.id)
+  require not passes_only_deleted_items(case, item.id), passed == first_passed(case, item.id)
+
+  claim case.is_ordered, is_kept(case, passed), stays_put(case, passed), passed.id != item.id
+  claim if passed.id > item.id {
+    goes_before(case, passed.id, item.id)
+  } else {
+    goes_before(case, item.id, passed.id)
+  }
+
+  an_ordered_base_skips_no_id(case, passed.id)
+}
+
+// The other side can only have taken away two of the items that a move passes.
+spec fn first_passed(case: Case, id: Size) -> Item {
+  step = if gap_in(case, id) is some(gap) and gap > id { 1 } else { -1 }
+  steps = if not is_gone(case, id + step) {
+    1
+  } else if not is_gone(case, id + 2 * step) {
+    2
+  } else {
+    3
+  }
+
+  passed = Size.of(id + if step > 0 { steps } else { -steps }) else id
   Item { id: passed, version: kept_version(case, passed) }
 }
 
