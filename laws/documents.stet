@@ -58,11 +58,6 @@ proof fn what_is_there_was_left(case: Case, side: Edit, document: [Item], at: In
   if touched(edits_of(side).1) is some(id) {
     the_base_is_in_order_of_its_ids(case, document[at].id, id)
   }
-
-  prove is_left_by(case, side, document[at])
-      and position_after(case, side, document[at].id) == at by {
-    cases edits_of(side).0, edits_of(side).1
-  }
 }
 
 proof fn what_was_left_is_there(case: Case, side: Edit, document: [Item], item: Item) {
@@ -75,10 +70,8 @@ proof fn what_was_left_is_there(case: Case, side: Edit, document: [Item], item: 
   the_numbering_is_the_bases(case, item.id)
   if touched(edits_of(side).0) is some(id) { the_numbering_is_the_bases(case, id) }
   if touched(edits_of(side).1) is some(id) { the_numbering_is_the_bases(case, id) }
-  prove 0 <= at < document.size
   what_is_there_was_left(case, side, document, at)
   positions_follow_the_edits(case, side, item, document[at])
-  positions_follow_the_edits(case, side, document[at], item)
 }
 
 proof fn positions_follow_the_edits(case: Case, side: Edit, one: Item, other: Item) {
@@ -110,11 +103,8 @@ proof fn positions_follow_the_edits(case: Case, side: Edit, one: Item, other: It
   }
 
   prove comes_before(case, side, one.id, other.id)
-        == (position_after(case, side, one.id) < position_after(case, side, other.id))
-      and (one == other
-        or position_after(case, side, one.id) != position_after(case, side, other.id)) by {
-    cases edits_of(side).0, edits_of(side).1
-  }
+      == (position_after(case, side, one.id) < position_after(case, side, other.id))
+    and (one == other or position_after(case, side, one.id) != position_after(case, side, other.id))
 }
 
 proof fn a_side_fits(case: Case, side: Edit) {

@@ -42,7 +42,7 @@ pub proof fn the_documents_settle_the_case(one: Case, other: Case) {
     is_same_side(one.theirs, other.theirs)
 
   the_documents_show_the_edits(one)
-  the_documents_show_the_edits(other)
+  the_documents_show_the_edits(other)  // They're the same documents.
   a_side_is_told_by_its_document(one, other, one.ours, other.ours, one.our_items())
   a_side_is_told_by_its_document(one, other, one.theirs, other.theirs, one.their_items())
 }
@@ -106,10 +106,6 @@ proof fn one_is_as_faithful(one: Case, other: Case, merged: [Item]) {
 
   claim is_faithful(other, merged)
 
-  prove every item: Item { one.survives(item) == other.survives(item) } by {
-    prove are_judged_alike(one, other, item, item, item)
-  }
-
   prove every at, later in merged {
     every i in 0..at { not must_precede(other, later, merged[i]) }
   } by {
@@ -120,9 +116,6 @@ proof fn one_is_as_faithful(one: Case, other: Case, merged: [Item]) {
     every first: Item {
       every second: Item { not is_inside(other, merged, item, first, second) }
     }
-  } by {
-    prove are_judged_alike(one, other, item, first, second),
-      not is_inside(one, merged, item, first, second)
   }
 }
 
@@ -295,7 +288,7 @@ proof fn a_side_is_told_by_its_document(
     is_plainly_numbered(case, id) and is_plainly_numbered(other_case, id)
   } by {
     an_ordered_base_skips_no_id(case, id)
-    an_ordered_base_skips_no_id(other_case, id)
+    an_ordered_base_skips_no_id(other_case, id)  // Nor does the other.
   }
 
   a_side_is_told_by_its_items(case, other_case, one, other)
@@ -339,9 +332,6 @@ proof fn a_side_is_told_by_its_order(size: Size, one: Edit, other: Edit) {
   an_edit_is_made_by_both(size, one, other, b)
   an_edit_is_made_by_both(size, other, one, c)
   an_edit_is_made_by_both(size, other, one, d)
-  if (inserted(a), inserted(b)) is (some(first), some(second)) {
-    prove order_alike(size, one, other, first, second)
-  }
 }
 
 proof fn an_edit_is_made_by_both(size: Size, one: Edit, other: Edit, made: SingleEdit) {

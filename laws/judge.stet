@@ -119,9 +119,8 @@ proof fn the_order_is_the_edits(case: Case, first: Item, second: Item) {
   contradictions_are_found(case)
   each_item_has_its_slot(case, first)
   each_item_has_its_slot(case, second)
-  prove must_precede(case, first, second) == has_an_earlier_slot(case, first.id, second.id)
   what_is_kept_survives(case, first)
-  what_is_kept_survives(case, second)
+  what_is_kept_survives(case, second)  // So both are kept.
   slots_give_the_order(case, first, second)
 }
 

@@ -238,6 +238,8 @@ proof fn the_sides_order_is_the_judges(case: Case, ours: [Item], theirs: [Item],
   claim is_in_order(case, merged)
 
   the_judge_reads_the_edits(case)
+
+  // The merge has each order that either side insists on.
   a_sides_order_is_its_edits(case, case.ours, case.theirs, ours, merged)
   a_sides_order_is_its_edits(case, case.theirs, case.ours, theirs, merged)
   prove every at, later in merged {

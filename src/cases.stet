@@ -117,7 +117,6 @@ pub fn Case.accepted(self) -> List<List<Item>> {
   ways = @ways_to_break_ties()
   var orders = List<List<Item>>()
   for done, ties in ways {
-    invariant every order in orders { is_faithful(self, order) }
     invariant every i in 0..done {
       any order in orders { @is_arranged(order, ways[i]) }
     }
@@ -152,7 +151,6 @@ fn Case.arranged(self, survivors: [Item], ties: Ties) -> List<Item> {
     keys_give_a_right_order(self, ties, one, other)
   }
 
-  prove @is_arranged(order, ties)
   proof an_arrangement_is_right(self, order, ties)
   order
 }

@@ -66,8 +66,8 @@ proof fn a_right_merge_is_listed(case: Case, merged: [Item], ways: [Ties], order
   (a, b, c, d) = case.spots(merged)
   a_right_merge_allows(case, merged, a, b, c)
   a_right_merge_allows(case, merged, a, b, d)
-  a_right_merge_allows(case, merged, c, d, a)
-  a_right_merge_allows(case, merged, c, d, b)
+  a_right_merge_allows(case, merged, c, d, a)  // The same goes for their two items,
+  a_right_merge_allows(case, merged, c, d, b)  // against each of ours.
   some_ties_match(case, ways, a, b, c, d)
   prove every ties in ways {
     if case.matches(ties, a, b, c, d) { case.is_arranged(merged, ties) }
@@ -205,16 +205,12 @@ proof fn some_ties_match(case: Case, ways: [Ties], a: Spot, b: Spot, c: Spot, d:
 
   if case.early_gap() is none {
     prove a.put() is none or b.put() is none
-    prove case.matches(ways[0], a, b, c, d) or case.matches(ways[1], a, b, c, d) by {
-      cases case.theirs.block() is none, a.put() is none
-    }
+    prove case.matches(ways[0], a, b, c, d) or case.matches(ways[1], a, b, c, d)
   } else {
     prove case.matches(ways[0], a, b, c, d)
-        or case.matches(ways[1], a, b, c, d)
-        or case.matches(ways[2], a, b, c, d)
-        or case.matches(ways[3], a, b, c, d) by {
-      cases case.ours.block() is none, case.theirs.block() is none
-    }
+      or case.matches(ways[1], a, b, c, d)
+      or case.matches(ways[2], a, b, c, d)
+      or case.matches(ways[3], a, b, c, d)
   }
 }
 
@@ -269,7 +265,7 @@ proof fn a_matched_pair_is_sorted(
   }
 
   what_is_put_survives(case, merged, ours)
-  what_is_put_survives(case, merged, theirs)
+  what_is_put_survives(case, merged, theirs)  // So each has its gap's slot.
 }
 
 proof fn only_what_is_put_can_tie(
@@ -294,8 +290,10 @@ proof fn only_what_is_put_can_tie(
   each_survivor_has_its_slot(case, other)
   prove puts(case.ours, one.id) or puts(case.theirs, one.id),
     puts(case.ours, other.id) or puts(case.theirs, other.id)
-  prove not (puts(case.ours, one.id) and puts(case.ours, other.id))
-  prove not (puts(case.theirs, one.id) and puts(case.theirs, other.id))
+
+  // If one side put both in that gap, they would be a block.
+  prove not (puts(case.ours, one.id) and puts(case.ours, other.id)),
+    not (puts(case.theirs, one.id) and puts(case.theirs, other.id))
 }
 
 spec fn puts(side: Edit, id: Size) -> Bool { gap_of(side, id) is not none }
