@@ -5,7 +5,7 @@ There are none.
 
 ## Rules that must always hold
 1. A clean merge is only called correct if every edit of both sides is in it.
-2. When both sides insert at one place, either order is accepted.
+2. When both sides insert different items at one place, either side's may come first.
 3. Contradictory edits that are merged without a conflict are always reported, however well the
    other edits merge.
 4. A conflict is never counted as silent damage, and silent damage is never counted as a conflict.
@@ -49,25 +49,14 @@ There are none.
 - A move's distance from the other edit is measured from whichever of its ends is closer.
 - Where order doesn't matter, distances refer to the order in which items were given to the builder.
 - A combination that no case has, such as a move in a base of one item, has no row.
-
-## Rules for a side with two edits
-- A side may make any two insertions, deletions or changes of different items, or a move or a swap
-  and a change of any item. It's tried against every side of no, one or two edits, both ways round,
-  on bases of up to 5 items. An option changes that limit, or turns these cases off.
-- The rules above apply between each edit of ours and each of theirs. One contradictory pair makes
-  the case contradictory, and one pair that isn't allowed rules the case out.
-- Such a side is of the kind "two edits". A case's distance is that of its nearest pair of edits,
-  one from each side.
-- Where order matters, a side's two new items at one place are a block, and keep their order.
-  Another item that's put at that place may be before or after the block, and inside it is
-  misordered. If the sides share one of the two, any order that keeps each side's is right. The same
-  two in opposite orders are contradictory.
-- An item that's put between two that the other side deletes survives.
 - Items that are put at different places keep the order of those places, even if all that was
-  between them is deleted.
-- A move can't be lost if the other side deletes both of the items that it passes.
-- An insertion next to an item that its own side deletes is a replacement, and stands on both sides
-  of that item. Where order matters, it's only paired with a side that puts nothing at either place,
-  or that replaces the same item, which counts as inserting at one place.
+  between them is deleted. One item that's put at two such places is still a contradiction.
+- A block is only split by an item that the other side puts at its place. A moved item that's left
+  in its old place, inside a block, is just lost work.
 - Where order doesn't matter, a replacement is paired with any side. The builder is given the same
   items whichever side of the old item it's on, so that's one case, and it's measured from both.
+- Where order doesn't matter, two new items with sorted ids are only put at one place in their sorted
+  order. The opposite order is tried with the greatest ids.
+- An example lists a side's two edits in the base's order, and a replacement as an insertion before
+  the deleted item.
+- A case in which neither side makes two edits has ids for just two new items.

@@ -1,8 +1,8 @@
 # mergeintent
 
 Grades a three-way merge function for lost work, resurrected content and unnecessary conflicts. It
-makes pairs of edits whose intended combination is known, runs your merge on each, and returns a
-table by combination of edits, with the smallest example of each problem.
+edits two copies of a base in ways whose intended combination is known, runs your merge on each, and
+returns a table by combination of edits, with the smallest example of each problem.
 
 ## Grading a merge of text
 
@@ -29,11 +29,12 @@ fn main() -> u8 {
 This is part of what it prints. B1 is item B as the base has it, and B2 or B0 is a changed B.
 
 ```text
-Edits            Cases  Correct  Cautious  Damaged  Lost  Resurrected  Missed conflict  Misordered  Corrupted
-insert + insert    855      765        90        .     .            .                .           .          .
-delete + move     1736      700       812      224     .            .              224           .          .
-change + change    888      664       224        .     .            .                .           .          .
-Total            15977     8255      7148      574     .            .              574           .          .
+Edits                   Cases  Correct  Cautious  Damaged  Lost  Resurrected  Missed conflict  Misordered  Corrupted
+insert + insert           855      765        90        .     .            .                .           .          .
+delete + move            1736      700       812      224     .            .              224           .          .
+change + change           888      664       224        .     .            .                .           .          .
+two edits + two edits  149189    79095     69618      476     .            .              476           .          .
+Total                  192652   100448     90808     1396     .            .             1396           .          .
 
 Silent damage: delete + move, same item
   base    A1 B1 C1
@@ -89,10 +90,11 @@ functions ends the run too, and is passed on to you.
 
 Each side inserts, deletes, changes or moves one item, or swaps two neighbors, or one side does
 nothing. Every such pair is tried, apart from some with swaps, and both ways round, on bases of
-`min_items` to `max_items` items. The default of 0 to 8 makes 15,977 merges, which takes the example
-above a tenth of a second. A limit of 16 makes 330,000, and 32 makes 8 million. Nothing is random.
+`min_items` to `max_items` items. The default of 0 to 8 makes 15,977 such merges. A limit of 16 makes
+330,000, and 32 makes 8 million. On small bases a side also makes two edits, as below, which brings
+the default to 192,652 merges. That takes the example above about a second. Nothing is random.
 
-Other edits of several items at once, and nested documents, aren't scripted.
+Three or more edits on one side, and nested documents, aren't scripted.
 
 A swap counts as a move, and any other move passes at least two items. The documents don't show
 which of two neighbors moved, so a swap is only tried where that makes no difference. That's against
@@ -108,17 +110,43 @@ nothing is moved or swapped, and each insertion is also tried with an id that so
 put, so that A C becomes A B C. When both sides put different items at one place, each gets a turn
 at the lesser. One item that they put at two places has no such id, and isn't tried again.
 
+### Two edits
+
+A side may also make any two insertions, deletions or changes of different items, or a move or a
+swap and a change of any item, even a moved one. Each such side is tried against every side of no,
+one or two edits, both ways round. New items and versions are tried both shared and not, and new ids
+in every order, but lower versions aren't tried. Where order doesn't matter, nothing moves, and new
+items also get ids that sort where they're put.
+
+These cases are many, so they're only tried on bases of up to `max_items_for_two_edits` items, as
+well as within the other two limits. Its default is 5. At 8 there are 1.8 million cases in all, and
+with `max_items_for_two_edits: none` each side makes just one edit.
+
+The rules for single edits apply between each edit of ours and each of theirs, including the limits
+on swaps. If any such pair is contradictory, only a conflict is Correct. Otherwise a clean merge has
+to hold every edit, with a shared one applied once. Where order matters:
+
+- A side's two new items at one place are a block, and keep their order. If the other side inserts
+  or moves other items there, either side's may come first. One inside the block is Misordered.
+- If both sides insert the same item at that place, any order that keeps each side's is right. The
+  same two items in opposite orders are contradictory.
+- An item that's put between two that the other side deletes survives.
+- An insertion just before or after an item that its own side deletes is a replacement. The
+  documents don't show which, so it stands at both places, also for the limits on swaps. It's only
+  tried where the other side puts nothing at either place, or replaces the same item. Two
+  replacements of one item count as insertions at one place.
+
 ## Reading a report
 
 | Column | What it counts |
 |-|-|
-| Correct | A clean merge with both edits, or a conflict over contradictory edits |
+| Correct | A clean merge with every edit, or a conflict over contradictory edits |
 | Cautious | A conflict over edits that could have been combined |
 | Damaged | A clean merge that's wrong. It also counts in one or more of the columns below |
 | Lost | An item, a change, a move or a swap is missing |
 | Resurrected | Something that was deleted or overwritten is back |
 | Missed conflict | The edits were contradictory, whatever the result was |
-| Misordered | Items are out of order |
+| Misordered | Items are out of order, or one is inside a block |
 | Corrupted | An item is repeated or made up, or the result is malformed |
 
 Two edits are contradictory if one deletes an item that the other changes or moves, or if they give
@@ -128,10 +156,13 @@ A distance is the number of the base's items between two edits. A move is measur
 of its ends, and a swap from the nearer of its items. Distances refer to the order in which items
 were given to the builder, even if it sorts them or order doesn't matter.
 
+A side with two edits is of the kind "two edits", in rows such as "insert + two edits". Such a
+case's distance is that of its nearest pair of edits, one from each side.
+
 | To get | Use |
 |-|-|
 | The tables | `report.table()`, `report.distance_table()`, `row.distance_table()` |
-| One combination | `report.row(:delete, :move)`, or loop over `report.rows` |
+| One combination | `report.row(:delete, :move)` or `report.row(:insert, :two_edits)`, or loop over `report.rows` |
 | The counts | `report.total`, `row.tally` or either's `by_distance`, and then `correct`, `cautious`, `damaged` or `cases_with(:lost_work)` |
 | The examples | `row.examples`, each with its `case`, its `verdict` and the `base`, `ours`, `theirs` and `merged` documents |
 | An example's real text | `example.side_by_side(text => text)` |
@@ -147,9 +178,16 @@ item n, and the last place is the end. `:swap(0)` swaps A and B. Where order doe
 base skips any id that's inserted, and places count its items. So with a size of 2, `:insert(1, 1)`
 puts B between A and C, and the other side's `:delete(2)` deletes C.
 
+Write two edits as `:two(:change(0, 2), :delete(4))`, which "changes A1 to A2, and deletes E". Both
+name their places by the base, so their order only matters for a block: with a size of 1,
+`:two(:insert(2, 1), :insert(1, 1))` makes A C B. The ids of new items can then be up to three more
+than the size. A side or a pairing that the rules above don't allow panics. `case.ours.parts()`
+gives a side's edits one by one.
+
 ## What's proved
 
-These are proved for bases of any size, and for calls that return.
+These are proved for bases of any size, for sides of no, one or two edits, and for calls that
+return.
 
 **The judge** (proved.stet and laws/). These are about the items that were read from a result.
 
@@ -157,12 +195,14 @@ These are proved for bases of any size, and for calls that return.
 - A clean merge is called correct exactly when it's right: the edits don't contradict each other, it
   has once each item that both sides kept or either added, and it has nothing else. If the document
   has an order, it also keeps each side's, apart from an item that only the other side moved, and
-  the order between two that only the other side swapped.
-- A clean merge isn't called correct unless each edit survived, when the two sides touched different
-  items. For an insertion, a move or a swap, that includes its place, if the document has an order.
-- When the two sides insert different items at one place, both orders are called correct.
-- Contradictory edits that are merged without a conflict are always called a missed conflict, and
-  nothing else is.
+  the order between two that only the other side swapped. Items that are put at different places are
+  in the order of those places, and nothing is inside a block unless the sides share an item of it.
+- A clean merge isn't called correct unless every edit of both sides is in it. For an insertion, a
+  move or a swap, that includes its place, if the document has an order.
+- When each side just inserts an item, and they're different items at one place, both orders are
+  called correct. With two edits, the rule for a right merge above says which orders are.
+- If any edit of ours contradicts any of theirs, or the sides give one block opposite orders where
+  order matters, any answer but a conflict is called a missed conflict, and nothing else is.
 - A conflict is never called damage. It's called cautious exactly when the edits don't contradict
   each other, and a clean merge never is.
 - In a merge that's called correct, no item is gone that nobody deleted, nothing that was deleted or
@@ -178,7 +218,7 @@ each other, a garbled result is just Corrupted, and any other clean result is:
 - Resurrected exactly when it has an item of the base that a side deleted or overwrote.
 - Corrupted exactly when it repeats a wanted item, or has one that's in none of the three documents.
 - Lost exactly when a wanted item is missing, a moved item is still in its old place, or two swapped
-  items are still in their old order.
+  items are still in their old order. A move isn't lost if all that it passes was deleted.
 - Misordered only if each right merge has two of its items the other way round. If order is all
   that's wrong, and no move or swap is lost, it's just Misordered.
 - Misordered whenever two wanted items of the base that nobody moved have changed places, if the
@@ -201,7 +241,8 @@ with text and numbers as the documents. Those about your functions suppose that 
 ## What's only tested
 
 - That just the cases under "What's tried" are scripted, both ways round (on bases of up to 8
-  items), and the distance between two edits.
+  items, or 5 with two edits), which cases are refused, and the distance between two sides.
+- That an item inside a block counts as Misordered when the result has other damage too.
 - That a run finishes, without `Unreadable`, when the builder and the reader are sound.
 - That each example is the smallest.
 - Finding markers in text, and `grade_text`'s comparison of a result with what the builder writes.
