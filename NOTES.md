@@ -55,8 +55,8 @@ There are none.
   in its old place, inside a block, is just lost work.
 - Where order doesn't matter, a replacement is paired with any side. The builder is given the same
   items whichever side of the old item it's on, so that's one case, and it's measured from both.
-- Where order doesn't matter, two new items with sorted ids are only put at one place in their sorted
-  order. The opposite order is tried with the greatest ids.
+- Where order doesn't matter, two new items with sorted ids are only put at one place in their
+  sorted order. The opposite order is tried with the greatest ids.
 - An example lists a side's two edits in the base's order, and a replacement as an insertion before
   the deleted item.
 - A case in which neither side makes two edits has ids for just two new items.

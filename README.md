@@ -90,9 +90,9 @@ functions ends the run too, and is passed on to you.
 
 Each side inserts, deletes, changes or moves one item, or swaps two neighbors, or one side does
 nothing. Every such pair is tried, apart from some with swaps, and both ways round, on bases of
-`min_items` to `max_items` items. The default of 0 to 8 makes 15,977 such merges. A limit of 16 makes
-330,000, and 32 makes 8 million. On small bases a side also makes two edits, as below, which brings
-the default to 192,652 merges. That takes the example above about a second. Nothing is random.
+`min_items` to `max_items` items. The default of 0 to 8 makes 15,977 such merges. A limit of 16
+makes 330,000, and 32 makes 8 million. On small bases a side also makes two edits, as below, which
+brings the default to 192,652 merges. That takes the example above a second. Nothing is random.
 
 Three or more edits on one side, and nested documents, aren't scripted.
 
