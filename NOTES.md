@@ -12,10 +12,13 @@ There are none.
 5. A merge that sees only the three documents can get a perfect grade. The run stops if one of those
    doesn't read back as the items that it was built from, and a merge is only called damaged if the
    right answers read back too. The reader is trusted on documents that the builder didn't make.
-6. A merge's grade doesn't depend on which side it calls ours.
-7. Every case is counted once in the table, and every kind of problem in a row has a small example
-   that really shows it. An example names its items as its documents do, and its case and answer,
-   given to `judge`, give its verdict.
+6. A merge's grade doesn't depend on which side it calls ours, even with a limit on each row.
+7. Every case that's tried is counted once in the table, and every kind of problem in a row has a
+   small example that really shows it. An example names its items as its documents do, and its case
+   and answer, given to `judge`, give its verdict.
+8. With a limit on each row, each case that's tried is one that the full run tries, and gets the
+   same verdict. The options alone decide which they are.
+9. A report that leaves cases out always says so, with the true numbers.
 
 ## Other rules
 - When one side changes an item and the other moves or swaps it, both edits have to be kept.
@@ -60,3 +63,6 @@ There are none.
 - An example lists a side's two edits in the base's order, and a replacement as an insertion before
   the deleted item.
 - A case in which neither side makes two edits has ids for just two new items.
+- In a row that's over the limit, the cases in which both sides make the same edits get their share
+  apart from the rest. It's rounded up, so a row that has any tries at least one.
+- A size of base whose share of a row is less than two cases may get none.
