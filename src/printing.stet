@@ -54,9 +54,12 @@ pub Trial<Doc: Owned> is Shown {
 }
 
 // A line for each combination of edits. The columns after Damaged say what kind of damage it was.
+// If any case was left out, a last line says how many were tried.
 pub fn Report.table(self) -> Text {
   rows = @rows.map(row => cells(combination_title(row.kinds), row.tally))
-  format_counts("Edits", rows + [cells("Total", @total)])
+  printed = format_counts("Edits", rows + [cells("Total", @total)])
+  if @cases_left_out == 0 { return printed }
+  "{printed}\nTried {@total.cases()} of {@total.cases() + @cases_left_out} cases"
 }
 
 // The same counts for each distance between the two edits, over all combinations.

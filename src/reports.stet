@@ -33,6 +33,8 @@ pub type Report<Doc: Owned> {
   pub readonly total: Tally,
   pub readonly by_distance: Map<Distance, Tally>,
   pub readonly rows: List<Row<Doc>>,
+  // How many cases weren't tried, because their rows were over the limit. No other count has them.
+  pub readonly cases_left_out: Int,
 }
   // No combination has two rows.
   claim @rows.strictly_sorted((one, other) => row_order(one.kinds) < row_order(other.kinds))
@@ -43,13 +45,15 @@ internal fn Report.new() -> Report<Doc> {
     every column: Column { result.count(place, column) == 0 }
   }
 
-  Report { total: Tally.new(), by_distance: Map(), rows: [] }
+  Report { total: Tally.new(), by_distance: Map(), rows: [], cases_left_out: 0 }
 }
 
 // Returns the row for two kinds of edit, in either order, or none if no case combined them.
 pub fn Report.row(self, one: EditKind, other: EditKind) -> read Row<Doc>? {
   @rows.first_where(row => row.kinds == combination(one, other))
 }
+
+internal fn Report.leave_out_case(edit self) { @cases_left_out += 1 }
 
 // Trials have to come from the smallest to the largest, since the first of each kind is kept.
 internal fn Report.record(edit self, take trial: Trial<Doc>) {
