@@ -1,8 +1,9 @@
-// Runs a merge function on each scripted case.
+// Runs a merge function on each scripted case, or on a sample of them.
 
 import ./cases { Case }
 import ./items { Item }
 import ./reports { Place, Report, Trial, belongs_in }
+import ./sampling { Sample }
 import ./script { Options, each_case }
 import ./tallies { Column, is_counted_in }
 import ./verdicts { Answer, Verdict, judge }
@@ -24,12 +25,18 @@ pub fn grade<Doc: Owned, E>(
   merge: fn(Doc, Doc, Doc) -> Doc? fails E,
   options: Options,
 ) -> Report<Doc> fails E | Unreadable {
+  sample = Sample.new(options)
   var report = Report<Doc>.new()
   spec var tried: List<(Case, Verdict)> = []
   prove counts_just(report, tried)
   each_case(options, case => {
     // The report is right after each case, for the cases so far.
     invariant counts_just(report, tried)
+
+    if not sample.has(case) {
+      report.leave_out_case()
+      return
+    }
 
     trial = try_case(case, build, read_items, merge)
     spec (before, verdict) = (report, trial.verdict)

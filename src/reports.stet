@@ -102,7 +102,7 @@ fn Report.find_or_add_row(edit self, kinds: (EditKind, EditKind)) -> Size {
 
 fn row_order(kinds: (EditKind, EditKind)) -> (Int, Int) { (Int(kinds.0), Int(kinds.1)) }
 
-fn kinds_of(case: Case) -> (EditKind, EditKind) {
+internal fn kinds_of(case: Case) -> (EditKind, EditKind) {
   combination(case.ours.kind(), case.theirs.kind())
 }
 

@@ -18,13 +18,17 @@ pub data Options {
   // The largest base on which a side also makes two edits, or none to try no such cases. The limits
   // above apply too. The number of these cases for one size grows with up to its sixth power.
   max_items_for_two_edits: Size? = 5,
-} where min_items <= max_items
+  // The most cases to try in each row of the report, or none to try them all. A larger row gets
+  // this many or one fewer, spread through it, so a run with a limit can miss rare damage.
+  max_cases_per_row: Size? = none,
+} where min_items <= max_items and if max_cases_per_row is some(limit) { limit >= 10 }
 
 // A merge may compare two versions, so each change is tried in both directions.
 const higher_version = first_version + 1
 const lower_version = first_version - 1
 
-// Calls visit with each case, starting from the smallest base, and stops if it fails.
+// Calls visit with each case, starting from the smallest base, and stops if it fails. That
+// includes the cases that a limit on each row leaves out.
 pub fn each_case<E>(options: Options, visit: fn(Case) fails E) fails E {
   for size in options.min_items..=options.max_items {
     each_case_with_single_edits(size, options.is_ordered, visit)

@@ -1,0 +1,98 @@
+// Chooses the cases to try when each row has a limit.
+//
+// A case and its mirror image, in which the sides are exchanged, are tried or left out together.
+// Otherwise a merge's grade would depend on which side it calls ours.
+
+import ./cases { Case }
+import ./edits { Edit, EditKind, SingleEdit }
+import ./reports { kinds_of }
+import ./script { Options, each_case }
+import ./spreading { spread }
+
+pub type Sample {
+  // For each row that's over the limit, the size and the sides of its chosen cases, one way round.
+  chosen: Map<(EditKind, EditKind), Set<(Size, Edit, Edit)>>,
+}
+
+// Goes through the script once to count each row, and again to find the cases that it picked.
+pub fn Sample.new(options: Options) -> Sample {
+  var sample = Sample { chosen: Map() }
+  limit = options.max_cases_per_row else return sample
+
+  var rows = Map<(EditKind, EditKind), RowDraw>()
+  each_case_one_way_round(options, case => {
+    rows.get_or_insert(kinds_of(case), RowDraw {}).draw_for(case).by_size.increment(case.size)
+  })
+
+  rows.retain((_, row) => row.cases() > limit)
+  if rows.is_empty() { return sample }
+  for _, edit row in rows { row.pick(limit) }
+  each_case_one_way_round(options, case => {
+    edit row = rows.get(kinds_of(case)) else return
+    if row.draw_for(case).is_next_picked() {
+      sample.chosen.get_or_insert(kinds_of(case), Set()).add((case.size, case.ours, case.theirs))
+    }
+  })
+
+  sample
+}
+
+pub fn Sample.has(self, case: Case) -> Bool {
+  chosen = @chosen.get(kinds_of(case)) else return true
+  chosen.has((case.size, case.ours, case.theirs)) or chosen.has((case.size, case.theirs, case.ours))
+}
+
+// A case in which both sides make the same edits is its own mirror image, and the rest come in
+// pairs. They're drawn apart, so that the first kind isn't favored for needing less room.
+data RowDraw { alike: Draw = Draw {}, pairs: Draw = Draw {} }
+
+fn RowDraw.cases(self) -> Int { @alike.count() + 2 * @pairs.count() }
+
+fn RowDraw.draw_for(self, case: Case) -> edit Draw {
+  if case.ours == case.theirs { @alike } else { @pairs }
+}
+
+// This comes to the limit, or to one fewer if there's room for just half a pair.
+fn RowDraw.pick(edit self, limit: Size) {
+  pairs = limit * @pairs.count() / @cases()
+  @pairs.pick(pairs)
+  @alike.pick(min(limit - 2 * pairs, @alike.count()))
+}
+
+data Draw {
+  // How many there are to draw from, for each size of base, from the smallest up.
+  by_size: Map<Size, Int> = Map(),
+  picked: Set<Size> = Set(),
+  seen: Size = 0,
+}
+
+fn Draw.count(self) -> Int { @by_size.values().sum() }
+
+fn Draw.pick(edit self, wanted: Size) {
+  @picked = Set.of(spread(wanted, @by_size.values().map(count => Size(count))))
+}
+
+fn Draw.is_next_picked(edit self) -> Bool {
+  @seen += 1
+  @picked.has(@seen - 1)
+}
+
+// Visits just one of each case and its mirror image.
+fn each_case_one_way_round(options: Options, visit: fn(Case)) {
+  each_case(options, case => {
+    (ours, theirs) = (case.ours.parts(), case.theirs.parts())
+    if (rank(ours.0), rank(ours.1)) <= (rank(theirs.0), rank(theirs.1)) { visit(case) }
+  })
+}
+
+// Any order would do, so long as no two edits tie.
+fn rank(made: SingleEdit) -> (Int, Size, Size) {
+  match made {
+    :keep => (0, 0, 0)
+    :insert(id, gap) => (1, id, gap)
+    :delete(id) => (2, id, 0)
+    :change(id, version) => (3, id, version)
+    :move(id, gap) => (4, id, gap)
+    :swap(id) => (5, id, 0)
+  }
+}

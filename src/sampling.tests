@@ -1,0 +1,63 @@
+type Cases = List<Case>
+
+fn all_cases(options: Options) -> Cases {
+  var found = Cases()
+  each_case(options, case => found.push(case))
+  found
+}
+
+// The ticket's rules for a limit, and that no case is tried just one way round.
+fn expect_a_fair_sample(options: Options, limit: Size) {
+  sample = Sample.new(Options { ..options, max_cases_per_row: limit })
+  rows = all_cases(options)
+    .group_by(case => { [Int(case.ours.kind()), Int(case.theirs.kind())].sorted() })
+
+  for _, row in rows {
+    tried = row.filter(case => sample.has(case))
+    if row.size <= limit { expect tried == row } else { expect limit - 1 <= tried.size <= limit }
+    expect Set.of(tried.map(case => Case { ..case, ours: case.theirs, theirs: case.ours }))
+      == Set.of(tried)
+
+    for size, cases in row.group_by(case => case.size) {
+      expect_about_its_share(
+        tried.count(case => case.size == size),
+        tried.size,
+        cases.size,
+        row.size,
+      )
+    }
+
+    alike = row.count(case => case.ours == case.theirs)
+    tried_alike = tried.count(case => case.ours == case.theirs)
+    expect_about_its_share(tried_alike, tried.size, alike, row.size)
+    expect (tried_alike > 0) == (alike > 0)
+  }
+}
+
+// It's off by less than two pairs.
+fn expect_about_its_share(tried_part: Int, tried: Int, part: Int, whole: Int) {
+  expect (tried_part * whole - tried * part).abs() < 4 * whole
+}
+
+test "each row of the default run gets a fair sample" {
+  set_time_limit(120s)
+  expect_a_fair_sample(Options { is_ordered: each(true, false) }, each(10, 100, 1001))
+}
+
+test "each row of a small run gets a fair sample, whatever the limit" {
+  set_time_limit(120s)
+  (min_items, max_items) = each((0, 1), (0, 3), (3, 3))
+  is_ordered = each(true, false)
+  options = Options { min_items, max_items, is_ordered, max_items_for_two_edits: 0 }
+  expect_a_fair_sample(options, each(10..=100))
+}
+
+test "a sample is fair when there are more sizes than picks" {
+  set_time_limit(120s)
+  expect_a_fair_sample(Options { max_items: 12, max_items_for_two_edits: none }, each(10, 11))
+}
+
+test "with no limit, every case is in the sample" {
+  sample = Sample.new(Options {})
+  each_case(Options {}, case => { expect sample.has(case) })
+}
