@@ -140,6 +140,25 @@ test "a merge's grade doesn't depend on which side it calls ours" (seed: u8) {
   expect mirrored.rows.map(row => row.by_distance) == report.rows.map(row => row.by_distance)
 }
 
+test "with a limit on each row, a grade still doesn't depend on which side is ours" (seed: u8) {
+  options = Options { ..small, is_ordered: each(true, false), max_cases_per_row: 10 + seed % 16 }
+  [report, mirrored] = [false, true].map(
+    is_mirrored => grade(
+      list => copy list,
+      list => some(copy list),
+      (base, ours, theirs) => if is_mirrored {
+        arbitrary_merge(seed, base, theirs, ours)
+      } else {
+        arbitrary_merge(seed, base, ours, theirs)
+      },
+      options,
+    )
+  ) else panic("there are two runs")
+
+  expect report.cases_left_out > 0 and mirrored.total == report.total
+  expect mirrored.rows.map(row => row.by_distance) == report.rows.map(row => row.by_distance)
+}
+
 test "a reader's mistake isn't blamed on the merge" {
   expect grade(
     list => copy list,

@@ -89,6 +89,19 @@ test "a merge that forgets a conflict when a later key merges is caught, but onl
   expect total.damaged > 0 and total.cases_with(:missed_conflict) == total.damaged
 }
 
+const quick = Options { is_ordered: false, max_cases_per_row: 100 }
+
+test "a merge by key is perfect with a limit on each row too" {
+  report = grade(to_map, from_map, merge_by_key, quick)
+  expect report.total.correct == report.total.cases() and report.rows.size == 14
+  expect report.table().ends_with("\nTried {report.total.cases()} of 172528 cases")
+}
+
+test "both merges that only two edits catch are still caught with a limit on each row" {
+  expect grade(to_map, from_map, merge_first_differences, quick).total.cases_with(:lost_work) > 0
+  expect grade(to_map, from_map, forget_conflicts, quick).total.cases_with(:missed_conflict) > 0
+}
+
 test "laying one map over the other brings back what was deleted" {
   report = grade(to_map, from_map, overlay, unordered)
   row = report.row(:delete, :keep) else panic("a deletion is tried alone")

@@ -1,8 +1,10 @@
 // Runs with a limit on the cases in each row.
 
-import mergeintent { Item, Options, Report, grade }
+import mergeintent { Case, Distance, EditKind, Harm, Item, Options, Report, grade, judge }
 import sim
 import tasks
+import ../src/script { each_case }
+import ../src/tallies { harms_in }
 
 type Items = List<Item>
 
@@ -69,4 +71,97 @@ fn is_allowed(limit: Size) -> Bool {
 test "a limit below 10 is refused" {
   sim.allow_panics(2)
   expect not is_allowed(9) and not is_allowed(0) and is_allowed(10)
+}
+
+type Documents = (Items, Items, Items)
+
+// The documents that a run gives the merge, in order.
+fn merged_in(options: Options) -> List<Documents> {
+  var given = List<Documents>()
+  _ = grade_lists((base, ours, theirs) => {
+    given.push((base, ours, theirs))
+    none
+  }, options)
+
+  given
+}
+
+// The cases that a run tries, as the full run has them.
+fn tried_in(options: Options) -> List<Case> {
+  given = merged_in(options)
+  var found = List<Case>()
+  each_case(Options { ..options, max_cases_per_row: none }, case => {
+    if given.get(found.size) is some(next) and next == documents_of(case) { found.push(case) }
+  })
+
+  expect found.size == given.size
+  found
+}
+
+fn documents_of(case: Case) -> Documents {
+  (case.base_items(), case.our_items(), case.their_items())
+}
+
+fn sizes_in_row(tried: [Case], kind: EditKind) -> Set<Size> {
+  Set.of(
+    tried
+      .filter(case => case.ours.kind() == kind and case.theirs.kind() == kind)
+      .map(case => case.size)
+  )
+}
+
+test "a row's cases are on bases of several sizes, and a second run has the same ones" {
+  tried = tried_in(quick)
+  expect sizes_in_row(tried, :insert).has_all(Set.of([4, 8]))
+  expect sizes_in_row(tried, :two_edits).has_all(Set.of([4, 5]))
+  expect merged_in(quick) == tried.map(case => documents_of(case))
+}
+
+test "a quick run still has edits at every distance" {
+  report = grade_lists((_, _, _) => none, quick)
+  for items in 0..=7 { expect report.by_distance.has(:apart(items)) }
+  for distance in [Distance.one_sided, :same_item, :same_place] {
+    expect report.by_distance.has(distance)
+  }
+}
+
+test "the builder and the reader only see the cases that are tried" {
+  var built = List<Items>(), read_back = List<Items>()
+  _ = grade(
+    list => {
+      built.push(list)
+      copy list
+    },
+    list => {
+      read_back.push(list)
+      some(copy list)
+    },
+    (_, _, _) => none,
+    quick,
+  )
+
+  wanted = merged_in(quick).flat_map(((base, ours, theirs)) => [base, ours, theirs].list())
+  expect built == wanted and read_back == wanted
+}
+
+test "a merge that returns the base is damaged in every case, with the smallest examples" {
+  report = grade_lists((base, _, _) => base, quick)
+  tried = tried_in(quick)
+  expect report.total.damaged == tried.size and report.total.cases() == tried.size
+  for row in report.rows {
+    in_row = tried.filter(case => {
+      Set.of([case.ours.kind(), case.theirs.kind()]) == Set.of([row.kinds.0, row.kinds.1])
+    })
+
+    for harm in Harm.all {
+      harmed = in_row.filter(case => harms_in(judge(case, :clean(case.base_items()))).has(harm))
+      example = row.examples.first_where(trial => harms_in(trial.verdict).has(harm))
+      expect row.tally.cases_with(harm) == harmed.size
+      expect example.map(trial => trial.case.size) == harmed.map(case => case.size).min()
+    }
+
+    for trial in row.examples {
+      expect in_row.has(trial.case) and trial.verdict == judge(trial.case, :clean(trial.base))
+    }
+  }
 }
