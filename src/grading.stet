@@ -25,14 +25,20 @@ pub fn grade<Doc: Owned, E>(
   merge: fn(Doc, Doc, Doc) -> Doc? fails E,
   options: Options,
 ) -> Report<Doc> fails E | Unreadable {
+  claim if succeeds and options.max_cases_per_row is none { result.cases_left_out == 0 }
+
   sample = Sample.new(options)
   var report = Report<Doc>.new()
   spec var tried: List<(Case, Verdict)> = []
+  spec var scripted = 0
   prove counts_just(report, tried)
   each_case(options, case => {
     // The report is right after each case, for the cases so far.
     invariant counts_just(report, tried)
+    invariant report.cases_left_out == scripted - tried.size
+    invariant if options.max_cases_per_row is none { report.cases_left_out == 0 }
 
+    spec scripted += 1
     if not sample.has(case) {
       report.leave_out_case()
       return
@@ -46,8 +52,9 @@ pub fn grade<Doc: Owned, E>(
     spec tried += [(case, verdict)]
   })
 
-  // README.md promises this. It isn't a claim only because a claim can't name `tried`.
+  // README.md promises these. They aren't claims only because a claim can't name a `spec var`.
   prove counts_just(report, tried)
+  prove report.cases_left_out == scripted - tried.size
   report
 }
 
@@ -57,10 +64,11 @@ fn try_case<Doc: Owned, E>(
   read_items: fn(Doc) -> List<Item>? fails E,
   merge: fn(Doc, Doc, Doc) -> Doc? fails E,
 ) -> Trial<Doc> fails E | Unreadable {
+  claim if succeeds { result.case == case }
+
   // The merge is given documents that read as the case's, and it's judged on what it returns.
   claim if succeeds {
-    result.case == case
-      and reads_back(read_items(result.base), case.base_items(), case.is_ordered)
+    reads_back(read_items(result.base), case.base_items(), case.is_ordered)
       and reads_back(read_items(result.ours), case.our_items(), case.is_ordered)
       and reads_back(read_items(result.theirs), case.their_items(), case.is_ordered)
   }

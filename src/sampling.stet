@@ -16,6 +16,8 @@ pub type Sample {
 
 // Goes through the script once to count each row, and again to find the cases that it picked.
 pub fn Sample.new(options: Options) -> Sample {
+  claim if options.max_cases_per_row is none { result.chosen.is_empty() }
+
   var sample = Sample { chosen: Map() }
   limit = options.max_cases_per_row else return sample
 
@@ -40,6 +42,12 @@ pub fn Sample.new(options: Options) -> Sample {
 pub fn Sample.has(self, case: Case) -> Bool {
   chosen = @chosen.get(kinds_of(case)) else return true
   chosen.has((case.size, case.ours, case.theirs)) or chosen.has((case.size, case.theirs, case.ours))
+}
+
+pub proof fn a_case_goes_with_its_mirror_image(sample: Sample, case: Case, mirrored: Case) {
+  require mirrored.size == case.size, mirrored.ours == case.theirs, mirrored.theirs == case.ours
+
+  claim sample.has(mirrored) == sample.has(case)
 }
 
 // A case in which both sides make the same edits is its own mirror image, and the rest come in
