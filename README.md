@@ -136,6 +136,32 @@ to hold every edit, with a shared one applied once. Where order matters:
   tried where the other side puts nothing at either place, or replaces the same item. Two
   replacements of one item count as insertions at one place.
 
+### A quick run
+
+If your merge is slow, set `max_cases_per_row`. By default there's no limit. A limit below 10
+panics, as a `min_items` above `max_items` does.
+
+```stet
+report = grade_text(lines, merge_lines, Options { max_cases_per_row: 100 })
+```
+
+**Such a run can miss rare damage,** so do a full one too from time to time. If any case was left
+out, the table by combination ends with a line under Total:
+
+```text
+Total                   1962     1320       618       24     .            .               24           .          .
+Tried 1962 of 192652 cases
+```
+
+A row with no more cases than the limit is tried whole. A larger one gets as many as the limit, or
+one fewer, since a case is always tried both ways round. They're spread through the row, so that
+each size of base gets about its share. The options alone decide which they are, so two runs can be
+compared.
+
+Your functions aren't called for a case that's left out. All counts and examples are of the cases
+that were tried, and an example is the smallest of those. The cases that are left out still have to
+be counted, which takes about 5 seconds for 10 million.
+
 ## Reading a report
 
 | Column | What it counts |
@@ -164,6 +190,7 @@ case's distance is that of its nearest pair of edits, one from each side.
 | The tables | `report.table()`, `report.distance_table()`, `row.distance_table()` |
 | One combination | `report.row(:delete, :move)` or `report.row(:insert, :two_edits)`, or loop over `report.rows` |
 | The counts | `report.total`, `row.tally` or either's `by_distance`, and then `correct`, `cautious`, `damaged` or `cases_with(:lost_work)` |
+| How many cases a limit left out | `report.cases_left_out` |
 | The examples | `row.examples`, each with its `case`, its `verdict` and the `base`, `ours`, `theirs` and `merged` documents |
 | An example's real text | `example.side_by_side(text => text)` |
 | One case, for a regression test | `judge(case, :clean(items))`, and `case.accepted()` for the right answers |
@@ -226,8 +253,9 @@ each other, a garbled result is just Corrupted, and any other clean result is:
 
 A repeated item is only in its old place, or out of order, if all of its copies are.
 
-**The run** (src/grading.stet and src/reports.stet). These are proved of the code behind `grade`,
-with text and numbers as the documents. Those about your functions suppose that they have no effects.
+**The run** (src/grading.stet, src/reports.stet and src/sampling.stet). These are proved of the code
+behind `grade`, with text and numbers as the documents. Those about your functions suppose that they
+have no effects.
 
 - The merge is judged on what it returned, for three documents that read back as the case's.
 - It's only called damaged if each document in `case.accepted()` reads back too. Reading back is
@@ -237,6 +265,10 @@ with text and numbers as the documents. Those about your functions suppose that 
   that were tried and belong there. So no damaged verdict is left out.
 - Each kind of problem that a row counts has an example, which is one of that row's cases with that
   problem.
+- `cases_left_out` is the number of scripted cases that weren't tried, and it's 0 without a limit.
+  The line that prints it is only tested.
+- The sample that a limit chooses has a case exactly when it has the same case the other way round.
+  That the run then tries both is only tested.
 
 ## What's only tested
 
@@ -245,6 +277,8 @@ with text and numbers as the documents. Those about your functions suppose that 
 - That an item inside a block counts as Misordered when the result has other damage too.
 - That a run finishes, without `Unreadable`, when the builder and the reader are sound.
 - That each example is the smallest.
+- With a limit, how many cases each row gets, how they're spread, that each is one of the full
+  run's, that two runs try the same ones, and that your functions aren't called for the rest.
 - Finding markers in text, and `grade_text`'s comparison of a result with what the builder writes.
 - Printing the tables, examples and verdicts.
 
