@@ -106,12 +106,14 @@ proof fn one_is_as_faithful(one: Case, other: Case, merged: [Item]) {
 
   claim is_faithful(other, merged)
 
+  // No two items are in an order that the other case rules out.
   prove every at, later in merged {
     every i in 0..at { not must_precede(other, later, merged[i]) }
   } by {
     prove are_judged_alike(one, other, later, later, merged[i])
   }
 
+  // Nothing is inside one of the other case's blocks.
   prove every item: Item {
     every first: Item {
       every second: Item { not is_inside(other, merged, item, first, second) }

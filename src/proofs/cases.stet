@@ -64,8 +64,8 @@ proof fn a_right_merge_is_listed(case: Case, merged: [Item], ways: [Ties], order
   claim orders.has(merged)
 
   (a, b, c, d) = case.spots(merged)
-  a_right_merge_allows(case, merged, a, b, c)
-  a_right_merge_allows(case, merged, a, b, d)
+  a_right_merge_allows(case, merged, a, b, c)  // Our two items stand as a right merge allows,
+  a_right_merge_allows(case, merged, a, b, d)  // against each of theirs.
   a_right_merge_allows(case, merged, c, d, a)  // The same goes for their two items,
   a_right_merge_allows(case, merged, c, d, b)  // against each of ours.
   some_ties_match(case, ways, a, b, c, d)
