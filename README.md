@@ -213,17 +213,19 @@ gives a side's edits one by one.
 
 ## What's proved
 
-These are proved for bases of any size, for sides of no, one or two edits, and for calls that
-return.
+These are proved for bases of any size, for the sides and pairings that "What's tried" allows, and
+for calls that return. An item is *wanted* if both sides kept it or either added it, and each
+version counts as an item of its own. A result is *garbled* if it can't be read as a list of items.
 
 **The judge** (proved.stet and laws/). These are about the items that were read from a result.
 
 - The base, ours and theirs have just the edits that the merge is judged on.
-- A clean merge is called correct exactly when it's right: the edits don't contradict each other, it
-  has once each item that both sides kept or either added, and it has nothing else. If the document
-  has an order, it also keeps each side's, apart from an item that only the other side moved, and
-  the order between two that only the other side swapped. Items that are put at different places are
-  in the order of those places, and nothing is inside a block unless the sides share an item of it.
+- A clean merge is called correct exactly when it's right: the edits don't contradict each other,
+  and it has each wanted item once and nothing else. If the document has an order, also:
+  - Any two of a side's items are in that side's order, unless only the other side moved one of them
+    or swapped the two.
+  - Items that are put at different places are in the order of those places.
+  - Nothing is inside a block, unless both sides insert one of the block's items.
 - A clean merge isn't called correct unless every edit of both sides is in it. For an insertion, a
   move or a swap, that includes its place, if the document has an order.
 - When each side just inserts an item, and they're different items at one place, both orders are
@@ -234,7 +236,7 @@ return.
   each other, and a clean merge never is.
 - In a merge that's called correct, no item is gone that nobody deleted, nothing that was deleted or
   overwritten is back, and no item appears twice. Items that nobody touched are unchanged, and those
-  of the base that nobody moved are in their old order, if the document has an order.
+  of the base that nobody moved or swapped are in their old order, if the document has an order.
 - A perfect grade is possible. Each case has a right answer, and two cases with the same three
   documents have the same right answers. `case.accepted()` lists just the right clean merges, or one
   order of them if order doesn't matter.
@@ -246,23 +248,24 @@ each other, a garbled result is just Corrupted, and any other clean result is:
 - Corrupted exactly when it repeats a wanted item, or has one that's in none of the three documents.
 - Lost exactly when a wanted item is missing, a moved item is still in its old place, or two swapped
   items are still in their old order. A move isn't lost if all that it passes was deleted.
-- Misordered only if each right merge has two of its items the other way round. If order is all
-  that's wrong, and no move or swap is lost, it's just Misordered.
-- Misordered whenever two wanted items of the base that nobody moved have changed places, if the
-  document has an order.
+- Misordered only if its order disagrees with every right merge. If order is all that's wrong, and
+  no move or swap is lost, it's just Misordered.
+- Misordered whenever two wanted items of the base that nobody moved or swapped have changed places,
+  if the document has an order.
 
 A repeated item is only in its old place, or out of order, if all of its copies are.
 
 **The run** (src/grading.stet, src/reports.stet and src/sampling.stet). These are proved of the code
-behind `grade`, with text and numbers as the documents. Those about your functions suppose that they
-have no effects.
+behind `grade`, for documents that are text or numbers. Other types run the same code. The first two
+suppose that your functions have no effects, so they aren't proved for a merge that runs a program.
 
 - The merge is judged on what it returned, for three documents that read back as the case's.
 - It's only called damaged if each document in `case.accepted()` reads back too. Reading back is
   checked on every call, and that check is proved to miss no difference in ids, versions or repeats,
   or in order if that matters.
 - Each count in the report, whether in total, by combination or by distance, is the number of cases
-  that were tried and belong there. So no damaged verdict is left out.
+  that were tried and belong there. So each tried case that's damaged is counted. Which row and
+  distance a case belongs to is only tested.
 - Each kind of problem that a row counts has an example, which is one of that row's cases with that
   problem.
 - `cases_left_out` is the number of scripted cases that weren't tried, and it's 0 without a limit.
@@ -273,7 +276,7 @@ have no effects.
 ## What's only tested
 
 - That just the cases under "What's tried" are scripted, both ways round (on bases of up to 8
-  items, or 5 with two edits), which cases are refused, and the distance between two sides.
+  items, or 5 with two edits), and which cases are refused.
 - That an item inside a block counts as Misordered when the result has other damage too.
 - That a run finishes, without `Unreadable`, when the builder and the reader are sound.
 - That each example is the smallest.
