@@ -89,6 +89,33 @@ test "a merge that forgets a conflict when a later key merges is caught, but onl
   expect total.damaged > 0 and total.cases_with(:missed_conflict) == total.damaged
 }
 
+// Where both sides add a key, it keeps our value and asks nobody.
+fn keep_our_new_value(base: Versions, ours: Versions, theirs: Versions) -> Versions? {
+  var settled = copy theirs
+  for id, version in ours {
+    if theirs.has(id) and not base.has(id) { settled[id] = version }
+  }
+
+  merge_by_key(base, ours, settled)
+}
+
+test "a merge that keeps our value for a key that both sides add misses conflicts" {
+  set_time_limit(120s)
+  report = grade(to_map, from_map, keep_our_new_value, Options { is_ordered: false })
+  row = report.row(:insert, :insert) else panic("insertions are paired")
+  expect row.tally.cases_with(:missed_conflict) == 642
+  expect row.tally.cases() == 1845 and report.total.damaged == 642
+  expect "{row.examples[0]}" == """
+    Silent damage: insert + insert, same item
+      base    empty
+      ours    A1     (inserts A at the end)
+      theirs  A2     (inserts A2 at the end)
+      merged  A1
+      wanted  a conflict
+      - contradictory edits were merged without a conflict
+    """
+}
+
 const quick = Options { is_ordered: false, max_cases_per_row: 100 }
 
 test "a merge by key is perfect with a limit on each row too" {
