@@ -185,3 +185,41 @@ test "a merge of maps that only keeps a new key if it sorts last loses work" {
     expect judge(trial.case, trial.answer) == trial.verdict
   }
 }
+
+// What becomes of one item: for the base, ours and theirs, the rank of its version, or none if it's
+// absent. The base's ranks 0 if it has the item, and the sides' other versions rank from 1 up.
+fn fate(base: Size?, ours: Size?, theirs: Size?) -> List<Int?> {
+  written = Set.of([ours, theirs].filter_map(version => version).filter(version => base != version))
+  [base, ours, theirs].map(found => found.map(version => {
+    if base == version { 0 } else { written.count(other => other <= version) }
+  }))
+}
+
+fn fates_in(documents: Documents) -> List<List<Int?>> {
+  (base, ours, theirs) = documents
+  (base + ours + theirs).map(item => {
+    fate(version_in(base, item.id), version_in(ours, item.id), version_in(theirs, item.id))
+  })
+}
+
+fn version_in(items: [Item], id: Size) -> Size? {
+  items.first_where(item => item.id == id)?.version
+}
+
+// The fates come from what three documents can hold, and not from the edits that the script knows.
+test "whatever becomes of an item, a merge that gets just that wrong is damaged" {
+  set_time_limit(120s)
+  versions: List<Size?> = [none, 1, 2, 3]
+  (base, ours, theirs) = (each(versions[..2]), each(versions), each(versions))
+  if base is none and ours is none and theirs is none { return }
+
+  options = Options { max_items: 2, is_ordered: each(true, false), max_items_for_two_edits: none }
+  report = grade_spoiled(options, (documents, right) => {
+    if fates_in(documents).has(fate(base, ours, theirs)) { [Item { id: 99 }].list() } else { right }
+  })
+
+  expect report.total.damaged > 0
+  if ours != base and theirs != base and ours != theirs {
+    expect harms_found(report.total) == [:missed_conflict]
+  }
+}
