@@ -24,8 +24,8 @@ There are none.
 - When one side changes an item and the other moves or swaps it, both edits have to be kept.
   Dropping one is lost work, and a conflict is cautious.
 - Edits are contradictory if they're two edits of one item that can't both be kept: a deletion
-  against a change or a move, two different changes, or two different places for one moved or
-  inserted item.
+  against a change or a move, two different changes, two different versions of one inserted item, or
+  two different places for one moved or inserted item.
 - A conflict over two insertions at one place is cautious, since a right answer exists.
 - Text needs only a builder and a merge, since its items are found by their markers. Any other type
   of document needs a third function, which lists its items.

@@ -6,7 +6,7 @@ spec fn edits_of(side: Edit) -> (SingleEdit, SingleEdit) {
   match side {
     :two(first, second) => (first, second)
     :keep => (:keep, :keep)
-    :insert(id, gap) => (:insert(id, gap), :keep)
+    :insert(id, gap) | :insert_version(id, gap, _) => (:insert(id, gap), :keep)
     :delete(id) => (:delete(id), :keep)
     :change(id, version) => (:change(id, version), :keep)
     :move(id, gap) => (:move(id, gap), :keep)

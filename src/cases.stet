@@ -75,6 +75,9 @@ pub fn Case.is_contradictory(self) -> Bool {
     return true
   }
 
+  are_versions_alike = @ours.new_version() == @theirs.new_version()
+  if not are_versions_alike and any_pair(@ours, @theirs, insert_one_item) { return true }
+
   any_pair(
     @ours.settled(),
     @theirs.settled(),
@@ -306,12 +309,18 @@ fn Case.placement(self, id: Size) -> Placement? {
 
 fn placement_after_side(side: Edit, id: Size, before: Placement?) -> Placement? {
   (first, second) = side.settled().parts()
-  placement_after(second, id, placement_after(first, id, before))
+  new_version = side.new_version()
+  placement_after(second, new_version, id, placement_after(first, new_version, id, before))
 }
 
-fn placement_after(made: SingleEdit, item_id: Size, before: Placement?) -> Placement? {
+fn placement_after(
+  made: SingleEdit,
+  new_version: Size,
+  item_id: Size,
+  before: Placement?,
+) -> Placement? {
   match made {
-    :insert(id, gap) if id == item_id => Placement { version: first_version, slot: gap_slot(gap) }
+    :insert(id, gap) if id == item_id => Placement { version: new_version, slot: gap_slot(gap) }
     :delete(id) if id == item_id => none
     :change(id, version) if id == item_id => Placement { ..try before, version }
     :move(id, gap) if id == item_id => Placement { ..try before, slot: gap_slot(gap) }
@@ -347,6 +356,10 @@ fn slots_of(made: SingleEdit, ids: Numbering) -> List<Slot> {
 fn slot_distance(one: Slot, other: Slot) -> Distance {
   if one == other { return :same_place }
   :apart(Size(max(one, other) / 2 - (min(one, other) + 1) / 2))
+}
+
+fn insert_one_item(one: SingleEdit, other: SingleEdit) -> Bool {
+  (one, other) is (:insert(id, _), :insert(other_id, _)) and id == other_id
 }
 
 fn contradicts(one: SingleEdit, other: SingleEdit, is_ordered: Bool) -> Bool {

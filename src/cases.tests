@@ -225,6 +225,26 @@ test "contradictory edits have no right clean merge" {
   expect accepted(:insert(4, 0), :insert(4, 3)).is_empty()
 }
 
+test "two versions of one new item contradict each other, wherever they're put and whatever else is" {
+  theirs = each(
+    Edit.insert(4, 0),
+    :insert(4, 3),
+    :insert_version(4, 0, 0),
+    :two(:delete(2), :insert(4, 0)),
+    :two(:insert(5, 0), :insert(4, 0)),
+  )
+  case = Case { size: 4, ours: :insert_version(4, 0, 2), theirs, is_ordered: each(true, false) }
+  expect case.is_contradictory()
+    and Case { ..case, ours: theirs, theirs: case.ours }.is_contradictory()
+}
+
+test "a new item keeps its version, if the other side doesn't give it another" {
+  made = Edit.insert_version(4, 4, 2)
+  expect endings(made, each(made, :keep, :change(0, 2))) == "E2"
+  expect endings(made, :insert(5, 4)) == "E2 F1 or F1 E2"
+  expect endings(made, block(5, 6)) == "E2 F1 G1 or F1 G1 E2"
+}
+
 test "one contradictory pair is enough, wherever it's listed" {
   ours = each(Edit.two(:change(0, 2), :delete(2)), :two(:delete(2), :change(0, 2)))
   theirs = each(Edit.change(0, 3), :two(:delete(0), :delete(2)), :two(:change(0, 2), :move(2, 0)))

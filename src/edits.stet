@@ -26,6 +26,8 @@ pub type Edit =
   // Any two insertions, deletions or changes of different items, or a move or a swap and a change.
   // Both name their places by the base. Their order only matters for two insertions at one place.
   | two(first: SingleEdit, second: SingleEdit)
+  // An insertion of any version but the first. It can't be one of two edits.
+  | insert_version(id: Size, gap: Size, version: Size)
 
 // One of a side's edits. Each means what it does as an Edit.
 pub type SingleEdit =
@@ -36,17 +38,23 @@ pub type SingleEdit =
   | move(id: Size, gap: Size)
   | swap(id: Size)
 
-// A side's two edits, with `:keep` for any that it doesn't make.
+// A side's two edits, with `:keep` for any that it doesn't make. An insertion's version is given by
+// `new_version`.
 pub fn Edit.parts(self) -> (SingleEdit, SingleEdit) {
   match self {
     :keep => (:keep, :keep)
-    :insert(id, gap) => (:insert(id, gap), :keep)
+    :insert(id, gap) | :insert_version(id, gap, _) => (:insert(id, gap), :keep)
     :delete(id) => (:delete(id), :keep)
     :change(id, version) => (:change(id, version), :keep)
     :move(id, gap) => (:move(id, gap), :keep)
     :swap(id) => (:swap(id), :keep)
     :two(first, second) => (first, second)
   }
+}
+
+// The version of any item that this side inserts.
+pub fn Edit.new_version(self) -> Size {
+  if self is :insert_version(_, _, version) { version } else { first_version }
 }
 
 // The side that makes just this edit.
@@ -82,7 +90,7 @@ pub type EditKind = insert | delete | change | move | two_edits | keep
 pub fn Edit.kind(self) -> EditKind {
   match self {
     :keep => :keep
-    :insert(_, _) => :insert
+    :insert(_, _) | :insert_version(_, _, _) => :insert
     :delete(_) => :delete
     :change(_, _) => :change
     :move(_, _) | :swap(_) => :move
@@ -152,6 +160,7 @@ pub fn Edit.fits(self, size: Size, ids: Numbering = Numbering {}) -> Bool {
   first.fits(size, ids)
     and second.fits(size, ids)
     and (self is not :two(_, _) or go_together(first, second))
+    and (self is not :insert_version(_, _, _) or @new_version() != first_version)
 }
 
 fn go_together(one: SingleEdit, other: SingleEdit) -> Bool {
@@ -227,8 +236,8 @@ pub fn Edit.applied(self, size: Size, ids: Numbering = Numbering {}) -> List<Ite
 
   var document = ids.base_items(size)
   (first, last) = @in_working_order(ids)
-  first.apply(edit document, ids)
-  last.apply(edit document, ids)
+  first.apply(edit document, ids, @new_version())
+  last.apply(edit document, ids, @new_version())
   document
 }
 
@@ -251,13 +260,13 @@ fn SingleEdit.working_place(self, ids: Numbering) -> Slot {
   }
 }
 
-fn SingleEdit.apply(self, edit document: List<Item>, ids: Numbering) {
+fn SingleEdit.apply(self, edit document: List<Item>, ids: Numbering, new_version: Size) {
   claim document.size == (old document).size + @growth()
-  claim every at, item in document { @leaves_at(ids, old document, at, item) }
+  claim every at, item in document { @leaves_at(ids, new_version, old document, at, item) }
 
   match self {
     :keep => {}
-    :insert(id, gap) => document.insert(gap, Item { id })
+    :insert(id, gap) => document.insert(gap, Item { id, version: new_version })
     :delete(id) => _ = document.remove(ids.position_of(id))
     :change(id, version) => document[ids.position_of(id)].version = version
     :move(id, gap) => {
@@ -268,8 +277,15 @@ fn SingleEdit.apply(self, edit document: List<Item>, ids: Numbering) {
   }
 }
 
-spec fn SingleEdit.leaves_at(self, ids: Numbering, before: [Item], at: Int, item: Item) -> Bool {
-  if self is :insert(id, gap) and at == gap { return item == Item { id } }
+spec fn SingleEdit.leaves_at(
+  self,
+  ids: Numbering,
+  new_version: Size,
+  before: [Item],
+  at: Int,
+  item: Item,
+) -> Bool {
+  if self is :insert(id, gap) and at == gap { return item == Item { id, version: new_version } }
   earlier = before.get(@position_before(ids, at)) else return false
   if self is :change(id, version) and at == ids.position_of(id) {
     item == Item { ..earlier, version }
@@ -308,12 +324,17 @@ spec fn SingleEdit.position_before(self, ids: Numbering, at: Int) -> Int {
 }
 
 spec fn Edit.version_of(self, id: Int) -> Int {
+  if self is :insert_version(new, _, version) and new == id { return version }
   if @parts().0 is :change(changed, version) and changed == id { return version }
   if @parts().1 is :change(changed, version) and changed == id { version } else { first_version }
 }
 
 // Completes a sentence about one side, as in "ours moves A before D".
 pub fn Edit.description(self, size: Size, ids: Numbering = Numbering {}) -> Text {
+  if self is :insert_version(id, gap, version) {
+    return "inserts {Item { id, version }} {gap_description(gap, size, ids, "at")}"
+  }
+
   (first, second) = @parts()
   if second is :keep { return first.description(size, ids) }
   "{first.description(size, ids)}, and {second.description(size, ids)}"

@@ -6,6 +6,7 @@ test of_four {
   :keep                              => (document("A1 B1 C1 D1"), "changes nothing")
   :insert(4, 0)                      => (document("E1 A1 B1 C1 D1"), "inserts E before A")
   :insert(5, 4)                      => (document("A1 B1 C1 D1 F1"), "inserts F at the end")
+  :insert_version(4, 1, 2)           => (document("A1 E2 B1 C1 D1"), "inserts E2 before B")
   :delete(1)                         => (document("A1 C1 D1"), "deletes B")
   :change(3, 2)                      => (document("A1 B1 C1 D2"), "changes D1 to D2")
   :move(0, 3)                        => (document("B1 C1 A1 D1"), "moves A before D")
@@ -29,6 +30,9 @@ test "an edit doesn't fit if it's outside the base, reuses an id or does nothing
   made = each(
     Edit.insert(3, 0),
     :insert(4, 5),
+    :insert_version(3, 0, 2),
+    :insert_version(4, 5, 2),
+    :insert_version(4, 0, 1),
     :delete(4),
     :change(4, 2),
     :change(0, 1),

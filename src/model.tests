@@ -50,6 +50,10 @@ fn is_contradiction(case: Case) -> Bool {
     }
   }
 
+  base_ids = case.base_items().map(item => item.id)
+  added = ours.items.filter(item => not base_ids.has(item.id))
+  if added.any(item => theirs.item(item.id) is some(other) and other != item) { return true }
+
   (our_ids, their_ids) = (ours.placed(case), theirs.placed(case))
   shared = our_ids.filter(id => their_ids.has(id))
   shared != their_ids.filter(id => our_ids.has(id))

@@ -88,13 +88,19 @@ fn Draw.is_next_picked(edit self) -> Bool {
 // Visits just one of each case and its mirror image.
 fn each_case_one_way_round(options: Options, visit: fn(Case)) {
   each_case(options, case => {
-    (ours, theirs) = (case.ours.parts(), case.theirs.parts())
-    if (rank(ours.0), rank(ours.1)) <= (rank(theirs.0), rank(theirs.1)) { visit(case) }
+    if side_rank(case.ours) <= side_rank(case.theirs) { visit(case) }
   })
 }
 
-// Any order would do, so long as no two edits tie.
-fn rank(made: SingleEdit) -> (Int, Size, Size) {
+type Rank = (Int, Size, Size)
+
+// Any order would do, so long as no two sides tie.
+fn side_rank(side: Edit) -> (Rank, Rank, Size) {
+  (first, second) = side.parts()
+  (rank(first), rank(second), side.new_version())
+}
+
+fn rank(made: SingleEdit) -> Rank {
   match made {
     :keep => (0, 0, 0)
     :insert(id, gap) => (1, id, gap)

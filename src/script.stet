@@ -44,19 +44,31 @@ fn each_case_with_single_edits<E>(size: Size, is_ordered: Bool, visit: fn(Case) 
     for theirs in edits {
       if ours is :keep and theirs is :keep { continue }
       if not can_pair(ours, theirs) { continue }
-      visit(Case { size, ours, theirs, is_ordered })
+      case = Case { size, ours, theirs, is_ordered }
+      visit(case)
       if rival(ours, theirs) is some(other) {
         // A merge may compare the two contents, so each side gets a turn at the greater.
         visit(Case { size, ours, theirs: other, is_ordered })
         visit(Case { size, ours: other, theirs: ours, is_ordered })
       }
 
+      each_with_rival_versions(case, visit)
       if is_ordered { continue }
       for pair in with_sorted_ids(size, ours, theirs) {
-        visit(Case { size, ours: pair.0, theirs: pair.1, is_ordered })
+        sorted = Case { size, ours: pair.0, theirs: pair.1, is_ordered }
+        visit(sorted)
+        each_with_rival_versions(sorted, visit)
       }
     }
   }
+}
+
+// If both sides just insert one item, each gets a turn at a higher version of it.
+fn each_with_rival_versions<E>(case: Case, visit: fn(Case) fails E) fails E {
+  (:insert(id, gap), :insert(their_id, their_gap)) = (case.ours, case.theirs) else return
+  if id != their_id { return }
+  visit(Case { ..case, theirs: :insert_version(id, their_gap, higher_version) })
+  visit(Case { ..case, ours: :insert_version(id, gap, higher_version) })
 }
 
 fn all_edits(size: Size) -> List<Edit> {

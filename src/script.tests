@@ -17,16 +17,18 @@ test "an empty base has only insertions" {
     (:insert(0, 0), :insert(0, 0)),
     (:insert(0, 0), :insert(1, 0)),
     (:insert(1, 0), :insert(0, 0)),
+    (:insert(0, 0), :insert_version(0, 0, 2)),
+    (:insert_version(0, 0, 2), :insert(0, 0)),
   ]
 }
 
 test "every pair of edits is scripted" {
   // Four items allow 5 insertions, 4 deletions, 8 changes and 6 moves, and a side may do nothing.
-  // Each pair of insertions, and each upgrade that both sides make, has a rival on either side.
+  // Each upgrade that both sides make has a rival on either side, and each pair of insertions two.
   // Each of the 3 swaps is paired with itself, and either way round with no edit, 2 insertions, 2
   // deletions and 8 changes. The middle one is also clear of the 2 moves from end to end.
   found = cases_for(Options { ..single, min_items: 4, max_items: 4 })
-  expect found.size == 24 * 24 - 1 + 2 * (5 * 5 + 4) + 3 * (1 + 2 * 13) + 2 * 2
+  expect found.size == 24 * 24 - 1 + 2 * (2 * 5 * 5 + 4) + 3 * (1 + 2 * 13) + 2 * 2
   expect found.has(Case { size: 4, ours: :change(1, 2), theirs: :change(1, 3) })
 }
 
@@ -46,7 +48,10 @@ test "no two cases show a merge the same three documents" {
 // Every edit of a base, as the README words it, with both of the new items and contents it may use.
 fn possible_edits(size: Size, is_ordered: Bool) -> List<Edit> {
   var edits: List<Edit> = [:keep]
-  for gap in 0..=size { edits += [:insert(size, gap), :insert(size + 1, gap)] }
+  for gap in 0..=size {
+    edits += [:insert(size, gap), :insert(size + 1, gap), :insert_version(size, gap, 2)]
+  }
+
   for id in 0..size {
     edits += [:delete(id), :change(id, 0), :change(id, 2), :change(id, 3)]
     for gap in 0..=size {
@@ -64,6 +69,7 @@ fn possible_edits(size: Size, is_ordered: Bool) -> List<Edit> {
 fn skips_a_name(size: Size, made: Edit, other: Edit) -> Bool {
   match made {
     :insert(id, _) => id > size and not (other is :insert(other_id, _) and other_id == size)
+    :insert_version(id, _, _) => not (other is :insert(other_id, _) and other_id == id)
     :change(id, 3) => other != :change(id, 2)
     else => false
   }
@@ -78,10 +84,10 @@ fn is_disturbed_swap(size: Size, made: Edit, other: Edit) -> Bool {
     :two(_, _) => panic("these are single edits")
     :delete(id) => pair.has(Item { id })
     :swap(id) => other != made and min(id, first) + 2 >= max(id, first)
-    :insert(id, _) | :move(id, _) => {
+    :insert(id, _) | :insert_version(id, _, _) | :move(id, _) => {
       // It's put just before, between or just after them if it's next to either.
       items = other.applied(size)
-      at = items.find(Item { id }) else panic("the item is put somewhere")
+      at = items.find_where(item => item.id == id) else panic("the item is put somewhere")
       items[max(at - 1, 0)..].first_items(if at == 0 { 2 } else { 3 }).any(item => pair.has(item))
     }
   }
@@ -118,8 +124,8 @@ fn documents_of(case: Case) -> List<List<Item>> {
 
 // Lays out all the items of a case in each order that its insertions allow, and numbers them so.
 fn documents_with_sorted_ids(case: Case) -> List<List<List<Item>>> {
-  [ours, theirs] = [case.ours, case.theirs].map(made => if made is :insert(_, _) {
-    made
+  [ours, theirs] = [case.ours, case.theirs].map(made => if made.kind() == :insert {
+    made.parts().0.alone()
   } else {
     :keep
   }) else panic("there are two sides")
@@ -133,7 +139,7 @@ fn documents_with_sorted_ids(case: Case) -> List<List<List<Item>>> {
 
 test "by default, bases of 0 to 8 items are scripted, from the smallest up" {
   sizes = cases_for(Options {}).map(case => case.size)
-  expect sizes.size == 192_652 and sizes.is_sorted() and Set.of(sizes).size == 9
+  expect sizes.size == 193_222 and sizes.is_sorted() and Set.of(sizes).size == 9
 }
 
 fn has_two_edits(case: Case) -> Bool { case.ours is :two(_, _) or case.theirs is :two(_, _) }
@@ -141,7 +147,7 @@ fn has_two_edits(case: Case) -> Bool { case.ours is :two(_, _) or case.theirs is
 test "two edits only add cases, and can be turned off" {
   is_ordered = each(true, false)
   without = cases_for(Options { ..single, is_ordered })
-  expect without.size == if is_ordered { 15_977 } else { 6153 }
+  expect without.size == if is_ordered { 16_547 } else { 6795 }
   expect cases_for(Options { is_ordered }).filter(case => not has_two_edits(case)) == without
 }
 
@@ -158,7 +164,8 @@ test sizes_with_two_edits {
 
 // Every side that the README pairs with two edits, in each way that it can be written.
 fn possible_sides(size: Size, is_ordered: Bool) -> List<Edit> {
-  var singles = possible_edits(size, is_ordered).filter(made => made is not :change(_, 0))
+  var singles = possible_edits(size, is_ordered)
+    .filter(made => made is not :change(_, 0) | :insert_version(_, _, _))
   for gap in 0..=size { singles += [:insert(size + 2, gap), :insert(size + 3, gap)] }
 
   var sides = copy singles

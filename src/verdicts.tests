@@ -99,3 +99,14 @@ test "a base that skips an id is judged by the ids that it has" {
   expect "{judge(case, :clean(document("A1 C1 D1")))}"
     == "Silent damage: B1 is missing; C1 was removed, but is back; D1 is in none of the three documents"
 }
+
+test "two versions of one new item are contradictory, with or without an order" {
+  (one, other) = (Edit.insert(1, 1), Edit.insert_version(1, 1, 2))
+  (ours, theirs) = each((one, other), (other, one))
+  case = Case { size: 1, ours, theirs, is_ordered: each(true, false) }
+  expect Set.of([case.our_items(), case.their_items()])
+    == Set.of([document("A1 B1"), document("A1 B2")])
+  expect judge(case, :conflict) == :correct
+  expect judge(case, :clean(document(each("A1 B1", "A1 B2", "A1 B1 B2"))))
+    == :damaged([:missed_conflict])
+}

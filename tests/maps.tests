@@ -75,7 +75,7 @@ const single_edits = Options { is_ordered: false, max_items_for_two_edits: none 
 
 test "a merge that applies only each side's first difference is caught, but only by two edits" {
   set_time_limit(120s)
-  expect grade(to_map, from_map, merge_first_differences, single_edits).total.correct == 6153
+  expect grade(to_map, from_map, merge_first_differences, single_edits).total.correct == 6795
   report = grade(to_map, from_map, merge_first_differences, Options { is_ordered: false })
   row = report.row(:two_edits, :keep) else panic("two edits are tried alone")
   expect row.tally.damaged == row.tally.cases()
@@ -84,7 +84,7 @@ test "a merge that applies only each side's first difference is caught, but only
 
 test "a merge that forgets a conflict when a later key merges is caught, but only by two edits" {
   set_time_limit(120s)
-  expect grade(to_map, from_map, forget_conflicts, single_edits).total.correct == 6153
+  expect grade(to_map, from_map, forget_conflicts, single_edits).total.correct == 6795
   total = grade(to_map, from_map, forget_conflicts, Options { is_ordered: false }).total
   expect total.damaged > 0 and total.cases_with(:missed_conflict) == total.damaged
 }
@@ -121,7 +121,7 @@ const quick = Options { is_ordered: false, max_cases_per_row: 100 }
 test "a merge by key is perfect with a limit on each row too" {
   report = grade(to_map, from_map, merge_by_key, quick)
   expect report.total.correct == report.total.cases() and report.rows.size == 14
-  expect report.table().ends_with("\nTried {report.total.cases()} of 172528 cases")
+  expect report.table().ends_with("\nTried {report.total.cases()} of 173170 cases")
 }
 
 test "both merges that only two edits catch are still caught with a limit on each row" {
@@ -137,7 +137,7 @@ test "laying one map over the other brings back what was deleted" {
   expect report.total.cases_with(:misordered) == 0
 }
 
-// Where both sides change an entry, it keeps ours if that's the greater, and asks nobody.
+// Where both sides write an entry, it keeps ours if that's the greater, and asks nobody.
 fn favor_greater(base: Versions, ours: Versions, theirs: Versions) -> Versions? {
   var settled = copy theirs
   for id, version in ours {
@@ -154,8 +154,10 @@ test "a contradiction that's only missed when ours is the greater is reported" {
   report =
     grade(to_map, from_map, favor_greater, Options { ..unordered, max_items_for_two_edits: none })
 
-  // For each item, that's version 3 against 2, and 2 against 0.
-  expect report.total.cases_with(:missed_conflict) == 2 * (1 + 2 + 3 + 4)
+  // For each item, that's version 3 against 2, and 2 against 0. For a new one, it's 2 against 1 at
+  // each pair of places, and again with a sorted id at each place but the end.
+  expect report.total.cases_with(:missed_conflict)
+    == 2 * (1 + 2 + 3 + 4) + (1 + 4 + 9 + 16 + 25) + (1 + 2 + 3 + 4)
   expect report.total.damaged == report.total.cases_with(:missed_conflict)
 }
 

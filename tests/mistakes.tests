@@ -46,8 +46,10 @@ test "a builder that forgets versions is stopped before the merge sees a change"
   expect merges == if is_ordered { 3 } else { 4 }
 }
 
-// Keeps whatever either side added, which is right for one edit a side of an empty base.
+// Keeps whatever either side added, unless that's two versions of one item. This is right for one
+// edit a side of an empty base.
 fn union(_base: List<Item>, ours: List<Item>, theirs: List<Item>) -> List<Item>? {
+  if ours.any(one => theirs.any(other => one.id == other.id and one != other)) { return none }
   ours + theirs.filter(item => not ours.has(item))
 }
 

@@ -11,13 +11,13 @@ test "a report prints its tables, then its damage and then its cautious conflict
   options = Options { max_items: 0, max_items_for_two_edits: none }
   expect "{careless_report(options)}" == """
     Edits            Cases  Correct  Cautious  Damaged  Lost  Resurrected  Missed conflict  Misordered  Corrupted
-    insert + insert      3        .         1        2     2            .                .           .          .
+    insert + insert      5        .         1        4     2            .                2           .          .
     insert alone         2        1         .        1     1            .                .           .          .
-    Total                5        1         1        3     3            .                .           .          .
+    Total                7        1         1        5     3            .                2           .          .
 
     Distance       Cases  Correct  Cautious  Damaged  Lost  Resurrected  Missed conflict  Misordered  Corrupted
     one side only      2        1         .        1     1            .                .           .          .
-    same item          1        .         1        .     .            .                .           .          .
+    same item          3        .         1        2     .            .                2           .          .
     same place         2        .         .        2     2            .                .           .          .
 
     Silent damage: insert + insert, same place
@@ -27,6 +27,14 @@ test "a report prints its tables, then its damage and then its cautious conflict
       merged  A1
       wanted  A1 B1 or B1 A1
       - B1 is missing
+
+    Silent damage: insert + insert, same item
+      base    empty
+      ours    A1     (inserts A at the end)
+      theirs  A2     (inserts A2 at the end)
+      merged  A1
+      wanted  a conflict
+      - contradictory edits were merged without a conflict
 
     Silent damage: insert alone, one side only
       base    empty

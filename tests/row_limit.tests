@@ -35,23 +35,23 @@ test "a limit of 100 tries the small rows whole, and 99 or 100 cases of each oth
     }
   }
 
-  expect report.total.cases() == merges and report.cases_left_out == 192_652 - merges
+  expect report.total.cases() == merges and report.cases_left_out == 193_222 - merges
   expect report.by_distance.values().sum(tally => tally.cases()) == merges
   (before, last) = last_lines(report)
-  expect before.starts_with("Total  ") and last == "Tried {merges} of 192652 cases"
+  expect before.starts_with("Total  ") and last == "Tried {merges} of 193222 cases"
 }
 
 test "only the row that's over the limit loses cases" {
   options = Options { max_items: 1, max_items_for_two_edits: none }
   full = grade_lists((_, _, _) => none, options)
   report = grade_lists((_, _, _) => none, Options { ..options, max_cases_per_row: 10 })
-  expect full.rows[0].kinds == (:insert, :insert) and full.rows[0].tally.cases() == 15
+  expect full.rows[0].kinds == (:insert, :insert) and full.rows[0].tally.cases() == 25
   expect report.rows[1..] == full.rows[1..]
   expect (report.rows[0].tally.cases(), last_lines(report).1, report.cases_left_out) is (
     9,
-    "Tried 44 of 50 cases",
-    6,
-  ) | (10, "Tried 45 of 50 cases", 5)
+    "Tried 44 of 60 cases",
+    16,
+  ) | (10, "Tried 45 of 60 cases", 15)
 }
 
 test "a limit that no row is over changes nothing" {

@@ -57,7 +57,10 @@ test "a missing comma is damage, though every item is in its place" {
   options = Options { max_items: 0, max_items_for_two_edits: none }
   report =
     grade_text(comma_list, (base, ours, theirs) => merge_by_union(base, ours, theirs), options)
-  expect report.total.damaged == 2
+  expect report.total.cases_with(:corrupted) == 2
+
+  // The others have two versions of one new item.
+  expect report.total.cases_with(:missed_conflict) == 2 and report.total.damaged == 4
   expect report.rows[0].examples[0].merged == "[\nitemA1\nitemB1\n]\n"
   expect report.rows[0].examples[0].verdict == :damaged([:garbled])
 }
@@ -68,9 +71,10 @@ test "any other difference from what the builder writes is damage too" {
     max_items: 0,
   })
 
-  // The two cases with one block in opposite orders are missed conflicts, whatever the result.
-  expect report.total.cases_with(:missed_conflict) == 2
-  expect report.total.cases_with(:corrupted) == report.total.cases() - 2
+  // The two cases with one block in opposite orders are missed conflicts, whatever the result. So
+  // are the two with different versions of one new item.
+  expect report.total.cases_with(:missed_conflict) == 4
+  expect report.total.cases_with(:corrupted) == report.total.cases() - 4
 }
 
 test "a builder that sorts demands a sorted result, even where order doesn't matter" {
@@ -83,7 +87,10 @@ test "a builder that sorts demands a sorted result, even where order doesn't mat
 
   // The union has ours first, so it's out of order in the one case where ours is the greater.
   expect report.total.cases_with(:corrupted) == Int(is_sorting)
-  expect report.total.damaged == Int(is_sorting)
+
+  // It also keeps both versions of one new item, whichever side has which.
+  expect report.total.cases_with(:missed_conflict) == 2
+  expect report.total.damaged == 2 + Int(is_sorting)
 }
 
 test "a merge that reformats can be graded by its markers alone" {
