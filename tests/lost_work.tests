@@ -1,6 +1,6 @@
 // Grades merges that are right but for one habit that loses work, with the default sizes.
 
-import mergeintent { Case, Harm, Item, Options, Report, Tally, grade, judge }
+import mergeintent { Case, EditKind, Harm, Item, Options, Report, Tally, grade, judge }
 import ../src/helpers { document }
 import ../src/script { each_case }
 
@@ -122,6 +122,48 @@ test "a merge that ignores a swap of two neighbors loses work" {
       wanted  B1 A1
       - A and B are back in their old order
     """
+}
+
+fn damaged_rows(report: Report<Items>) -> List<(EditKind, EditKind)> {
+  report.rows.filter(row => row.tally.damaged > 0).map(row => row.kinds)
+}
+
+// Whether one side only swaps two neighbors, and the other only deletes one of them.
+fn is_swap_against_deletion(base: Items, side: Items, other: Items) -> Bool {
+  without_swap(base, side) != side and base.any(item => {
+    side.find(item) != base.find(item) and other == base.filter(kept => kept != item)
+  })
+}
+
+test "a merge that lets a swap undo a deletion brings the item back" {
+  report = grade_spoiled(Options {}, ((base, ours, theirs), right) => {
+    if is_swap_against_deletion(base, ours, theirs) { return ours }
+    if is_swap_against_deletion(base, theirs, ours) { theirs } else { right }
+  })
+
+  expect report.total.cases_with(:resurrected) == 112
+  expect harms_found(report.total) == [:resurrected] and damaged_rows(report) == [(:delete, :move)]
+}
+
+// Whether one side only replaces an item, and the other only inserts one just before or after it.
+fn is_replacement_against_insertion(base: Items, side: Items, other: Items) -> Bool {
+  at = side.find_where(item => item.id >= base.size) else return false
+  other_at = other.find_where(item => item.id >= base.size) else return false
+  side.size == base.size
+    and side == base[..at] + [side[at]] + base[at + 1..]
+    and other[..other_at] + other[other_at + 1..] == base
+    and at <= other_at <= at + 1
+}
+
+test "a merge that lets a replacement swallow a new item beside it loses work" {
+  report = grade_spoiled(Options {}, ((base, ours, theirs), right) => {
+    if is_replacement_against_insertion(base, ours, theirs) { return ours }
+    if is_replacement_against_insertion(base, theirs, ours) { theirs } else { right }
+  })
+
+  expect report.total.cases_with(:lost_work) == 120
+  expect harms_found(report.total) == [:lost_work]
+    and damaged_rows(report) == [(:insert, :two_edits)]
 }
 
 // Each item gets the greatest version that either side has of it.
