@@ -45,9 +45,10 @@ fn is_contradiction(case: Case) -> Bool {
   for item in case.base_items() {
     (mine, yours) = (ours.item(item.id), theirs.item(item.id))
     if mine != item and yours != item and mine != yours { return true }
-    if (mine is none or yours is none) and [ours.moved(:first), theirs.moved(:first)].has(item.id) {
-      return true
-    }
+
+    // If one of two swapped items is deleted, it's the other that moved.
+    is_moved = [ours, theirs].any(side => Mover.all.all(mover => side.moved(mover) == item.id))
+    if is_moved and (mine is none or yours is none) { return true }
   }
 
   base_ids = case.base_items().map(item => item.id)
@@ -57,8 +58,11 @@ fn is_contradiction(case: Case) -> Bool {
   (our_ids, their_ids) = (ours.placed(case), theirs.placed(case))
   shared = our_ids.filter(id => their_ids.has(id))
   shared != their_ids.filter(id => our_ids.has(id))
-    or shared.any(id => ours.place(case, id) != theirs.place(case, id))
+    or shared.any(id => not overlap(ours.place(case, id), theirs.place(case, id)))
 }
+
+// A replacement's place covers those just before and just after its old item.
+fn overlap(one: (Int, Int), other: (Int, Int)) -> Bool { one.0 < other.1 and other.0 < one.1 }
 
 // What both sides kept, and what either side added.
 fn wanted_items(case: Case) -> Set<Item> {
@@ -279,5 +283,5 @@ fn is_in_old_place(case: Case, merged: [Item], id: Size, movers: [Size]) -> Bool
 
 fn is_unmade_swap(merged: [Item], made: SingleEdit) -> Bool {
   :swap(first) = made else return false
-  merged.map(item => item.id).filter(id => first <= id <= first + 1).is_sorted()
+  merged.map(item => item.id).filter(id => first <= id <= first + 1) == [first, first + 1]
 }

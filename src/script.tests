@@ -75,7 +75,7 @@ fn skips_a_name(size: Size, made: Edit, other: Edit) -> Bool {
   }
 }
 
-// Whether this is a swap that the README doesn't pair with the other edit.
+// Whether this is a swap, and the other edit isn't clear of it.
 fn is_disturbed_swap(size: Size, made: Edit, other: Edit) -> Bool {
   :swap(first) = made else return false
   pair = [Item { id: first }, Item { id: first + 1 }]
@@ -93,6 +93,11 @@ fn is_disturbed_swap(size: Size, made: Edit, other: Edit) -> Bool {
   }
 }
 
+// A swap that's a side's only edit is tried against any deletion.
+fn is_left_out(size: Size, made: Edit, other: Edit) -> Bool {
+  is_disturbed_swap(size, made, other) and other is not :delete(_)
+}
+
 test "each size has every pair of edits just once, with or without an order" {
   (size, is_ordered) = (Size(each(0..=8)), each(true, false))
   edits = possible_edits(size, is_ordered)
@@ -101,7 +106,7 @@ test "each size has every pair of edits just once, with or without an order" {
     for theirs in edits {
       if ours is :keep and theirs is :keep { continue }
       if skips_a_name(size, ours, theirs) or skips_a_name(size, theirs, ours) { continue }
-      if is_disturbed_swap(size, ours, theirs) or is_disturbed_swap(size, theirs, ours) { continue }
+      if is_left_out(size, ours, theirs) or is_left_out(size, theirs, ours) { continue }
       wanted.add(Case { size, ours, theirs, is_ordered })
     }
   }
@@ -208,6 +213,8 @@ fn is_unclear(size: Size, side: Side, other: Side) -> Bool {
     if other.places.any(place => place.0 == first + 1 or place.1 == first) { return true }
   }
 
+  // An insertion that's a side's only edit is tried against any replacement.
+  if side.made.kind() == :insert or other.made.kind() == :insert { return false }
   side.places.any(one => other.places.any(two => one != two and one.0 < two.1 and two.0 < one.1))
 }
 
