@@ -31,9 +31,11 @@ There are none.
   of document needs a third function, which lists its items.
 - With `grade_text`, a builder that sorts demands a sorted result, even where order doesn't matter.
 - A swap of two neighbors counts as a move. It's only paired with an edit for which it makes no
-  difference which of the two moved.
+  difference which of the two moved, or with a deletion of one of them if each is its side's only
+  edit. Then the survivor is the one that moved.
 - A swap touches both of its items, and its distance is measured from the nearer.
-- A swap is lost work whenever its two items are still in their old order, wherever they are.
+- A swap is lost work whenever its two items are wanted and still in their old order, wherever they
+  are.
 - Two swapped items are among those that mark the old place of an item that the other side moved.
 - Where neither side makes two edits, each change is tried with a lower version as well as a higher
   one. When both sides change one item, a lower is also tried against a higher, and against the same

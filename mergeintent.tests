@@ -36,7 +36,7 @@ test "a merge that always gives up is cautious, and does no damage" {
 
 test "by default, every scripted case is graded" {
   expect grade(list => copy list, list => some(copy list), (_, _, _) => none).total.cases()
-    == 193_222
+    == 193_514
 }
 
 test "a merge that takes one side loses the other's work" {

@@ -79,8 +79,8 @@ pub fn Case.is_contradictory(self) -> Bool {
   if not are_versions_alike and any_pair(@ours, @theirs, insert_one_item) { return true }
 
   any_pair(
-    @ours.settled(),
-    @theirs.settled(),
+    @ours.settled(@theirs),
+    @theirs.settled(@ours),
     (a, b) => contradicts(a, b, @is_ordered) or contradicts(b, a, @is_ordered),
   )
 }
@@ -304,11 +304,12 @@ fn Case.placement(self, id: Size) -> Placement? {
     none
   }
 
-  placement_after_side(@theirs, id, placement_after_side(@ours, id, original))
+  after_ours = placement_after_side(@ours.settled(@theirs), id, original)
+  placement_after_side(@theirs.settled(@ours), id, after_ours)
 }
 
 fn placement_after_side(side: Edit, id: Size, before: Placement?) -> Placement? {
-  (first, second) = side.settled().parts()
+  (first, second) = side.parts()
   new_version = side.new_version()
   placement_after(second, new_version, id, placement_after(first, new_version, id, before))
 }

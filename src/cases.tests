@@ -45,6 +45,11 @@ test "a swap is combined with a change of either item, or with an edit that's cl
   expect accepted(:swap(1), :move(0, 4)) == [document("C1 B1 D1 A1")]
 }
 
+test "a swap against a deletion of one of its items leaves the deleting side's document" {
+  (first, offset) = (Size(each(0..=2)), Size(each(0, 1)))
+  expect accepted(:swap(first), :delete(first + offset)) == [Edit.delete(first + offset).applied(4)]
+}
+
 test "each of a side's two edits is combined, and one that the sides share is applied once" {
   expect accepted(:two(:change(0, 2), :delete(3)), :change(2, 2)) == [document("A2 B1 C2")]
   expect accepted(:two(:change(0, 2), :change(2, 2)), :change(0, 2)) == [document("A2 B1 C2 D1")]
@@ -114,6 +119,14 @@ test "the limits on a swap apply to each of a side's two edits" {
   expect not can_be_written(swapping, other) and not can_be_written(other, swapping)
 }
 
+test "a swap is only paired with a deletion of one of its items if each is its side's only edit" {
+  (swapping, deleted) = (Edit.two(:swap(2), :change(0, 2)), Size(each(2, 3)))
+  sim.allow_panics(2)
+  expect can_be_written(:swap(2), :delete(deleted)) and can_be_written(:delete(deleted), :swap(2))
+  expect not can_be_written(swapping, :delete(deleted))
+    and not can_be_written(:delete(deleted), swapping)
+}
+
 // Each way to write that a side replaces an item with a new one.
 fn replacement(old_id: Size, new_id: Size) -> Edit {
   (gap, is_deleted_first) = (each(old_id, old_id + 1), each(true, false))
@@ -143,11 +156,21 @@ test "a replacement contradicts a change of its old item, and another place for 
   ).is_empty()
 }
 
+test "a replacement and a lone insertion beside it are at one place, however they're written" {
+  (side, gap) = (replacement(1, 4), Size(each(1, 2)))
+  expect accepted(side, :insert(5, gap)) == [document("A1 E1 F1 C1 D1"), document("A1 F1 E1 C1 D1")]
+  expect accepted(side, :insert_version(5, gap, 2))
+    == [document("A1 E1 F2 C1 D1"), document("A1 F2 E1 C1 D1")]
+  expect accepted(side, :insert(4, gap)) == [document("A1 E1 C1 D1")]
+  expect accepted(side, :insert_version(4, gap, 2)).is_empty()
+  expect Case { size: 4, ours: side, theirs: :insert(5, gap) }.distance() == :same_place
+}
+
 test "where order matters, nothing else may be put on either side of a replaced item" {
   other = each(
-    Edit.insert(7, 2),
-    :insert(7, 3),
-    :insert(6, 2),
+    Edit.two(:insert(7, 2), :change(0, 2)),
+    :two(:insert(7, 3), :insert(8, 3)),
+    :two(:insert(6, 2), :insert(7, 6)),
     :move(5, 2),
     :move(0, 3),
     :swap(0),
@@ -197,9 +220,8 @@ test "a third and a fourth new id are only for cases in which a side makes two e
 
 test "a swap can't be paired with an edit for which it matters which item moved" {
   other = each(
-    Edit.delete(2),
-    :delete(3),
-    :insert(6, 2),
+    Edit.insert(6, 2),
+    :insert_version(6, 2, 2),
     :insert(6, 3),
     :insert(6, 4),
     :move(2, 6),

@@ -145,11 +145,15 @@ internal fn Edit.replaced(self, ids: Numbering = Numbering {}) -> Size? {
 }
 
 // The same edit, with any replacement put before the item that it replaces, so that two can be
-// compared. This is for a base that skips no ids.
-internal fn Edit.settled(self) -> Edit {
+// compared. An insertion beside an item that the other side replaces is put there too. This is for
+// a base that skips no ids.
+internal fn Edit.settled(self, other: Edit = :keep) -> Edit {
   match self {
     :two(:insert(new, gap), :delete(id)) | :two(:delete(id), :insert(new, gap)) if gap == id + 1 =>
       :two(:insert(new, id), :delete(id))
+    :insert(new, gap) if other.replaced() is some(id) and gap == id + 1 => :insert(new, id)
+    :insert_version(new, gap, version) if other.replaced() is some(id) and gap == id + 1 =>
+      :insert_version(new, id, version)
     else => self
   }
 }
@@ -195,8 +199,12 @@ pub fn can_pair(one: Edit, other: Edit) -> Bool {
 
 fn stays_clear_of(side: Edit, other: Edit) -> Bool {
   if other.replaced() is some(id) {
-    return side.replaced() == id or not side.puts_within(id, id + 1)
+    // A lone insertion beside the old item counts as being at the replacement's place.
+    return side.kind() == :insert or side.replaced() == id or not side.puts_within(id, id + 1)
   }
+
+  // If one of two swapped items is deleted, the other is taken to have moved.
+  if (side, other) is (:delete(_), :swap(_)) { return true }
 
   first = other.swapped() else return true
   (a, b) = side.parts()

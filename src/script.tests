@@ -1,3 +1,4 @@
+import ./edits { EditKind }
 import ./helpers { neighbors }
 import ./items { Item }
 
@@ -25,10 +26,10 @@ test "an empty base has only insertions" {
 test "every pair of edits is scripted" {
   // Four items allow 5 insertions, 4 deletions, 8 changes and 6 moves, and a side may do nothing.
   // Each upgrade that both sides make has a rival on either side, and each pair of insertions two.
-  // Each of the 3 swaps is paired with itself, and either way round with no edit, 2 insertions, 2
+  // Each of the 3 swaps is paired with itself, and either way round with no edit, 2 insertions, 4
   // deletions and 8 changes. The middle one is also clear of the 2 moves from end to end.
   found = cases_for(Options { ..single, min_items: 4, max_items: 4 })
-  expect found.size == 24 * 24 - 1 + 2 * (2 * 5 * 5 + 4) + 3 * (1 + 2 * 13) + 2 * 2
+  expect found.size == 24 * 24 - 1 + 2 * (2 * 5 * 5 + 4) + 3 * (1 + 2 * 15) + 2 * 2
   expect found.has(Case { size: 4, ours: :change(1, 2), theirs: :change(1, 3) })
 }
 
@@ -144,7 +145,7 @@ fn documents_with_sorted_ids(case: Case) -> List<List<List<Item>>> {
 
 test "by default, bases of 0 to 8 items are scripted, from the smallest up" {
   sizes = cases_for(Options {}).map(case => case.size)
-  expect sizes.size == 193_222 and sizes.is_sorted() and Set.of(sizes).size == 9
+  expect sizes.size == 193_514 and sizes.is_sorted() and Set.of(sizes).size == 9
 }
 
 fn has_two_edits(case: Case) -> Bool { case.ours is :two(_, _) or case.theirs is :two(_, _) }
@@ -152,8 +153,18 @@ fn has_two_edits(case: Case) -> Bool { case.ours is :two(_, _) or case.theirs is
 test "two edits only add cases, and can be turned off" {
   is_ordered = each(true, false)
   without = cases_for(Options { ..single, is_ordered })
-  expect without.size == if is_ordered { 16_547 } else { 6795 }
+  expect without.size == if is_ordered { 16_659 } else { 6795 }
   expect cases_for(Options { is_ordered }).filter(case => not has_two_edits(case)) == without
+}
+
+fn cases_in_row(one: EditKind, other: EditKind) -> Int {
+  cases_for(single)
+    .count(case => Set.of([case.ours.kind(), case.theirs.kind()]) == Set.of([one, other]))
+}
+
+test cases_in_row {
+  :insert, :insert => 1425
+  :delete, :move   => 1848
 }
 
 fn sizes_with_two_edits(options: Options) -> List<Size> {

@@ -82,6 +82,22 @@ test columns {
   "A1 B1", "B1 A1", "A1 B2", "B1 A1"                   => "Lost, Resurrected"
   "A1 B1 C1 D1 E1", "B1 A1 C1 D1 E1", "A1 B1 C1 E1 D1", "B1 A1 C1 E1 D1" => "Correct"
   "A1 B1 C1 D1 E1", "B1 A1 C1 D1 E1", "A1 B1 C1 E1 D1", "B1 A1 C1 D1 E1" => "Lost"
+  "A1 B1 C1", "B1 A1 C1", "B1 C1", "B1 C1"             => "Correct"
+  "A1 B1 C1", "B1 A1 C1", "B1 C1", "B1 A1 C1"          => "Resurrected"
+  "A1 B1 C1", "B1 A1 C1", "B1 C1", "C1 B1"             => "Misordered"
+  "A1 B1 C1", "B1 A1 C1", "B1 C1", "conflict"          => "Cautious"
+  "A1", "B1", "A1 C1", "B1 C1"                         => "Correct"
+  "A1", "B1", "A1 C1", "C1 B1"                         => "Correct"
+  "A1", "B1", "A1 C1", "B1"                            => "Lost"
+  "A1", "B1", "A1 C1", "B1 A1 C1"                      => "Resurrected"
+  "A1", "B1", "A1 C1", "conflict"                      => "Cautious"
+  "A1", "B1", "C1 A1", "B1 C1"                         => "Correct"
+  "A1", "B1", "C1 A1", "C1 B1"                         => "Correct"
+  "A1", "B1", "C1 A1", "B1"                            => "Lost"
+  "A1", "B1", "C1 A1", "B1 A1 C1"                      => "Resurrected"
+  "A1", "B1", "C1 A1", "conflict"                      => "Cautious"
+  "A1", "B1", "A1 B1", "B1"                            => "Correct"
+  "A1", "B1", "A1 B1", "B1 B1"                         => "Corrupted"
 }
 
 test heading {
@@ -90,7 +106,8 @@ test heading {
   "A1 B1", "B1 A1", "A2 B1"                      => "change + move, same item"
   "A1 B1", "B1 A1", "A1 B2"                      => "change + move, same item"
   "A1 B1 C1 D1", "B1 A1 C1 D1", "A1 B1 C1"       => "delete + move, 1 item apart"
-  "A1 B1 C1 D1", "B1 A1 C1 D1", "B1 C1 D1"       => "not tried"
+  "A1 B1 C1 D1", "B1 A1 C1 D1", "B1 C1 D1"       => "delete + move, same item"
+  "A1 B1 C1", "B1 A1 C1", "B1 C1"                => "delete + move, same item"
   "A1 B1 C1 D1", "B1 A1 C1 D1", "A1 B1 E1 C1 D1" => "not tried"
   "A1 B1 C1 D1", "B1 A1 C1 D1", "A1 C1 B1 D1"    => "not tried"
   "A1 B1 C1 D1", "B1 A1 C1 D1", "A1 B1 D1 C1"    => "not tried"

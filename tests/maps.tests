@@ -167,9 +167,10 @@ test "laying one map over the other loses a move, wherever a deleted entry comes
   report = grade(to_map, in_order_added, overlay, Options { max_items: 4 })
   row = report.row(:delete, :move) else panic("deletions are paired with moves")
 
-  // The result has our order, so the move is lost in just the cases where it's theirs.
+  // The result has our order, so the move is lost in just the cases where it's theirs. A swap
+  // can't be lost if one of its two items is deleted, which each side may do to each swap.
   mergeable = row.tally.cases() - row.tally.cases_with(:missed_conflict)
-  expect row.tally.cases_with(:lost_work) == mergeable / 2
+  expect row.tally.cases_with(:lost_work) == (mergeable - 2 * 2 * (1 + 2 + 3)) / 2
 }
 
 test "a map isn't graded as if it had an order" {

@@ -1,7 +1,9 @@
 // Grades merges of text, through only what the package's users can see.
 
 import diff
-import mergeintent { Distance, Harm, Item, Options, Unreadable, find_items, grade, grade_text }
+import mergeintent {
+  Case, Distance, Harm, Item, Options, Unreadable, find_items, grade, grade_text,
+}
 
 const small = Options { max_items: 4 }
 
@@ -37,8 +39,10 @@ test "a line merge is cautious about neighbors, and right about edits that are a
 test "a line merge brings back an item that one side deleted and the other moved" {
   report = grade_text(lines, merge_lines, small)
   row = report.row(:delete, :move) else panic("deletions are paired with moves")
-  trial =
-    row.examples.first_where(trial => trial.verdict is :damaged(_)) else panic("there's damage")
+  [swapped, trial] =
+    row.examples.filter(trial => trial.verdict is :damaged(_)) else panic("there are two harms")
+  expect swapped.verdict == :damaged([:resurrected(Item { id: 0 })])
+  expect swapped.case == Case { size: 2, ours: :delete(0), theirs: :swap(0) }
   expect trial.verdict == :damaged([:missed_conflict]) and trial.case.size == 3
   expect merge_lines(trial.base, trial.ours, trial.theirs) == trial.merged
 }

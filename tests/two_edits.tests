@@ -60,8 +60,10 @@ test summary {
   "A B / A C / A C"                   => "two edits + two edits, same item: A C"
   "A B / A C / A B2"                  => "change + two edits, same item: a conflict"
   "A B / A C / D A B"                 => "insert + two edits, 1 item apart: D A C"
-  "A B / A C / A D B"                 => "not tried"
-  "A B / A C / A B D"                 => "not tried"
+  "A B / A C / A D B"                 => "insert + two edits, same place: A C D or A D C"
+  "A B / A C / A B D"                 => "insert + two edits, same place: A C D or A D C"
+  "A B / A C / A B C"                 => "insert + two edits, same item: A C"
+  "A B / A C / A2 B D"                => "not tried"
   "A B C / B C A2 / A B2 C"           => "change + two edits, adjacent: B2 C A2"
 }
 
