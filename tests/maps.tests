@@ -129,6 +129,39 @@ test "both merges that only two edits catch are still caught with a limit on eac
   expect grade(to_map, from_map, forget_conflicts, quick).total.cases_with(:missed_conflict) > 0
 }
 
+// Where one side deletes an entry, the other's change to it is dropped.
+fn deletion_wins(base: Versions, ours: Versions, theirs: Versions) -> Versions? {
+  var our_rest = copy ours, their_rest = copy theirs
+  our_rest.retain((id, _) => theirs.has(id) or not base.has(id))
+  their_rest.retain((id, _) => ours.has(id) or not base.has(id))
+  merge_by_key(base, our_rest, their_rest)
+}
+
+// Where both sides change an entry, theirs is dropped.
+fn our_change_wins(base: Versions, ours: Versions, theirs: Versions) -> Versions? {
+  var settled = copy theirs
+  for id, original in base {
+    version = ours.get(id) else continue
+    if version != original and theirs.has(id) { settled[id] = version }
+  }
+
+  merge_by_key(base, ours, settled)
+}
+
+test "a merge that settles one kind of contradiction is caught at the lowest limits" {
+  options = Options { ..single_edits, max_cases_per_row: Size(each(10..=12)) }
+  expect grade(to_map, from_map, deletion_wins, single_edits).total.cases_with(:missed_conflict)
+    == 144
+  expect grade(to_map, from_map, deletion_wins, options).total.cases_with(:missed_conflict) > 0
+  expect grade(to_map, from_map, keep_our_new_value, options).total.cases_with(:missed_conflict) > 0
+}
+
+test "a merge in which our change beats theirs is caught at the lowest limits, on large bases too" {
+  set_time_limit(120s)
+  options = Options { is_ordered: false, max_items: 32, max_cases_per_row: Size(each(10..=12)) }
+  expect grade(to_map, from_map, our_change_wins, options).total.cases_with(:missed_conflict) > 0
+}
+
 test "laying one map over the other brings back what was deleted" {
   report = grade(to_map, from_map, overlay, unordered)
   row = report.row(:delete, :keep) else panic("a deletion is tried alone")

@@ -63,6 +63,17 @@ test "a limit that no row is over changes nothing" {
   expect report.cases_left_out == 0 and full.cases_left_out == 0
 }
 
+fn rows_with_missed_conflicts(options: Options) -> List<(EditKind, EditKind)> {
+  rows = grade_lists((_, ours, _) => ours, options).rows
+  rows.filter(row => row.tally.cases_with(:missed_conflict) > 0).map(row => row.kinds)
+}
+
+test "each row that has a missed conflict in the full run has one at the lowest limit" {
+  set_time_limit(120s)
+  full = rows_with_missed_conflicts(Options {})
+  expect full.size == 10 and rows_with_missed_conflicts(Options { max_cases_per_row: 10 }) == full
+}
+
 fn is_allowed(limit: Size) -> Bool {
   _ = tasks.isolated(() => Options { max_cases_per_row: limit }) catch _ { return false }
   true
