@@ -17,6 +17,7 @@ fn expect_a_fair_sample(options: Options, limit: Size) {
     if row.size <= limit { expect tried == row } else { expect limit - 1 <= tried.size <= limit }
     expect Set.of(tried.map(case => Case { ..case, ours: case.theirs, theirs: case.ours }))
       == Set.of(tried)
+    expect tried.any(case => case.is_contradictory()) == row.any(case => case.is_contradictory())
 
     for size, cases in row.group_by(case => case.size) {
       expect_about_its_share(
@@ -55,6 +56,19 @@ test "each row of a small run gets a fair sample, whatever the limit" {
 test "a sample is fair when there are more sizes than picks" {
   set_time_limit(120s)
   expect_a_fair_sample(Options { max_items: 12, max_items_for_two_edits: none }, each(10, 11))
+}
+
+test "each row gets a fair sample, whichever sizes have two edits" {
+  set_time_limit(120s)
+  min_items = Size(each(0..=4))
+  options = Options {
+    min_items,
+    max_items: min_items + each(1, 4),
+    is_ordered: each(true, false),
+    max_items_for_two_edits: Size(each(1..=3)),
+  }
+
+  expect_a_fair_sample(options, each(10, 11, 13, 20))
 }
 
 test "with no limit, every case is in the sample" {
