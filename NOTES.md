@@ -17,7 +17,8 @@ There are none.
    small example that really shows it. An example names its items as its documents do, and its case
    and answer, given to `judge`, give its verdict.
 8. With a limit on each row, each case that's tried is one that the full run tries, and gets the
-   same verdict. The options alone decide which they are.
+   same verdict. The options alone decide which they are. A row that has contradictory cases tries
+   at least one.
 9. A report that leaves cases out always says so, with the true numbers.
 
 ## Other rules
@@ -68,3 +69,5 @@ There are none.
 - In a row that's over the limit, the cases in which both sides make the same edits get their share
   apart from the rest. It's rounded up, so a row that has any tries at least one.
 - A size of base whose share of a row is less than two cases may get none.
+- If a row's sample has no contradictory case, one of its cases gives way to one, both ways round.
+  That's on a base of the same size if there's one to be had, and otherwise of the nearest.

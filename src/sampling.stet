@@ -1,7 +1,8 @@
 // Chooses the cases to try when each row has a limit.
 //
 // A case and its mirror image, in which the sides are exchanged, are tried or left out together.
-// Otherwise a merge's grade would depend on which side it calls ours.
+// Otherwise a merge's grade would depend on which side it calls ours. A row that has contradictory
+// cases always gets one, since no other case can show a missed conflict.
 
 import ./cases { Case }
 import ./edits { Edit, EditKind, SingleEdit }
@@ -10,9 +11,12 @@ import ./script { Options, each_case }
 import ./spreading { spread }
 
 pub type Sample {
-  // For each row that's over the limit, the size and the sides of its chosen cases, one way round.
-  chosen: Map<(EditKind, EditKind), Set<(Size, Edit, Edit)>>,
+  // For each row that's over the limit, its chosen cases, one way round.
+  chosen: Map<(EditKind, EditKind), Set<Choice>>,
 }
+
+// A case's size and sides.
+type Choice = (Size, Edit, Edit)
 
 // Goes through the script once to count each row, and again to find the cases that it picked.
 pub fn Sample.new(options: Options) -> Sample {
@@ -31,12 +35,36 @@ pub fn Sample.new(options: Options) -> Sample {
   for _, edit row in rows { row.pick(limit) }
   each_case_one_way_round(options, case => {
     edit row = rows.get(kinds_of(case)) else return
-    if row.draw_for(case).is_next_picked() {
-      sample.chosen.get_or_insert(kinds_of(case), Set()).add((case.size, case.ours, case.theirs))
+    choice = (case.size, case.ours, case.theirs)
+    is_picked = row.draw_for(case).is_next_picked()
+    if is_picked {
+      sample.chosen.get_or_insert(kinds_of(case), Set()).add(choice)
+    }
+
+    if not row.has_picked_a_contradiction and case.is_contradictory() {
+      row.has_picked_a_contradiction = is_picked
+      if row.contradictions.last()?.0 != case.size { row.contradictions.push(choice) }
     }
   })
 
+  for kinds, row in rows {
+    if not row.has_picked_a_contradiction and not row.contradictions.is_empty() {
+      trade_for_one_of(row.contradictions, edit sample.chosen[kinds])
+    }
+  }
+
   sample
+}
+
+// Gives up one pair of cases for one of these pairs. Their bases are as close in size as can be, so
+// that each size keeps its share.
+fn trade_for_one_of(offered: [Choice], edit chosen: Set<Choice>) {
+  pairs = chosen.keys().filter(((_, ours, theirs)) => ours != theirs)
+  trades = pairs.flat_map(given => offered.map(taken => (given, taken)))
+  (given, taken) = trades.min_by(trade => (trade.0.0 - trade.1.0).abs())
+    else panic("pairs fill most of a row that has contradictions, so some are picked")
+  _ = chosen.swap_remove(given)
+  chosen.add(taken)
 }
 
 pub fn Sample.has(self, case: Case) -> Bool {
@@ -52,7 +80,13 @@ pub proof fn a_case_goes_with_its_mirror_image(sample: Sample, case: Case, mirro
 
 // A case in which both sides make the same edits is its own mirror image, and the rest come in
 // pairs. They're drawn apart, so that the first kind isn't favored for needing less room.
-data RowDraw { alike: Draw = Draw {}, pairs: Draw = Draw {} }
+data RowDraw {
+  alike: Draw = Draw {},
+  pairs: Draw = Draw {},
+  has_picked_a_contradiction: Bool = false,
+  // The first on each size of base, in case none is picked.
+  contradictions: List<Choice> = [],
+}
 
 fn RowDraw.cases(self) -> Int { @alike.count() + 2 * @pairs.count() }
 
