@@ -245,6 +245,46 @@ test "a merge of maps that only keeps a new key if it sorts last loses work" {
   }
 }
 
+// If a side changes two items, the number of the base's items between them, and the second change.
+fn second_change(base: Items, side: Items) -> (Int, Item)? {
+  changes =
+    side.filter(item => version_in(base, item.id) is some(version) and version != item.version)
+  [first, second] = changes else return none
+  (base.count(item => first.id < item.id < second.id), second)
+}
+
+// Grades a merge that undoes a side's second change if it's at one of these distances from the
+// first.
+fn grade_dropping_second_changes(options: Options, is_dropped: fn(Int) -> Bool) -> Report<Items> {
+  grade_spoiled(options, ((base, ours, theirs), right) => {
+    (between, second) = second_change(base, ours) else second_change(base, theirs) else return right
+    if not is_dropped(between) { return right }
+    right.map(merged => merged.map(item => if item == second {
+      Item { id: item.id }
+    } else {
+      item
+    }))
+  })
+}
+
+test "a merge that drops a far second change loses work" {
+  set_time_limit(120s)
+  report = grade_dropping_second_changes(
+    Options { is_ordered: each(true, false) },
+    between => between >= 4,
+  )
+  expect harms_found(report.total) == [:lost_work, :resurrected]
+}
+
+fn columns_for_far_changes(merged: Str) -> Text {
+  columns("A1 B1 C1 D1 E1 F1 G1 H1", "A2 B1 C1 D1 E1 F1 G1 H2", "A1 B1 C1 D2 E1 F1 G1 H1", merged)
+}
+
+test columns_for_far_changes {
+  "A2 B1 C1 D2 E1 F1 G1 H2" => "Correct"
+  "A2 B1 C1 D2 E1 F1 G1 H1" => "Lost, Resurrected"
+}
+
 // What becomes of one item: for the base, ours and theirs, the rank of its version, or none if it's
 // absent. The base's ranks 0 if it has the item, and the sides' other versions rank from 1 up.
 fn fate(base: Size?, ours: Size?, theirs: Size?) -> List<Int?> {
