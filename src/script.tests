@@ -255,11 +255,10 @@ fn sorted_documents(base: List<Item>, ours: Side, theirs: Side) -> List<List<Lis
   if is_sorted and Set.of(layout).size == layout.size { [documents] } else { [] }
 }
 
-test "each size has every pair of sides with two edits, with or without an order" {
-  set_time_limit(120s)
-  (size, is_ordered) = (Size(each(0..=5)), each(true, false))
+// The documents of each case with two edits that the README allows these sides to make.
+fn documents_with_two_edits(size: Size, is_ordered: Bool, edits: [Edit]) -> Set<List<List<Item>>> {
   base = Edit.keep.applied(size)
-  sides = possible_sides(size, is_ordered).map(made => side_of(size, made))
+  sides = edits.map(made => side_of(size, made))
   var wanted = Set<List<List<Item>>>()
   for ours in sides {
     for theirs in sides {
@@ -274,7 +273,35 @@ test "each size has every pair of sides with two edits, with or without an order
     }
   }
 
+  wanted
+}
+
+test "each size has every pair of sides with two edits, with or without an order" {
+  set_time_limit(120s)
+  (size, is_ordered) = (Size(each(0..=5)), each(true, false))
+  wanted = documents_with_two_edits(size, is_ordered, possible_sides(size, is_ordered))
   found = cases_for(Options { min_items: size, max_items: size, is_ordered })
     .filter(case => has_two_edits(case))
   expect Set.of(found.map(case => documents_of(case))) == wanted and found.size == wanted.size
+}
+
+test "a larger base has one side with two edits, against every side of no or one edit" {
+  set_time_limit(120s)
+  (size, is_ordered) = (Size(each(2..=8)), each(true, false))
+  ends = Edit.two(:change(0, 2), :change(size - 1, 2))
+  sides = possible_sides(size, is_ordered).filter(side => side == ends or side is not :two(_, _))
+  wanted = documents_with_two_edits(size, is_ordered, sides)
+    .keys()
+    .filter(documents => documents[1] != documents[2])  // That would be the side against itself.
+
+  options = Options {
+    min_items: size,
+    max_items: size,
+    is_ordered,
+    max_items_for_two_edits: Size(each(0, size - 1)),
+  }
+
+  found = cases_for(options).filter(case => has_two_edits(case))
+  expect Set.of(found.map(case => documents_of(case))) == Set.of(wanted)
+    and found.size == wanted.size
 }

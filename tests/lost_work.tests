@@ -276,6 +276,14 @@ test "a merge that drops a far second change loses work" {
   expect harms_found(report.total) == [:lost_work, :resurrected]
 }
 
+test "a second change is tried at every distance that the largest base has room for" {
+  set_time_limit(120s)
+  options = Options { is_ordered: each(true, false), max_items_for_two_edits: Size(each(0, 3)) }
+  distance = each(0..=options.max_items - 2)
+  report = grade_dropping_second_changes(options, between => between == distance)
+  expect report.total.cases_with(:lost_work) > 0
+}
+
 fn columns_for_far_changes(merged: Str) -> Text {
   columns("A1 B1 C1 D1 E1 F1 G1 H1", "A2 B1 C1 D1 E1 F1 G1 H2", "A1 B1 C1 D2 E1 F1 G1 H1", merged)
 }
