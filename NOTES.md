@@ -65,6 +65,8 @@ There are none.
   sorted order. The opposite order is tried with the greatest ids.
 - An example lists a side's two edits in the base's order, and a replacement as an insertion before
   the deleted item.
+- On a base that's too large for two edits, the side that changes both ends always writes version 2.
+  The other side's change of an end is tried with version 2 and with 3.
 - A case in which neither side makes two edits has ids for just two new items.
 - In a row that's over the limit, the cases in which both sides make the same edits get their share
   apart from the rest. It's rounded up, so a row that has any tries at least one.

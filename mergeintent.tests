@@ -24,7 +24,7 @@ test "a perfect grade is possible" {
   key = answer_key()
   report = grade_lists((base, ours, theirs) => key[(base, ours, theirs)])
   expect report.total.correct == key.size and report.total.cases() == key.size
-  expect report.rows.size == 19 and report.rows.all(row => row.examples.is_empty())
+  expect report.rows.size == 20 and report.rows.all(row => row.examples.is_empty())
 }
 
 test "a merge that always gives up is cautious, and does no damage" {
@@ -36,7 +36,7 @@ test "a merge that always gives up is cautious, and does no damage" {
 
 test "by default, every scripted case is graded" {
   expect grade(list => copy list, list => some(copy list), (_, _, _) => none).total.cases()
-    == 193_514
+    == 193_884
 }
 
 test "a merge that takes one side loses the other's work" {

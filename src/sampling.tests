@@ -58,6 +58,15 @@ test "a sample is fair when there are more sizes than picks" {
   expect_a_fair_sample(Options { max_items: 12, max_items_for_two_edits: none }, each(10, 11))
 }
 
+// No move or insertion contradicts the one side with two edits that a larger base has.
+test "a sample is fair when a row's contradictions are all on its few smallest bases" {
+  set_time_limit(120s)
+  expect_a_fair_sample(
+    Options { max_items: 14, max_items_for_two_edits: Size(each(1, 3)) },
+    each(10, 11),
+  )
+}
+
 test "each row gets a fair sample, whichever sizes have two edits" {
   set_time_limit(120s)
   min_items = Size(each(0..=4))

@@ -15,8 +15,9 @@ pub data Options {
   // `grade_text` wants just what the builder writes, so a builder that sorts demands a sorted
   // result.
   is_ordered: Bool = true,
-  // The largest base on which a side also makes two edits, or none to try no such cases. The limits
-  // above apply too. The number of these cases for one size grows with up to its sixth power.
+  // The largest base on which a side also makes any two edits, or none to try no such cases. The
+  // limits above apply too. The number of these cases for one size grows with up to its sixth
+  // power, so a larger base has just one such side, which changes its first item and its last.
   max_items_for_two_edits: Size? = 5,
   // The most cases to try in each row of the report, or none to try them all. A larger row gets
   // this many or one fewer, spread through it, so a run with a limit can miss rare damage.
@@ -32,8 +33,11 @@ const lower_version = first_version - 1
 pub fn each_case<E>(options: Options, visit: fn(Case) fails E) fails E {
   for size in options.min_items..=options.max_items {
     each_case_with_single_edits(size, options.is_ordered, visit)
-    if options.max_items_for_two_edits is some(limit) and size <= limit {
+    limit = options.max_items_for_two_edits else continue
+    if size <= limit {
       each_case_with_two_edits(size, options.is_ordered, visit)
+    } else if size >= 2 {
+      each_case_with_both_ends_changed(size, options.is_ordered, visit)
     }
   }
 }
@@ -129,24 +133,44 @@ fn each_case_with_two_edits<E>(size: Size, is_ordered: Bool, visit: fn(Case) fai
   for ours in sides {
     for theirs in sides {
       if ours is not :two(_, _) and theirs is not :two(_, _) { continue }
-      if is_out_of_turn(size, ours, theirs) or is_out_of_turn(size, theirs, ours) { continue }
-      if is_ordered and not can_pair(ours, theirs) { continue }
-
-      // A replacement makes the same document on either side of the old item.
-      if ours == ours.settled() and theirs == theirs.settled() {
-        visit(Case { size, ours, theirs, is_ordered })
-      }
-
-      if not is_ordered and sorted_case(size, ours, theirs) is some(case) { visit(case) }
+      each_case_of_pair(size, ours, theirs, is_ordered, visit)
     }
   }
+}
+
+// A merge may mishandle a second change that's far from the first, which no small base can show.
+fn each_case_with_both_ends_changed<E>(size: Size, is_ordered: Bool, visit: fn(Case) fails E)
+    fails E {
+  ends = Edit.two(:change(0, higher_version), :change(size - 1, higher_version))
+  for other in short_sides(size).filter(side => is_ordered or not side.reorders()) {
+    each_case_of_pair(size, ends, other, is_ordered, visit)
+    each_case_of_pair(size, other, ends, is_ordered, visit)
+  }
+}
+
+// Visits the cases, if any, for two sides of which at least one makes two edits.
+fn each_case_of_pair<E>(
+  size: Size,
+  ours: Edit,
+  theirs: Edit,
+  is_ordered: Bool,
+  visit: fn(Case) fails E,
+) fails E {
+  if is_out_of_turn(size, ours, theirs) or is_out_of_turn(size, theirs, ours) { return }
+  if is_ordered and not can_pair(ours, theirs) { return }
+
+  // A replacement makes the same document on either side of the old item.
+  if ours == ours.settled() and theirs == theirs.settled() {
+    visit(Case { size, ours, theirs, is_ordered })
+  }
+
+  if not is_ordered and sorted_case(size, ours, theirs) is some(case) { visit(case) }
 }
 
 // Every side of no, one or two edits, with each id and higher version that it may need.
 fn all_sides(size: Size) -> List<Edit> {
   singles = single_edits(size)
-  var sides: List<Edit> = [:keep]
-  for made in singles { sides.push(made.alone()) }
+  var sides = short_sides(size)
   for first_at, first in singles {
     for second_at, second in singles {
       // Two edits are listed just one way, unless their order shows in the document.
@@ -156,6 +180,11 @@ fn all_sides(size: Size) -> List<Edit> {
   }
 
   sides.filter(side => side.fits(size))
+}
+
+// Those of them that make no edit or one.
+fn short_sides(size: Size) -> List<Edit> {
+  [Edit.keep].list() + single_edits(size).map(made => made.alone()).filter(side => side.fits(size))
 }
 
 // These are in the base's order, which is how an example lists them. Some don't fit the base.

@@ -145,7 +145,7 @@ fn documents_with_sorted_ids(case: Case) -> List<List<List<Item>>> {
 
 test "by default, bases of 0 to 8 items are scripted, from the smallest up" {
   sizes = cases_for(Options {}).map(case => case.size)
-  expect sizes.size == 193_514 and sizes.is_sorted() and Set.of(sizes).size == 9
+  expect sizes.size == 193_884 and sizes.is_sorted() and Set.of(sizes).size == 9
 }
 
 fn has_two_edits(case: Case) -> Bool { case.ours is :two(_, _) or case.theirs is :two(_, _) }
@@ -172,10 +172,11 @@ fn sizes_with_two_edits(options: Options) -> List<Size> {
 }
 
 test sizes_with_two_edits {
-  Options {}                             => [0, 1, 2, 3, 4, 5]
-  Options { max_items_for_two_edits: 0 } => [0]
-  Options { min_items: 1, max_items: 2 } => [1, 2]
-  Options { min_items: 6 }               => []
+  Options {}                                => [0, 1, 2, 3, 4, 5, 6, 7, 8]
+  Options { max_items_for_two_edits: 0 }    => [0, 2, 3, 4, 5, 6, 7, 8]
+  Options { min_items: 1, max_items: 2 }    => [1, 2]
+  Options { min_items: 6 }                  => [6, 7, 8]
+  Options { max_items_for_two_edits: none } => []
 }
 
 // Every side that the README pairs with two edits, in each way that it can be written.

@@ -121,7 +121,7 @@ const quick = Options { is_ordered: false, max_cases_per_row: 100 }
 test "a merge by key is perfect with a limit on each row too" {
   report = grade(to_map, from_map, merge_by_key, quick)
   expect report.total.correct == report.total.cases() and report.rows.size == 14
-  expect report.table().ends_with("\nTried {report.total.cases()} of 173170 cases")
+  expect report.table().ends_with("\nTried {report.total.cases()} of 173362 cases")
 }
 
 test "both merges that only two edits catch are still caught with a limit on each row" {

@@ -35,10 +35,10 @@ test "a limit of 100 tries the small rows whole, and 99 or 100 cases of each oth
     }
   }
 
-  expect report.total.cases() == merges and report.cases_left_out == 193_514 - merges
+  expect report.total.cases() == merges and report.cases_left_out == 193_884 - merges
   expect report.by_distance.values().sum(tally => tally.cases()) == merges
   (before, last) = last_lines(report)
-  expect before.starts_with("Total  ") and last == "Tried {merges} of 193514 cases"
+  expect before.starts_with("Total  ") and last == "Tried {merges} of 193884 cases"
 }
 
 test "only the row that's over the limit loses cases" {
