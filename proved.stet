@@ -51,13 +51,15 @@ proof fn an_item_is_put_in_place(case: Case, side: Edit, id: Size, gap: Size, me
 proof fn a_swap_is_made(case: Case, id: Size, merged: List<Item>) {
   require judge(case, :clean(merged)) is :correct, is_swapped(case, id, id + 1)
 
-  claim is_before(merged, id + 1, id) and not is_before(merged, id, id + 1)
+  claim has_survived(case, :swap(id), merged)
 
   the_judge_reads_the_edits(case)
-  first = Item { id, version: kept_version(case, id) }
-  second = Item { id: id + 1, version: kept_version(case, id + 1) }
-  prove is_kept(case, first), is_kept(case, second), goes_before(case, id + 1, id)
-  prove merged.has(first), merged.has(second)
+  if not is_deleted(case, id) and not is_deleted(case, id + 1) {
+    first = Item { id, version: kept_version(case, id) }
+    second = Item { id: id + 1, version: kept_version(case, id + 1) }
+    prove is_kept(case, first), is_kept(case, second), goes_before(case, id + 1, id)
+    prove merged.has(first), merged.has(second)
+  }
 }
 
 pub proof fn either_order_is_accepted(
@@ -92,6 +94,52 @@ pub proof fn contradictions_are_reported(case: Case, answer: Answer) {
   claim judge(case, answer) is :damaged(found) and found.has(:missed_conflict)
 
   contradictions_are_found(case)
+}
+
+// The harm that a merge mustn't get away with, going only by the documents: each side has its own
+// version of an item, which the base doesn't have, and nobody is asked to choose.
+pub proof fn rival_versions_are_reported(case: Case, ours: Item, theirs: Item, answer: Answer) {
+  require ours.id == theirs.id, ours.version != theirs.version, answer is not :conflict
+  require case.our_items().has(ours), not case.base_items().has(ours)
+  require case.their_items().has(theirs), not case.base_items().has(theirs)
+
+  claim judge(case, answer) is :damaged(found) and found.has(:missed_conflict)
+
+  the_documents_show_the_edits(case)
+  a_side_fits(case, case.ours)
+  a_side_fits(case, case.theirs)
+  prove writes(case.ours, ours), writes(case.theirs, theirs)
+  contradictions_are_reported(case, answer)
+}
+
+pub proof fn a_deletion_settles_a_swap(
+  case: Case,
+  first: Size,
+  deleted: Size,
+  document: List<Item>,
+  merged: List<Item>,
+  verdict: Verdict,
+) {
+  require first <= deleted <= first + 1, are_the_edits(case, :delete(deleted), :swap(first))
+  require document == if case.ours is :delete(_) { case.our_items() } else { case.their_items() }
+  require verdict == judge(case, :clean(merged))
+
+  claim (verdict is :correct) == (merged == document)
+  claim judge(case, :conflict) is :cautious
+
+  the_documents_show_the_edits(case)
+  the_judge_reads_the_edits(case)
+  prove every item: Item { document.has(item) == case.survives(item) }
+  prove document.strictly_sorted((one, other) => one.id < other.id)
+  prove every one in document {
+    every other in document { must_precede(case, one, other) == (one.id < other.id) }
+  }
+
+  prove is_faithful(case, document)
+  if is_faithful(case, merged) {
+    prove merged.strictly_sorted((one, other) => one.id < other.id)
+    same_members_sorted(merged, document, (one, other) => one.id < other.id)
+  }
 }
 
 pub proof fn caution_is_never_confused_with_damage(case: Case, answer: Answer) {
@@ -231,10 +279,18 @@ spec fn cannot_both_hold(case: Case) -> Bool {
 }
 
 // Two different edits of one item, unless one is about its content and the other about its place.
+// A swap doesn't clash with a deletion, since its other item may be the one that moved.
 spec fn clash(case: Case, ours: SingleEdit, theirs: SingleEdit) -> Bool {
+  if inserted(ours) is some(id)
+      and inserted(theirs) == id
+      and version_after(case.ours, id) != version_after(case.theirs, id) {
+    return true
+  }
+
   share_an_item(ours, theirs) and ours != theirs and match (ours, theirs) {
     (:change(_, _), :move(_, _) | :swap(_)) | (:move(_, _) | :swap(_), :change(_, _)) => false
-    (:insert(_, _), :insert(_, _)) => case.is_ordered and not replace_one_item(case)
+    (:delete(_), :swap(_)) | (:swap(_), :delete(_)) => false
+    (:insert(_, _), :insert(_, _)) => case.is_ordered and not meet_at_a_replacement(case)
     else => true
   }
 }
@@ -244,8 +300,11 @@ spec fn share_an_item(one: SingleEdit, other: SingleEdit) -> Bool {
     or (touched(other) is some(other_id) and touches(one, other_id))
 }
 
-spec fn replace_one_item(case: Case) -> Bool {
-  replaced(case.ours) is not none and replaced(case.ours) == replaced(case.theirs)
+// One side replaces an item, and the other replaces it too, or only inserts one beside it.
+spec fn meet_at_a_replacement(case: Case) -> Bool {
+  (replaced(case.ours) is some(id)
+      and (replaced(case.theirs) == id or only_inserts_beside(case.theirs, id)))
+    or (replaced(case.theirs) is some(other) and only_inserts_beside(case.ours, other))
 }
 
 spec fn has_survived(case: Case, made: SingleEdit, merged: [Item]) -> Bool {
@@ -255,7 +314,9 @@ spec fn has_survived(case: Case, made: SingleEdit, merged: [Item]) -> Bool {
     :change(id, version) => merged.has(Item { id, version })
     :insert(id, gap) | :move(id, gap) => merged.has(Item { id, version: kept_version(case, id) })
       and (not case.is_ordered or is_at_gap(case, id, gap, merged))
-    :swap(id) => is_before(merged, id + 1, id) and not is_before(merged, id, id + 1)
+    // If one of the two is deleted, `a_deletion_settles_a_swap` gives the whole result.
+    :swap(id) => (is_before(merged, id + 1, id) or is_deleted(case, id) or is_deleted(case, id + 1))
+      and not is_before(merged, id, id + 1)
   }
 }
 

@@ -97,7 +97,7 @@ proof fn what_is_kept_survives(case: Case, item: Item) {
 // The order of two wanted items, if they have one.
 spec fn goes_before(case: Case, first: Size, second: Size) -> Bool {
   match (gap_in(case, first), gap_in(case, second)) {
-    (some(gap), some(other)) => (gap < other and not replace_one_item(case))
+    (some(gap), some(other)) => (gap < other and not meet_at_a_replacement(case))
       or is_block(case.ours, first, second)
       or is_block(case.theirs, first, second)
     (some(gap), none) => gap <= second
@@ -131,6 +131,10 @@ spec fn has_an_earlier_slot(case: Case, first: Size, second: Size) -> Bool {
 }
 
 spec fn slot_for(case: Case, id: Size) -> Int {
+  if gap_in(case, id) is not none and meet_at_a_replacement(case) {
+    return 2 * (replaced(case.ours) else replaced(case.theirs) else 0)
+  }
+
   if gap_for(case.ours, id) is some(gap) { return 2 * (replaced(case.ours) else gap) }
   if gap_for(case.theirs, id) is some(gap) { return 2 * (replaced(case.theirs) else gap) }
   2 * (

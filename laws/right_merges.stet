@@ -91,11 +91,11 @@ spec fn keeps_places(case: Case, merged: [Item]) -> Bool {
   }
 }
 
-// Two replacements of one item are at one place.
+// A replacement is at one place with another of the same item, or with an insertion beside it.
 spec fn is_put_earlier(case: Case, first: Size, second: Size) -> Bool {
   (gap_in(case, first), gap_in(case, second)) is (some(gap), some(other))
     and gap < other
-    and not replace_one_item(case)
+    and not meet_at_a_replacement(case)
 }
 
 // Nothing is inside a block, unless the other side inserts one of its items too.
@@ -254,8 +254,8 @@ proof fn the_sides_order_is_the_judges(case: Case, ours: [Item], theirs: [Item],
   // an order for that.
   if (case.ours, case.theirs)
         is (
-          :insert(our_id, one) | :move(our_id, one),
-          :insert(their_id, other) | :move(their_id, other),
+          :insert(our_id, one) | :insert_version(our_id, one, _) | :move(our_id, one),
+          :insert(their_id, other) | :insert_version(their_id, other, _) | :move(their_id, other),
         )
       and one != other
       and our_id != their_id {

@@ -41,6 +41,7 @@ spec fn swaps(side: Edit, first: Size, second: Int) -> Bool {
 }
 
 spec fn version_after(side: Edit, id: Size) -> Size {
+  if side is :insert_version(new, _, version) and new == id { return version }
   (first, second) = edits_of(side)
   if first is :change(changed, version) and changed == id { return version }
   if second is :change(changed, version) and changed == id { version } else { first_version }
@@ -68,8 +69,13 @@ spec fn replaced(side: Edit) -> Size? {
   }
 }
 
+// The side's only edit is an insertion just before or after this item.
+spec fn only_inserts_beside(side: Edit, id: Size) -> Bool {
+  side is :insert(_, gap) | :insert_version(_, gap, _) and id <= gap <= id + 1
+}
+
 spec fn writes(side: Edit, item: Item) -> Bool {
-  (inserts(side, item.id) and item.version == first_version)
+  (inserts(side, item.id) and item.version == version_after(side, item.id))
     or makes(side, :change(item.id, item.version))
 }
 

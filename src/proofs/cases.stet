@@ -95,8 +95,8 @@ spec fn Spot.put(self) -> (Size, Size)? {
 spec fn Spot.is_of(self, item: Item) -> Bool { @put() is some((id, _)) and id == item.id }
 
 spec fn Case.spots(self, merged: [Item]) -> (Spot, Spot, Spot, Spot) {
-  (a, b) = @ours.settled().parts()
-  (c, d) = @theirs.settled().parts()
+  (a, b) = @ours.settled(@theirs).parts()
+  (c, d) = @theirs.settled(@ours).parts()
   (@spot(merged, a), @spot(merged, b), @spot(merged, c), @spot(merged, d))
 }
 
@@ -112,11 +112,12 @@ spec fn Case.item_for(self, made: SingleEdit) -> Item {
 }
 
 spec fn Case.has_edits(self, a: Spot, b: Spot, c: Spot, d: Spot) -> Bool {
-  (a.made, b.made) == @ours.settled().parts() and (c.made, d.made) == @theirs.settled().parts()
+  (a.made, b.made) == @ours.settled(@theirs).parts()
+    and (c.made, d.made) == @theirs.settled(@ours).parts()
 }
 
 spec fn Case.has_spot(self, merged: [Item], spot: Spot) -> Bool {
-  (@ours.settled().makes(spot.made) or @theirs.settled().makes(spot.made))
+  (@ours.settled(@theirs).makes(spot.made) or @theirs.settled(@ours).makes(spot.made))
     and spot == @spot(merged, spot.made)
 }
 
@@ -299,7 +300,7 @@ proof fn only_what_is_put_can_tie(
 spec fn puts(side: Edit, id: Size) -> Bool { gap_of(side, id) is not none }
 
 spec fn gap_of(side: Edit, id: Size) -> Size? {
-  (first, second) = side.settled().parts()
+  (first, second) = side.parts()
   if first is :insert(put, gap) | :move(put, gap) and put == id { return gap }
   if second is :insert(put, gap) | :move(put, gap) and put == id { gap } else { none }
 }
@@ -307,8 +308,14 @@ spec fn gap_of(side: Edit, id: Size) -> Size? {
 proof fn each_survivor_has_its_slot(case: Case, item: Item) {
   require case.has_a_right_order(), case.survives(item)
 
-  claim if gap_of(case.ours, item.id) is some(gap) { case.slot_of(item.id) == 2 * gap }
-  claim if gap_of(case.theirs, item.id) is some(gap) { case.slot_of(item.id) == 2 * gap }
+  claim if gap_of(case.ours.settled(case.theirs), item.id) is some(gap) {
+    case.slot_of(item.id) == 2 * gap
+  }
+
+  claim if gap_of(case.theirs.settled(case.ours), item.id) is some(gap) {
+    case.slot_of(item.id) == 2 * gap
+  }
+
   claim if not puts(case.ours, item.id) and not puts(case.theirs, item.id) {
     case.slot_of(item.id)
       == 2 * item.id
