@@ -70,12 +70,13 @@ pub proof fn either_order_is_accepted(
   merged: List<Item>,
 ) {
   require first != second
-  require (case.ours == :insert(first, gap) and case.theirs == :insert(second, gap))
-    or (case.ours == :insert(second, gap) and case.theirs == :insert(first, gap))
+  require (only_inserts(case.ours, first, gap) and only_inserts(case.theirs, second, gap))
+    or (only_inserts(case.ours, second, gap) and only_inserts(case.theirs, first, gap))
   require merged.size <= Size.max_items()  // Any list that a program can hold is this short.
   require merged.size == case.size + 2
   require every at, item in merged {
-    item.version == first_version and stands_after_insertions(case, item.id, at, gap, first, second)
+    item.version == kept_version(case, item.id)
+      and stands_after_insertions(case, item.id, at, gap, first, second)
   }
 
   claim judge(case, :clean(merged)) is :correct

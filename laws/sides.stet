@@ -69,6 +69,10 @@ spec fn replaced(side: Edit) -> Size? {
   }
 }
 
+spec fn only_inserts(side: Edit, id: Size, gap: Size) -> Bool {
+  edits_of(side) == (:insert(id, gap), :keep)
+}
+
 // The side's only edit is an insertion just before or after this item.
 spec fn only_inserts_beside(side: Edit, id: Size) -> Bool {
   side is :insert(_, gap) | :insert_version(_, gap, _) and id <= gap <= id + 1
