@@ -70,6 +70,6 @@ There are none.
 - A case in which neither side makes two edits has ids for just two new items.
 - In a row that's over the limit, the cases in which both sides make the same edits get their share
   apart from the rest. It's rounded up, so a row that has any tries at least one.
-- A size of base whose share of a row is less than two cases may get none.
+- A size of base can be off its share of a row by a pair of cases or two, so it may get none.
 - If a row's sample has no contradictory case, one of its cases gives way to one, both ways round.
   That's on a base of the same size if there's one to be had, and otherwise of the nearest.

@@ -30,11 +30,11 @@ This is part of what it prints. B1 is item B as the base has it, and B2 or B0 is
 
 ```text
 Edits                   Cases  Correct  Cautious  Damaged  Lost  Resurrected  Missed conflict  Misordered  Corrupted
-insert + insert           855      765        90        .     .            .                .           .          .
-delete + move            1736      700       812      224     .            .              224           .          .
+insert + insert          1425      855        90      480     .            .              480           .          .
+delete + move            1848      700       868      280     .           56              224           .          .
 change + change           888      664       224        .     .            .                .           .          .
 two edits + two edits  149189    79095     69618      476     .            .              476           .          .
-Total                  192652   100448     90808     1396     .            .             1396           .          .
+Total                  193884   100668     91284     1932     .           56             1876           .          .
 
 Silent damage: delete + move, same item
   base    A1 B1 C1
@@ -90,20 +90,29 @@ functions ends the run too, and is passed on to you.
 
 Each side inserts, deletes, changes or moves one item, or swaps two neighbors, or one side does
 nothing. Every such pair is tried, apart from some with swaps, and both ways round, on bases of
-`min_items` to `max_items` items. The default of 0 to 8 makes 15,977 such merges. A limit of 16
-makes 330,000, and 32 makes 8 million. On small bases a side also makes two edits, as below, which
-brings the default to 192,652 merges. That takes the example above a second. Nothing is random.
+`min_items` to `max_items` items. The default of 0 to 8 makes 16,659 such merges, or 6,795 with
+no order. A limit of 16 makes 330,000, and 32 makes 8 million. A side also makes two edits, as
+below, which brings the default to 193,884 merges, or 173,362 with no order. That takes the example
+above a second. Nothing is random.
 
-Three or more edits on one side, and nested documents, aren't scripted.
+Three or more edits on one side, and nested documents, aren't scripted. Nor are some pairings with a
+swap or a replacement, as below. **Damage that a merge only does in those goes unseen.**
 
 A swap counts as a move, and any other move passes at least two items. The documents don't show
 which of two neighbors moved, so a swap is only tried where that makes no difference. That's against
 no edit, the same swap, a change of any item, and any other edit that neither deletes nor moves one
 of the two, nor puts an item just before, between or just after them. Two different swaps need an
-item between them. No other pairing is tried, and one that you write as a `Case` panics.
+item between them.
+
+A swap is also tried against a deletion of one of its two items, if each side makes just that edit.
+The surviving item is taken to be the one that moved, so the edits don't contradict each other, and
+the right merge is the deleting side's document. No other pairing with a swap is tried, and one that
+you write as a `Case` panics.
 
 Each change is tried with a higher version and with a lower one, so B1 becomes B2 or B0. When both
 sides change one item, they're also tried with different versions: B2 against B3, and B0 against B2.
+A new item has version 1, but each case in which both sides just insert the same item is also tried
+with version 1 against version 2. That's a contradiction, wherever the two are put.
 
 If the document has an order, a new item always has the greatest id. With `is_ordered: false`,
 nothing is moved or swapped, and each insertion is also tried with an id that sorts just where it's
@@ -115,12 +124,15 @@ at the lesser. One item that they put at two places has no such id, and isn't tr
 A side may also make any two insertions, deletions or changes of different items, or a move or a
 swap and a change of any item, even a moved one. Each such side is tried against every side of no,
 one or two edits, both ways round. New items and versions are tried both shared and not, and new ids
-in every order, but lower versions aren't tried. Where order doesn't matter, nothing moves, and new
-items also get ids that sort where they're put.
+in every order, but lower versions aren't tried, and nor are two versions of one new item. Where
+order doesn't matter, nothing moves, and new items also get ids that sort where they're put.
 
 These cases are many, so they're only tried on bases of up to `max_items_for_two_edits` items, as
-well as within the other two limits. Its default is 5. At 8 there are 1.8 million cases in all, and
-with `max_items_for_two_edits: none` each side makes just one edit.
+well as within the other two limits. Its default is 5, and at 8 there are 1.8 million cases in all.
+Each larger base, if it has at least two items, gets just one side with two edits, which changes the
+first item and the last to version 2. That's tried against every side of no or one edit, as on a
+small base. No other two edits are tried so far apart. With `max_items_for_two_edits: none`, each
+side makes just one edit.
 
 The rules for single edits apply between each edit of ours and each of theirs, including the limits
 on swaps. If any such pair is contradictory, only a conflict is Correct. Otherwise a clean merge has
@@ -133,8 +145,9 @@ to hold every edit, with a shared one applied once. Where order matters:
 - An item that's put between two that the other side deletes survives.
 - An insertion just before or after an item that its own side deletes is a replacement. The
   documents don't show which, so it stands at both places, also for the limits on swaps. It's only
-  tried where the other side puts nothing at either place, or replaces the same item. Two
-  replacements of one item count as insertions at one place.
+  tried where the other side puts nothing at either place, replaces the same item, or makes just one
+  insertion. Another replacement of the item, or an insertion just before or after it, counts as an
+  insertion at the same place: either may come first, and the same item is applied once.
 
 ### A quick run
 
@@ -149,13 +162,14 @@ report = grade_text(lines, merge_lines, Options { max_cases_per_row: 100 })
 out, the table by combination ends with a line under Total:
 
 ```text
-Total                   1962     1320       618       24     .            .               24           .          .
-Tried 1962 of 192652 cases
+Total                   1962     1286       606       70     .            4               66           .          .
+Tried 1962 of 193884 cases
 ```
 
 A row with no more cases than the limit is tried whole. A larger one gets as many as the limit, or
 one fewer, since a case is always tried both ways round. They're spread through the row, so that
-each size of base gets about its share. The options alone decide which they are, so two runs can be
+each size of base gets about its share. A row that has contradictory cases tries at least one of
+them, though not one of each kind. The options alone decide which they are, so two runs can be
 compared.
 
 Your functions aren't called for a case that's left out. All counts and examples are of the cases
@@ -176,7 +190,7 @@ be counted, which takes about 5 seconds for 10 million.
 | Corrupted | An item is repeated or made up, or the result is malformed |
 
 Two edits are contradictory if one deletes an item that the other changes or moves, or if they give
-one item different contents or different places.
+one item different contents or different places. That includes an item that both insert.
 
 A distance is the number of the base's items between two edits. A move is measured from the closer
 of its ends, and a swap from the nearer of its items. Distances refer to the order in which items
@@ -205,11 +219,14 @@ item n, and the last place is the end. `:swap(0)` swaps A and B. Where order doe
 base skips any id that's inserted, and places count its items. So with a size of 2, `:insert(1, 1)`
 puts B between A and C, and the other side's `:delete(2)` deletes C.
 
+`:insert_version(1, 1, 2)` inserts B2, where `:insert(1, 1)` inserts B1. It takes any version but 1,
+and can't be one of two edits. So with a size of 1, those two sides make A1 B2 against A1 B1.
+
 Write two edits as `:two(:change(0, 2), :delete(4))`, which "changes A1 to A2, and deletes E". Both
 name their places by the base, so their order only matters for a block: with a size of 1,
 `:two(:insert(2, 1), :insert(1, 1))` makes A C B. The ids of new items can then be up to three more
 than the size. A side or a pairing that the rules above don't allow panics. `case.ours.parts()`
-gives a side's edits one by one.
+gives a side's edits one by one, and `case.ours.new_version()` the version of what it inserts.
 
 ## What's proved
 
@@ -227,11 +244,14 @@ version counts as an item of its own. A result is *garbled* if it can't be read 
   - Items that are put at different places are in the order of those places.
   - Nothing is inside a block, unless both sides insert one of the block's items.
 - A clean merge isn't called correct unless every edit of both sides is in it. For an insertion, a
-  move or a swap, that includes its place, if the document has an order.
+  move or a swap, that includes its place, if the document has an order. If one of two swapped items
+  is deleted, just the deleting side's document is called correct, and a conflict is cautious.
 - When each side just inserts an item, and they're different items at one place, both orders are
   called correct. With two edits, the rule for a right merge above says which orders are.
 - If any edit of ours contradicts any of theirs, or the sides give one block opposite orders where
   order matters, any answer but a conflict is called a missed conflict, and nothing else is.
+- If the two sides' documents have different versions of one item, and the base has neither, any
+  answer but a conflict is called a missed conflict.
 - A conflict is never called damage. It's called cautious exactly when the edits don't contradict
   each other, and a clean merge never is.
 - In a merge that's called correct, no item is gone that nobody deleted, nothing that was deleted or
@@ -247,7 +267,8 @@ each other, a garbled result is just Corrupted, and any other clean result is:
 - Resurrected exactly when it has an item of the base that a side deleted or overwrote.
 - Corrupted exactly when it repeats a wanted item, or has one that's in none of the three documents.
 - Lost exactly when a wanted item is missing, a moved item is still in its old place, or two swapped
-  items are still in their old order. A move isn't lost if all that it passes was deleted.
+  items are both wanted and still in their old order. A move isn't lost if all that it passes was
+  deleted.
 - Misordered only if its order disagrees with every right merge. If order is all that's wrong, and
   no move or swap is lost, it's just Misordered.
 - Misordered whenever two wanted items of the base that nobody moved or swapped have changed places,
@@ -276,12 +297,13 @@ suppose that your functions have no effects, so they aren't proved for a merge t
 ## What's only tested
 
 - That just the cases under "What's tried" are scripted, both ways round (on bases of up to 8
-  items, or 5 with two edits), and which cases are refused.
+  items, or 5 with any two edits), and which cases are refused.
 - That an item inside a block counts as Misordered when the result has other damage too.
 - That a run finishes, without `Unreadable`, when the builder and the reader are sound.
 - That each example is the smallest.
-- With a limit, how many cases each row gets, how they're spread, that each is one of the full
-  run's, that two runs try the same ones, and that your functions aren't called for the rest.
+- With a limit, how many cases each row gets, how they're spread, that a row with contradictions
+  tries one, that each is one of the full run's, that two runs try the same ones, and that your
+  functions aren't called for the rest.
 - Finding markers in text, and `grade_text`'s comparison of a result with what the builder writes.
 - Printing the tables, examples and verdicts.
 
