@@ -58,6 +58,8 @@ proof fn what_is_there_was_left(case: Case, side: Edit, document: [Item], at: In
   if touched(edits_of(side).1) is some(id) {
     the_base_is_in_order_of_its_ids(case, document[at].id, id)
   }
+
+  prove is_left_by(case, side, document[at])  // This keeps the search for its position short.
 }
 
 proof fn what_was_left_is_there(case: Case, side: Edit, document: [Item], item: Item) {

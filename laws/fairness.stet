@@ -109,8 +109,6 @@ proof fn one_is_as_faithful(one: Case, other: Case, merged: [Item]) {
   // No two items are in an order that the other case rules out.
   prove every at, later in merged {
     every i in 0..at { not must_precede(other, later, merged[i]) }
-  } by {
-    prove are_judged_alike(one, other, later, later, merged[i])
   }
 
   // Nothing is inside one of the other case's blocks.

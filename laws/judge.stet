@@ -152,11 +152,5 @@ proof fn each_item_has_its_slot(case: Case, item: Item) {
 proof fn slots_give_the_order(case: Case, first: Item, second: Item) {
   require case.is_ordered, is_kept(case, first), is_kept(case, second), not cannot_both_hold(case)
 
-  claim goes_before(case, first.id, second.id)
-      == has_an_earlier_slot(case, first.id, second.id) by {
-    cases gap_for(case.ours, first.id) is none,
-      gap_for(case.theirs, first.id) is none,
-      gap_for(case.ours, second.id) is none,
-      gap_for(case.theirs, second.id) is none
-  }
+  claim goes_before(case, first.id, second.id) == has_an_earlier_slot(case, first.id, second.id)
 }

@@ -225,8 +225,6 @@ proof fn nothing_may_be_inside(case: Case, item: Item, first: Item, second: Item
       and item != second
       and not must_precede(case, item, first)
       and not must_precede(case, second, item))
-
-  contradictions_are_found(case)
 }
 
 proof fn the_sides_order_is_the_judges(case: Case, ours: [Item], theirs: [Item], merged: [Item]) {

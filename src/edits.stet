@@ -192,7 +192,8 @@ fn SingleEdit.fits(self, size: Size, ids: Numbering) -> Bool {
 
 // Whether two sides may make a case that has an order. They may not if it would matter which of two
 // swapped items had moved, or on which side of an old item its replacement was put, since a merge
-// would be graded on something that it can't know.
+// would be graded on something that it can't know. The two exceptions below are so common that they
+// have a set reading instead.
 pub fn can_pair(one: Edit, other: Edit) -> Bool {
   stays_clear_of(one, other) and stays_clear_of(other, one)
 }

@@ -238,6 +238,8 @@ proof fn matching_ties_arrange_all(
     if not case.must_precede(merged[i], later) {
       prove merged.find(merged[i]) == some(i), merged.find(later) == some(at)
       only_what_is_put_can_tie(case, merged[i], later, a, b, c, d)
+
+      // So they're one of our two items and one of theirs.
       a_matched_pair_is_sorted(case, merged, ties, a, c, merged[i], later)
       a_matched_pair_is_sorted(case, merged, ties, a, d, merged[i], later)
       a_matched_pair_is_sorted(case, merged, ties, b, c, merged[i], later)
