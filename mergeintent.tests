@@ -1,36 +1,20 @@
+import ./src/helpers { Documents, Items, documents_of }
 import ./src/script { each_case }
-
-type Items = List<Item>
+import ./tests/grading_helpers { answer_key, grade_lists, harms_found }
 
 const small = Options { max_items: 4, max_items_for_two_edits: 1 }
 
-fn grade_lists(merge: fn(Items, Items, Items) -> Items?, is_ordered: Bool = true) -> Report<Items> {
-  grade(list => copy list, list => some(copy list), merge, Options { ..small, is_ordered })
-}
-
-// The right answer to every case, looked up by nothing but its three documents.
-fn answer_key() -> Map<(Items, Items, Items), Items?> {
-  var key = Map<(Items, Items, Items), Items?>()
-  each_case(small, case => {
-    key[(case.base_items(), case.our_items(), case.their_items())] = case.accepted().last()
-  })
-
-  key
-}
-
-fn harms_found(tally: Tally) -> List<Harm> { Harm.all.filter(harm => tally.cases_with(harm) > 0) }
-
 test "a perfect grade is possible" {
-  key = answer_key()
-  report = grade_lists((base, ours, theirs) => key[(base, ours, theirs)])
+  key = answer_key(small)
+  report = grade_lists((base, ours, theirs) => key[(base, ours, theirs)].last(), small)
   expect report.total.correct == key.size and report.total.cases() == key.size
   expect report.rows.size == 20 and report.rows.all(row => row.examples.is_empty())
 }
 
 test "a merge that always gives up is cautious, and does no damage" {
-  report = grade_lists((_, _, _) => none)
-  expect report.total.correct == answer_key().count((_, answer) => answer is none)
-  expect report.total.cautious == answer_key().count((_, answer) => answer is not none)
+  report = grade_lists((_, _, _) => none, small)
+  expect report.total.correct == answer_key(small).count((_, right) => right.is_empty())
+  expect report.total.cautious == answer_key(small).count((_, right) => not right.is_empty())
   expect report.total.damaged == 0 and harms_found(report.total).is_empty()
 }
 
@@ -41,24 +25,30 @@ test "by default, every scripted case is graded" {
 
 test "a merge that takes one side loses the other's work" {
   takes_ours = each(true, false)
-  report = grade_lists((_, ours, theirs) => if takes_ours { ours } else { theirs })
+  report = grade_lists((_, ours, theirs) => if takes_ours { ours } else { theirs }, small)
   expect report.total.cautious == 0
   expect report.row(:keep, :insert).map(row => harms_found(row.tally)) == some([:lost_work])
   expect report.row(:move, :keep).map(row => harms_found(row.tally)) == some([:lost_work])
   expect report.row(:delete, :delete).map(row => harms_found(row.tally)) == some([:resurrected])
   expect report.total.cases_with(:missed_conflict)
-    == answer_key().count((_, answer) => answer is none)
+    == answer_key(small).count((_, right) => right.is_empty())
 }
 
 test "each case is counted once, and each problem has the smallest example that shows it" (
   seed: u8,
 ) {
   // This merge picks among right and wrong answers in a way that's arbitrary, but repeats.
-  key = answer_key()
-  var verdicts_seen = List<(Case, Verdict)>(), answers = Map<(Items, Items, Items), Items?>()
+  key = answer_key(small)
+  var verdicts_seen = List<(Case, Verdict)>(), answers = Map<Documents, Items?>()
   each_case(small, case => {
-    documents = (case.base_items(), case.our_items(), case.their_items())
-    choices = [none, key[documents], documents.0, documents.1.reversed(), documents.1 + documents.2]
+    documents = documents_of(case)
+    choices = [
+      none,
+      key[documents].last(),
+      documents.0,
+      documents.1.reversed(),
+      documents.1 + documents.2,
+    ]
     merged = choices[(answers.size * answers.size / 7 + Int(seed)) % choices.size]
     answers[documents] = merged
     verdicts_seen.push(
@@ -66,7 +56,7 @@ test "each case is counted once, and each problem has the smallest example that 
     )
   })
 
-  report = grade_lists((base, ours, theirs) => answers[(base, ours, theirs)])
+  report = grade_lists((base, ours, theirs) => answers[(base, ours, theirs)], small)
   expect report.rows.sum(row => row.tally.cases()) == key.size
   for distance, tally in report.by_distance {
     expect_tally(tally, verdicts_seen.filter(((case, _)) => case.distance() == distance))
@@ -131,11 +121,9 @@ fn arbitrary_merge(seed: u8, base: Items, ours: Items, theirs: Items) -> Items? 
 }
 
 test "a merge's grade doesn't depend on which side it calls ours" (seed: u8) {
-  is_ordered = each(true, false)
-  report =
-    grade_lists((base, ours, theirs) => arbitrary_merge(seed, base, ours, theirs), is_ordered)
-  mirrored =
-    grade_lists((base, ours, theirs) => arbitrary_merge(seed, base, theirs, ours), is_ordered)
+  options = Options { ..small, is_ordered: each(true, false) }
+  report = grade_lists((base, ours, theirs) => arbitrary_merge(seed, base, ours, theirs), options)
+  mirrored = grade_lists((base, ours, theirs) => arbitrary_merge(seed, base, theirs, ours), options)
   expect mirrored.total == report.total
   expect mirrored.rows.map(row => row.by_distance) == report.rows.map(row => row.by_distance)
 }
@@ -143,9 +131,7 @@ test "a merge's grade doesn't depend on which side it calls ours" (seed: u8) {
 test "with a limit on each row, a grade still doesn't depend on which side is ours" (seed: u8) {
   options = Options { ..small, is_ordered: each(true, false), max_cases_per_row: 10 + seed % 16 }
   [report, mirrored] = [false, true].map(
-    is_mirrored => grade(
-      list => copy list,
-      list => some(copy list),
+    is_mirrored => grade_lists(
       (base, ours, theirs) => if is_mirrored {
         arbitrary_merge(seed, base, theirs, ours)
       } else {

@@ -1,4 +1,23 @@
+// Helpers for any test. Those that run a merge are in tests/grading_helpers.tests.
+
+import ./cases { Case }
 import ./items { Item, find_items }
+import ./script { Options, each_case }
+
+pub type Items = List<Item>
+
+// The base, ours and theirs.
+pub type Documents = (Items, Items, Items)
+
+pub fn documents_of(case: Case) -> Documents {
+  (case.base_items(), case.our_items(), case.their_items())
+}
+
+pub fn cases_for(options: Options) -> List<Case> {
+  var found = List<Case>()
+  each_case(options, case => found.push(case))
+  found
+}
 
 // Reads a document that's written as it prints, such as "A1 C1 B2".
 pub fn document(text: Str) -> List<Item> {

@@ -1,15 +1,10 @@
-type Cases = List<Case>
+import ./helpers { cases_for }
 
-fn all_cases(options: Options) -> Cases {
-  var found = Cases()
-  each_case(options, case => found.push(case))
-  found
-}
-
-// The ticket's rules for a limit, and that no case is tried just one way round.
+// Each row gets the limit or one fewer, both ways round, with a contradiction if it has any. Each
+// size of base gets about its share, and so do the cases in which both sides make the same edits.
 fn expect_a_fair_sample(options: Options, limit: Size) {
   sample = Sample.new(Options { ..options, max_cases_per_row: limit })
-  rows = all_cases(options)
+  rows = cases_for(options)
     .group_by(case => { [Int(case.ours.kind()), Int(case.theirs.kind())].sorted() })
 
   for _, row in rows {

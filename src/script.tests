@@ -1,12 +1,6 @@
 import ./edits { EditKind }
-import ./helpers { neighbors }
+import ./helpers { Documents, cases_for, documents_of, neighbors }
 import ./items { Item }
-
-fn cases_for(options: Options) -> List<Case> {
-  var found = List<Case>()
-  each_case(options, case => found.push(case))
-  found
-}
 
 const single = Options { max_items_for_two_edits: none }
 
@@ -36,9 +30,9 @@ test "every pair of edits is scripted" {
 // Otherwise one answer would be right for one case and wrong for another.
 test "no two cases show a merge the same three documents" {
   set_time_limit(120s)
-  var seen = Set<(List<Item>, List<Item>, List<Item>)>()
+  var seen = Set<Documents>()
   each_case(Options { is_ordered: each(true, false) }, case => {
-    documents = (case.base_items(), case.our_items(), case.their_items())
+    documents = documents_of(case)
     expect not seen.has(documents)
     seen.add(documents)
   })
@@ -124,23 +118,25 @@ test "each size has every pair of edits just once, with or without an order" {
   expect Set.of(found.map(case => documents_of(case))) == shown and found.size == shown.size
 }
 
-fn documents_of(case: Case) -> List<List<Item>> {
-  [case.base_items(), case.our_items(), case.their_items()]
-}
-
 // Lays out all the items of a case in each order that its insertions allow, and numbers them so.
-fn documents_with_sorted_ids(case: Case) -> List<List<List<Item>>> {
+fn documents_with_sorted_ids(case: Case) -> List<Documents> {
   [ours, theirs] = [case.ours, case.theirs].map(made => if made.kind() == :insert {
     made.parts().0.alone()
   } else {
     :keep
   }) else panic("there are two sides")
 
-  Case { size: case.size, ours, theirs }.accepted().map(layout => {
-    documents_of(case).map(items => items.map(item => {
-      Item { ..item, id: layout.find(Item { id: item.id }) else panic("every item is laid out") }
-    }))
-  })
+  Case { size: case.size, ours, theirs }.accepted()
+    .map(layout => numbered_by(layout.map(item => item.id), documents_of(case)))
+}
+
+// Gives each item the position that its id has in the layout.
+fn numbered_by(layout: [Size], documents: Documents) -> Documents {
+  [base, ours, theirs] = [documents.0, documents.1, documents.2].map(items => items.map(item => {
+    Item { ..item, id: layout.find(item.id) else panic("every item is laid out") }
+  })) else panic("there are three documents")
+
+  (base, ours, theirs)
 }
 
 test "by default, bases of 0 to 8 items are scripted, from the smallest up" {
@@ -241,26 +237,24 @@ fn takes_the_first_names(size: Size, ours: [Item], theirs: [Item]) -> Bool {
 
 // Lays out all the items with each new one where it's put, and numbers them so, if that leaves both
 // sides sorted. Items at one place go by their ids, and those are tried in every order.
-fn sorted_documents(base: List<Item>, ours: Side, theirs: Side) -> List<List<List<Item>>> {
+fn sorted_documents(base: List<Item>, ours: Side, theirs: Side) -> List<Documents> {
   var places = Set.of(base.map(item => (2 * item.id + 1, item.id)))
   for part in [ours.made, theirs.made].flat_map(made => [made.parts().0, made.parts().1].list()) {
     if part is :insert(id, gap) { places.add((2 * gap, id)) }
   }
 
   layout = places.keys().sorted().map(place => place.1)
-  documents = [base, ours.items, theirs.items].map(items => items.map(item => {
-    Item { ..item, id: layout.find(item.id) else panic("every item is laid out") }
-  }))
-
-  is_sorted = documents.all(items => items.map(item => item.id).is_sorted())
+  documents = numbered_by(layout, (base, ours.items, theirs.items))
+  is_sorted =
+    [documents.0, documents.1, documents.2].all(items => items.map(item => item.id).is_sorted())
   if is_sorted and Set.of(layout).size == layout.size { [documents] } else { [] }
 }
 
 // The documents of each case with two edits that the README allows these sides to make.
-fn documents_with_two_edits(size: Size, is_ordered: Bool, edits: [Edit]) -> Set<List<List<Item>>> {
+fn documents_with_two_edits(size: Size, is_ordered: Bool, edits: [Edit]) -> Set<Documents> {
   base = Edit.keep.applied(size)
   sides = edits.map(made => side_of(size, made))
-  var wanted = Set<List<List<Item>>>()
+  var wanted = Set<Documents>()
   for ours in sides {
     for theirs in sides {
       if ours.made.kind() != :two_edits and theirs.made.kind() != :two_edits { continue }
@@ -269,7 +263,7 @@ fn documents_with_two_edits(size: Size, is_ordered: Bool, edits: [Edit]) -> Set<
         continue
       }
 
-      wanted.add([base, ours.items, theirs.items])
+      wanted.add((base, ours.items, theirs.items))
       if not is_ordered { wanted.extend(sorted_documents(base, ours, theirs)) }
     }
   }
@@ -293,7 +287,7 @@ test "a larger base has one side with two edits, against every side of no or one
   sides = possible_sides(size, is_ordered).filter(side => side == ends or side is not :two(_, _))
   wanted = documents_with_two_edits(size, is_ordered, sides)
     .keys()
-    .filter(documents => documents[1] != documents[2])  // That would be the side against itself.
+    .filter(documents => documents.1 != documents.2)  // That would be the side against itself.
 
   options = Options {
     min_items: size,

@@ -1,29 +1,8 @@
 // Grades merges that are right but for one habit that loses work, with the default sizes.
 
 import mergeintent { Case, EditKind, Harm, Item, Options, Report, Tally, grade, judge }
-import ../src/helpers { document }
-import ../src/script { each_case }
-
-type Items = List<Item>
-type Documents = (Items, Items, Items)
-
-fn documents_of(case: Case) -> Documents {
-  (case.base_items(), case.our_items(), case.their_items())
-}
-
-// Grades a merge that looks up a right answer, and then lets `spoil` have the last word.
-fn grade_spoiled(options: Options, spoil: fn(Documents, Items?) -> Items?) -> Report<Items> {
-  var key = Map<Documents, Items?>()
-  each_case(options, case => key[documents_of(case)] = case.accepted().first())
-  grade(
-    items => copy items,
-    list => some(copy list),
-    (base, ours, theirs) => spoil((base, ours, theirs), key[(base, ours, theirs)]),
-    options,
-  )
-}
-
-fn harms_found(tally: Tally) -> List<Harm> { Harm.all.filter(harm => tally.cases_with(harm) > 0) }
+import ../src/helpers { Documents, Items, document, documents_of }
+import ./grading_helpers { grade_spoiled, harms_found }
 
 // Grades a merge that gives one answer to three documents, and is otherwise right. Returns none if
 // it's never given them.

@@ -3,16 +3,12 @@
 import mergeintent { Case, Distance, EditKind, Harm, Item, Options, Report, grade, judge }
 import sim
 import tasks
+import ../src/helpers { Documents, Items, documents_of }
 import ../src/script { each_case }
 import ../src/tallies { harms_in }
-
-type Items = List<Item>
+import ./grading_helpers { grade_lists }
 
 const quick = Options { max_cases_per_row: 100 }
-
-fn grade_lists(merge: fn(Items, Items, Items) -> Items?, options: Options) -> Report<Items> {
-  grade(list => copy list, list => some(copy list), merge, options)
-}
 
 fn last_lines(report: Report<Items>) -> (Text, Text) {
   [.., before, last] = report.table().lines().map(line => "{line}") else panic("there's a total")
@@ -84,8 +80,6 @@ test "a limit below 10 is refused" {
   expect not is_allowed(9) and not is_allowed(0) and is_allowed(10)
 }
 
-type Documents = (Items, Items, Items)
-
 // The documents that a run gives the merge, in order.
 fn merged_in(options: Options) -> List<Documents> {
   var given = List<Documents>()
@@ -109,10 +103,6 @@ fn tried_in(options: Options) -> List<Case> {
   found
 }
 
-fn documents_of(case: Case) -> Documents {
-  (case.base_items(), case.our_items(), case.their_items())
-}
-
 fn sizes_in_row(tried: [Case], kind: EditKind) -> Set<Size> {
   Set.of(
     tried
@@ -128,7 +118,9 @@ test "a row's cases are on bases of several sizes, and a second run has the same
   expect merged_in(quick) == tried.map(case => documents_of(case))
 }
 
-test "a quick run still has edits at every distance" {
+// Nothing promises this. With a limit of 98 or 104, no edits are 7 items apart, so a change to the
+// script may well break it without being wrong.
+test "the one sample that a limit of 100 gives happens to have edits at every distance" {
   report = grade_lists((_, _, _) => none, quick)
   for items in 0..=7 { expect report.by_distance.has(:apart(items)) }
   for distance in [Distance.one_sided, :same_item, :same_place] {
