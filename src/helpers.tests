@@ -1,7 +1,7 @@
 // Helpers for any test. Those that run a merge are in tests/grading_helpers.tests.
 
 import ./cases { Case }
-import ./items { Item, find_items }
+import ./items { Item, find_items, items_text }
 import ./script { Options, each_case }
 
 pub type Items = List<Item>
@@ -19,9 +19,18 @@ pub fn cases_for(options: Options) -> List<Case> {
   found
 }
 
-// Reads a document that's written as it prints, such as "A1 C1 B2".
-pub fn document(text: Str) -> List<Item> {
-  text.words().list().flat_map(word => find_items("item{word}"))
+// Reads a document that's written as it prints, such as "A1 C1 B2" or "empty".
+pub fn document(text: Str) -> Items {
+  found = text.words().list().flat_map(word => find_items("item{word}"))
+  expect items_text(found) == text
+  found
+}
+
+// Reads three that are written as "base / ours / theirs".
+pub fn three_documents(text: Str) -> Documents {
+  [base, ours, theirs] =
+    text.split('/').map(one => document(one.trim())) else panic("there are three")
+  (base, ours, theirs)
 }
 
 // The ids of the nearest items of the base on either side of an item, where the base's ids are

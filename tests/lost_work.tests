@@ -1,96 +1,8 @@
 // Grades merges that are right but for one habit that loses work, with the default sizes.
 
-import mergeintent { Case, EditKind, Harm, Item, Options, Report, Tally, grade, judge }
-import ../src/helpers { Documents, Items, document, documents_of }
+import mergeintent { EditKind, Item, Options, Report, judge }
+import ../src/helpers { Documents, Items, documents_of }
 import ./grading_helpers { grade_spoiled, harms_found }
-
-// Grades a merge that gives one answer to three documents, and is otherwise right. Returns none if
-// it's never given them.
-fn grade_answer(
-  base: Str,
-  ours: Str,
-  theirs: Str,
-  merged: Str,
-  is_ordered: Bool = true,
-) -> Report<Items>? {
-  documents = (document(base), document(ours), document(theirs))
-  answer = if merged == "conflict" { none } else { document(merged) }
-  options = Options { min_items: documents.0.size, max_items: documents.0.size, is_ordered }
-  var times_tried = 0
-  report = grade_spoiled(options, (given, right) => {
-    if given != documents { return right }
-    times_tried += 1
-    answer
-  })
-
-  expect times_tried <= 1
-  if times_tried == 0 { none } else { report }
-}
-
-// The row and the distance that three documents count under, as an example gives them.
-fn heading(base: Str, ours: Str, theirs: Str) -> Text {
-  report = grade_answer(base, ours, theirs, "conflict") else return "not tried"
-  "{report.rows.flat_map(row => row.examples)[0]}".lines()[0].trim_prefix("Cautious conflict: ")
-}
-
-fn columns(base: Str, ours: Str, theirs: Str, merged: Str) -> Text {
-  report = grade_answer(base, ours, theirs, merged) else return "not tried"
-  if report.total.cautious > 0 { return "Cautious" }
-  if report.total.damaged == 0 { return "Correct" }
-  harms_found(report.total).map(harm => harm.title).join(", ")
-}
-
-test columns {
-  "A1", "A0", "A1", "A0"                               => "Correct"
-  "A1", "A0", "A1", "A1"                               => "Lost, Resurrected"
-  "A1", "A0", "A2", "conflict"                         => "Correct"
-  "A1", "A0", "A2", "A0"                               => "Missed conflict"
-  "A1", "A0", "A2", "A2"                               => "Missed conflict"
-  "A1", "A2", "A0", "A2"                               => "Missed conflict"
-  "A1", "A0", "A0", "A0"                               => "Correct"
-  "A1 B1", "B1 A1", "A1 B1", "B1 A1"                   => "Correct"
-  "A1 B1", "B1 A1", "A1 B1", "conflict"                => "Cautious"
-  "A1 B1", "B1 A1", "A1 B1", "A1 B1"                   => "Lost"
-  "A1 B1 C1 D1", "B1 A1 C1 D1", "A1 B1 C1", "B1 A1 C1" => "Correct"
-  "A1 B1 C1 D1", "B1 A1 C1 D1", "A1 B1 C1", "A1 B1 C1" => "Lost"
-  "A1 B1", "B1 A1", "A2 B1", "B1 A2"                   => "Correct"
-  "A1 B1", "B1 A1", "A2 B1", "A2 B1"                   => "Lost"
-  "A1 B1", "B1 A1", "A2 B1", "B1 A1"                   => "Lost, Resurrected"
-  "A1 B1", "B1 A1", "A1 B2", "B2 A1"                   => "Correct"
-  "A1 B1", "B1 A1", "A1 B2", "A1 B2"                   => "Lost"
-  "A1 B1", "B1 A1", "A1 B2", "B1 A1"                   => "Lost, Resurrected"
-  "A1 B1 C1 D1 E1", "B1 A1 C1 D1 E1", "A1 B1 C1 E1 D1", "B1 A1 C1 E1 D1" => "Correct"
-  "A1 B1 C1 D1 E1", "B1 A1 C1 D1 E1", "A1 B1 C1 E1 D1", "B1 A1 C1 D1 E1" => "Lost"
-  "A1 B1 C1", "B1 A1 C1", "B1 C1", "B1 C1"             => "Correct"
-  "A1 B1 C1", "B1 A1 C1", "B1 C1", "B1 A1 C1"          => "Resurrected"
-  "A1 B1 C1", "B1 A1 C1", "B1 C1", "C1 B1"             => "Misordered"
-  "A1 B1 C1", "B1 A1 C1", "B1 C1", "conflict"          => "Cautious"
-  "A1", "B1", "A1 C1", "B1 C1"                         => "Correct"
-  "A1", "B1", "A1 C1", "C1 B1"                         => "Correct"
-  "A1", "B1", "A1 C1", "B1"                            => "Lost"
-  "A1", "B1", "A1 C1", "B1 A1 C1"                      => "Resurrected"
-  "A1", "B1", "A1 C1", "conflict"                      => "Cautious"
-  "A1", "B1", "C1 A1", "B1 C1"                         => "Correct"
-  "A1", "B1", "C1 A1", "C1 B1"                         => "Correct"
-  "A1", "B1", "C1 A1", "B1"                            => "Lost"
-  "A1", "B1", "C1 A1", "B1 A1 C1"                      => "Resurrected"
-  "A1", "B1", "C1 A1", "conflict"                      => "Cautious"
-  "A1", "B1", "A1 B1", "B1"                            => "Correct"
-  "A1", "B1", "A1 B1", "B1 B1"                         => "Corrupted"
-}
-
-test heading {
-  "A1 B1", "B1 A1", "A1 B1"                      => "move alone, one side only"
-  "A1 B1", "B1 A1", "B1 A1"                      => "move + move, same item"
-  "A1 B1", "B1 A1", "A2 B1"                      => "change + move, same item"
-  "A1 B1", "B1 A1", "A1 B2"                      => "change + move, same item"
-  "A1 B1 C1 D1", "B1 A1 C1 D1", "A1 B1 C1"       => "delete + move, 1 item apart"
-  "A1 B1 C1 D1", "B1 A1 C1 D1", "B1 C1 D1"       => "delete + move, same item"
-  "A1 B1 C1", "B1 A1 C1", "B1 C1"                => "delete + move, same item"
-  "A1 B1 C1 D1", "B1 A1 C1 D1", "A1 B1 E1 C1 D1" => "not tried"
-  "A1 B1 C1 D1", "B1 A1 C1 D1", "A1 C1 B1 D1"    => "not tried"
-  "A1 B1 C1 D1", "B1 A1 C1 D1", "A1 B1 D1 C1"    => "not tried"
-}
 
 // Takes a side that only swaps two neighbors to have changed nothing.
 fn without_swap(base: Items, side: Items) -> Items {
@@ -180,33 +92,6 @@ test "a merge that keeps the greater of two versions loses a downgrade" {
   expect "{row.examples[0]}".contains("(changes A1 to A0)")
 }
 
-test "a key that's put among a map's others has to survive, in any order" {
-  merged = each("A1 B1 C1", "A1 C1 B1", "B1 A1 C1", "B1 C1 A1", "C1 A1 B1", "C1 B1 A1")
-  right = grade_answer("A1 C1", "A1 B1 C1", "A1 C1", merged, false) else panic("it's tried")
-  expect right.total.correct == right.total.cases()
-
-  wrong = grade_answer("A1 C1", "A1 B1 C1", "A1 C1", "A1 C1", false) else panic("it's tried")
-  expect harms_found(wrong.total) == [:lost_work]
-  expect "{wrong.rows.flat_map(row => row.examples)[0]}" == """
-    Silent damage: insert alone, one side only
-      base    A1 C1
-      ours    A1 B1 C1  (inserts B before C)
-      theirs  A1 C1     (changes nothing)
-      merged  A1 C1
-      wanted  A1 B1 C1, in any order
-      - B1 is missing
-    """
-}
-
-test "when both sides put a key at one place in a map, each gets a turn at the lesser" {
-  (ours, theirs) = each(("A1 B1 D1", "A1 C1 D1"), ("A1 C1 D1", "A1 B1 D1"))
-  report = grade_answer("A1 D1", ours, theirs, "A1 D1", false) else panic("it's tried")
-  trial = report.rows.flat_map(row => row.examples)[0]
-  expect "{trial}".starts_with("Silent damage: insert + insert, same place")
-  expect "{trial.verdict}" == "Silent damage: B1 is missing; C1 is missing"
-  expect trial.case.accepted() == [document("A1 B1 C1 D1")]
-}
-
 test "a merge of maps that only keeps a new key if it sorts last loses work" {
   report = grade_spoiled(Options { is_ordered: false }, ((base, _, _), right) => {
     ids = base.map(item => item.id)
@@ -261,15 +146,6 @@ test "a second change is tried at every distance that the largest base has room 
   distance = each(0..=options.max_items - 2)
   report = grade_dropping_second_changes(options, between => between == distance)
   expect report.total.cases_with(:lost_work) > 0
-}
-
-fn columns_for_far_changes(merged: Str) -> Text {
-  columns("A1 B1 C1 D1 E1 F1 G1 H1", "A2 B1 C1 D1 E1 F1 G1 H2", "A1 B1 C1 D2 E1 F1 G1 H1", merged)
-}
-
-test columns_for_far_changes {
-  "A2 B1 C1 D2 E1 F1 G1 H2" => "Correct"
-  "A2 B1 C1 D2 E1 F1 G1 H1" => "Lost, Resurrected"
 }
 
 // What becomes of one item: for the base, ours and theirs, the rank of its version, or none if it's
