@@ -8,6 +8,17 @@ pub fn grade_lists(merge: fn(Items, Items, Items) -> Items?, options: Options) -
   grade(list => copy list, list => some(copy list), merge, options)
 }
 
+// The documents that a run gives the merge, in order.
+pub fn documents_tried(options: Options) -> List<Documents> {
+  var given = List<Documents>()
+  _ = grade_lists((base, ours, theirs) => {
+    given.push((base, ours, theirs))
+    none
+  }, options)
+
+  given
+}
+
 // The right clean merges of every case, looked up by nothing but its three documents.
 pub fn answer_key(options: Options) -> Map<Documents, List<Items>> {
   var key = Map<Documents, List<Items>>()

@@ -3,10 +3,10 @@
 import mergeintent { Case, Distance, EditKind, Harm, Item, Options, Report, grade, judge }
 import sim
 import tasks
-import ../src/helpers { Documents, Items, documents_of }
+import ../src/helpers { Items, documents_of }
 import ../src/script { each_case }
 import ../src/tallies { harms_in }
-import ./grading_helpers { grade_lists }
+import ./grading_helpers { documents_tried, grade_lists }
 
 const quick = Options { max_cases_per_row: 100 }
 
@@ -80,20 +80,9 @@ test "a limit below 10 is refused" {
   expect not is_allowed(9) and not is_allowed(0) and is_allowed(10)
 }
 
-// The documents that a run gives the merge, in order.
-fn merged_in(options: Options) -> List<Documents> {
-  var given = List<Documents>()
-  _ = grade_lists((base, ours, theirs) => {
-    given.push((base, ours, theirs))
-    none
-  }, options)
-
-  given
-}
-
 // The cases that a run tries, as the full run has them.
 fn tried_in(options: Options) -> List<Case> {
-  given = merged_in(options)
+  given = documents_tried(options)
   var found = List<Case>()
   each_case(Options { ..options, max_cases_per_row: none }, case => {
     if given.get(found.size) is some(next) and next == documents_of(case) { found.push(case) }
@@ -115,7 +104,7 @@ test "a row's cases are on bases of several sizes, and a second run has the same
   tried = tried_in(quick)
   expect sizes_in_row(tried, :insert).has_all(Set.of([4, 8]))
   expect sizes_in_row(tried, :two_edits).has_all(Set.of([4, 5]))
-  expect merged_in(quick) == tried.map(case => documents_of(case))
+  expect documents_tried(quick) == tried.map(case => documents_of(case))
 }
 
 // Nothing promises this. With a limit of 98 or 104, no edits are 7 items apart, so a change to the
@@ -143,7 +132,7 @@ test "the builder and the reader only see the cases that are tried" {
     quick,
   )
 
-  wanted = merged_in(quick).flat_map(((base, ours, theirs)) => [base, ours, theirs].list())
+  wanted = documents_tried(quick).flat_map(((base, ours, theirs)) => [base, ours, theirs].list())
   expect built == wanted and read_back == wanted
 }
 
