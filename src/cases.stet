@@ -2,9 +2,11 @@
 
 part proofs/cases
 
-import ./edits { Edit, SingleEdit, Slot, any_pair, can_pair, gap_slot, item_slot }
+import ./edits { Edit, SingleEdit, any_pair }
 import ./items { Item, first_version }
 import ./numbering { Numbering }
+import ./pairing { is_allowed, numbering_for }
+import ./slots { Slot, gap_slot, item_slot }
 import ./verdicts { is_faithful, is_inside }
 
 // In a document that isn't ordered, such as a map, nothing moves, and the items that are read from
@@ -13,27 +15,6 @@ import ./verdicts { is_faithful, is_inside }
 // it.
 pub data Case { size: Size, ours: Edit, theirs: Edit, is_ordered: Bool = true }
   where is_allowed(size, ours, theirs, is_ordered)
-
-fn is_allowed(size: Size, ours: Edit, theirs: Edit, is_ordered: Bool) -> Bool {
-  ids = numbering_for(ours, theirs)
-  ours.fits(size, ids)
-    and theirs.fits(size, ids)
-    // With one edit a side, there are only ids for two new items.
-    and (ours is :two(_, _)
-      or theirs is :two(_, _)
-      or not (ids.skips(size + 2) or ids.skips(size + 3)))
-    and if is_ordered {
-      ids.is_plain(size) and can_pair(ours, theirs)
-    } else {
-      not ours.reorders() and not theirs.reorders()
-    }
-}
-
-internal fn numbering_for(ours: Edit, theirs: Edit) -> Numbering {
-  (a, b) = ours.parts()
-  (c, d) = theirs.parts()
-  Numbering {}.skipping(a.new_id()).skipping(b.new_id()).skipping(c.new_id()).skipping(d.new_id())
-}
 
 // How close two edits come. `:apart(n)` has n of the base's items between them, so 0 is adjacent.
 pub type Distance = one_sided | same_item | same_place | apart(Size)

@@ -5,15 +5,10 @@
 // size, is the end. Edits name their places by the base's gaps, so that the two sides' can be
 // compared.
 
-import ./items { Item, first_version, letters_for }
+part edits/applying, edits/wording
+
+import ./items { Item, first_version }
 import ./numbering { Numbering }
-
-// A position in the base that covers both its gaps and its items. Gap n is slot 2n and the item
-// after it is slot 2n + 1, so a right merge has its items in order of their slots.
-internal type Slot = Int
-
-internal fn gap_slot(gap: Size) -> Slot { 2 * gap }
-internal fn item_slot(position: Size) -> Slot { 2 * position + 1 }
 
 pub type Edit =
   | keep
@@ -188,178 +183,4 @@ fn SingleEdit.fits(self, size: Size, ids: Numbering) -> Bool {
       ids.is_plain(size) and id < size and gap <= size and (gap <= id - 2 or gap >= id + 3)
     :swap(id) => ids.is_plain(size) and id + 1 < size
   }
-}
-
-// Whether two sides may make a case that has an order. They may not if it would matter which of two
-// swapped items had moved, or on which side of an old item its replacement was put, since a merge
-// would be graded on something that it can't know. The two exceptions below are so common that they
-// have a set reading instead.
-pub fn can_pair(one: Edit, other: Edit) -> Bool {
-  stays_clear_of(one, other) and stays_clear_of(other, one)
-}
-
-fn stays_clear_of(side: Edit, other: Edit) -> Bool {
-  if other.replaced() is some(id) {
-    // A lone insertion beside the old item counts as being at the replacement's place.
-    return side.kind() == :insert or side.replaced() == id or not side.puts_within(id, id + 1)
-  }
-
-  // If one of two swapped items is deleted, the other is taken to have moved.
-  if (side, other) is (:delete(_), :swap(_)) { return true }
-
-  first = other.swapped() else return true
-  (a, b) = side.parts()
-  not side.puts_within(first, first + 2)
-    and leaves_swap_alone(a, first)
-    and leaves_swap_alone(b, first)
-}
-
-fn Edit.swapped(self) -> Size? {
-  match @parts() {
-    (:swap(id), _) | (_, :swap(id)) => id
-    else => none
-  }
-}
-
-// Whether this side inserts or moves an item to any gap from low to high.
-fn Edit.puts_within(self, low: Int, high: Int) -> Bool {
-  if @replaced() is some(id) { return low <= id + 1 and id <= high }
-  (first, second) = @parts()
-  (first is :insert(_, gap) | :move(_, gap) and low <= gap <= high)
-    or (second is :insert(_, other) | :move(_, other) and low <= other <= high)
-}
-
-fn leaves_swap_alone(made: SingleEdit, first: Size) -> Bool {
-  match made {
-    :keep | :change(_, _) | :insert(_, _) => true
-    :delete(id) | :move(id, _) => not (first <= id <= first + 1)
-    :swap(id) => id == first or (id - first).abs() > 2
-  }
-}
-
-// Returns the document that this edit makes of a base of this size.
-pub fn Edit.applied(self, size: Size, ids: Numbering = Numbering {}) -> List<Item> {
-  require @fits(size, ids)
-
-  claim @produces(size, ids, result)
-
-  var document = ids.base_items(size)
-  (first, last) = @in_working_order(ids)
-  first.apply(edit document, ids, @new_version())
-  last.apply(edit document, ids, @new_version())
-  document
-}
-
-// Edits are made from the end backward, so that each finds its place where the base has it.
-fn Edit.in_working_order(self, ids: Numbering) -> (SingleEdit, SingleEdit) {
-  (first, second) = @parts()
-  if first.working_place(ids) > second.working_place(ids) {
-    (first, second)
-  } else {
-    (second, first)
-  }
-}
-
-fn SingleEdit.working_place(self, ids: Numbering) -> Slot {
-  match self {
-    :insert(_, gap) => gap_slot(gap)
-    :delete(id) | :change(id, _) => item_slot(ids.position_of(id))
-    // These come last, since they may shift any item.
-    :keep | :move(_, _) | :swap(_) => -1
-  }
-}
-
-fn SingleEdit.apply(self, edit document: List<Item>, ids: Numbering, new_version: Size) {
-  claim document.size == (old document).size + @growth()
-  claim every at, item in document { @leaves_at(ids, new_version, old document, at, item) }
-
-  match self {
-    :keep => {}
-    :insert(id, gap) => document.insert(gap, Item { id, version: new_version })
-    :delete(id) => _ = document.remove(ids.position_of(id))
-    :change(id, version) => document[ids.position_of(id)].version = version
-    :move(id, gap) => {
-      item = document.remove(id)
-      document.insert(if gap > id { gap - 1 } else { gap }, item)
-    }
-    :swap(id) => document.swap(id, id + 1)
-  }
-}
-
-spec fn SingleEdit.leaves_at(
-  self,
-  ids: Numbering,
-  new_version: Size,
-  before: [Item],
-  at: Int,
-  item: Item,
-) -> Bool {
-  if self is :insert(id, gap) and at == gap { return item == Item { id, version: new_version } }
-  earlier = before.get(@position_before(ids, at)) else return false
-  if self is :change(id, version) and at == ids.position_of(id) {
-    item == Item { ..earlier, version }
-  } else {
-    item == earlier
-  }
-}
-
-// What's at each position once this edit is made. laws/documents.stet says what that comes to.
-pub spec fn Edit.produces(self, size: Size, ids: Numbering, document: [Item]) -> Bool {
-  document.size == size + @parts().0.growth() + @parts().1.growth() and every at, item in document {
-    item.id == @id_at(ids, at) and item.version == @version_of(item.id)
-  }
-}
-
-spec fn SingleEdit.growth(self) -> Int { Int(self is :insert(_, _)) - Int(self is :delete(_)) }
-
-pub spec fn Edit.id_at(self, ids: Numbering, at: Int) -> Int {
-  (first, last) = @in_working_order(ids)
-  if last is :insert(id, gap) and at == gap { return id }
-  earlier_at = last.position_before(ids, at)
-  if first is :insert(id, gap) and earlier_at == gap { return id }
-  ids.nth_id(first.position_before(ids, earlier_at))
-}
-
-// Where the item that this edit leaves at a position was before it, unless it's new.
-spec fn SingleEdit.position_before(self, ids: Numbering, at: Int) -> Int {
-  match self {
-    :keep | :change(_, _) => at
-    :insert(_, gap) => at - Int(at > gap)
-    :delete(id) => at + Int(at >= ids.position_of(id))
-    :move(id, gap) if gap > id => if at == gap - 1 { id } else { at + Int(id <= at < gap) }
-    :move(id, gap) => if at == gap { id } else { at - Int(gap < at <= id) }
-    :swap(id) => if at == id { id + 1 } else if at == id + 1 { id } else { at }
-  }
-}
-
-spec fn Edit.version_of(self, id: Int) -> Int {
-  if self is :insert_version(new, _, version) and new == id { return version }
-  if @parts().0 is :change(changed, version) and changed == id { return version }
-  if @parts().1 is :change(changed, version) and changed == id { version } else { first_version }
-}
-
-// Completes a sentence about one side, as in "ours moves A before D".
-pub fn Edit.description(self, size: Size, ids: Numbering = Numbering {}) -> Text {
-  if self is :insert_version(id, gap, version) {
-    return "inserts {Item { id, version }} {gap_description(gap, size, ids, "at")}"
-  }
-
-  (first, second) = @parts()
-  if second is :keep { return first.description(size, ids) }
-  "{first.description(size, ids)}, and {second.description(size, ids)}"
-}
-
-fn SingleEdit.description(self, size: Size, ids: Numbering) -> Text {
-  match self {
-    :keep => "changes nothing"
-    :insert(id, gap) => "inserts {letters_for(id)} {gap_description(gap, size, ids, "at")}"
-    :delete(id) => "deletes {letters_for(id)}"
-    :change(id, version) => "changes {Item { id }} to {Item { id, version }}"
-    :move(id, gap) => "moves {letters_for(id)} {gap_description(gap, size, ids, "to")}"
-    :swap(id) => "swaps {letters_for(id)} and {letters_for(id + 1)}"
-  }
-}
-
-fn gap_description(gap: Size, size: Size, ids: Numbering, preposition: Str) -> Text {
-  if gap < size { "before {letters_for(ids.id_at(gap))}" } else { "{preposition} the end" }
 }

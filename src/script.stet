@@ -1,9 +1,10 @@
 // Scripts every pair of edits to small documents. Nothing is random, so grades can be compared.
 
-import ./cases { Case, numbering_for }
-import ./edits { Edit, SingleEdit, can_pair }
+import ./cases { Case }
+import ./edits { Edit, SingleEdit }
 import ./items { first_version }
 import ./numbering { Numbering }
+import ./pairing { can_pair, numbering_for }
 
 pub data Options {
   // The sizes of base document to try. A larger one lets edits be farther apart, but the number of

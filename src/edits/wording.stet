@@ -1,0 +1,31 @@
+// Says in English what a side does.
+
+part of edits
+
+import ../items { letters_for }
+
+// Completes a sentence about one side, as in "ours moves A before D".
+pub fn Edit.description(self, size: Size, ids: Numbering = Numbering {}) -> Text {
+  if self is :insert_version(id, gap, version) {
+    return "inserts {Item { id, version }} {gap_description(gap, size, ids, "at")}"
+  }
+
+  (first, second) = @parts()
+  if second is :keep { return first.description(size, ids) }
+  "{first.description(size, ids)}, and {second.description(size, ids)}"
+}
+
+fn SingleEdit.description(self, size: Size, ids: Numbering) -> Text {
+  match self {
+    :keep => "changes nothing"
+    :insert(id, gap) => "inserts {letters_for(id)} {gap_description(gap, size, ids, "at")}"
+    :delete(id) => "deletes {letters_for(id)}"
+    :change(id, version) => "changes {Item { id }} to {Item { id, version }}"
+    :move(id, gap) => "moves {letters_for(id)} {gap_description(gap, size, ids, "to")}"
+    :swap(id) => "swaps {letters_for(id)} and {letters_for(id + 1)}"
+  }
+}
+
+fn gap_description(gap: Size, size: Size, ids: Numbering, preposition: Str) -> Text {
+  if gap < size { "before {letters_for(ids.id_at(gap))}" } else { "{preposition} the end" }
+}
