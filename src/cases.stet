@@ -4,7 +4,7 @@ part cases/contradictions, cases/distances, cases/placements, cases/orders, proo
 
 import ./edits { Edit, SingleEdit, any_pair }
 import ./items { Item, first_version }
-import ./numbering { Numbering }
+import ./numbering { Numbering, max_new_items }
 import ./pairing { is_allowed, numbering_for }
 import ./slots { Slot, gap_slot, item_slot }
 

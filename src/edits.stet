@@ -8,7 +8,7 @@
 part edits/applying, edits/wording
 
 import ./items { Item, first_version }
-import ./numbering { Numbering }
+import ./numbering { Numbering, max_new_items }
 
 pub type Edit =
   | keep
@@ -153,7 +153,8 @@ internal fn Edit.settled(self, other: Edit = :keep) -> Edit {
   }
 }
 
-// Whether this edit can be made to a base of this size.
+// Whether this edit can be made to a base of this size. The default numbering is wrong for a base
+// that skips an id, as one with no order may, so pass the case's `numbering()`.
 pub fn Edit.fits(self, size: Size, ids: Numbering = Numbering {}) -> Bool {
   (first, second) = @parts()
   first.fits(size, ids)
@@ -173,8 +174,7 @@ fn go_together(one: SingleEdit, other: SingleEdit) -> Bool {
 fn SingleEdit.fits(self, size: Size, ids: Numbering) -> Bool {
   match self {
     :keep => true
-    // Each of the two sides may bring in two new items.
-    :insert(id, gap) => id <= size + 3 and not ids.has(size, id) and gap <= size
+    :insert(id, gap) => id < size + max_new_items and not ids.has(size, id) and gap <= size
     :delete(id) => ids.has(size, id)
     :change(id, version) => ids.has(size, id) and version != first_version
     // A move passes at least two items. If it passed just one, the documents wouldn't show which of

@@ -3,8 +3,14 @@
 
 import ./items { Item, first_version }
 
-// The skipped ids, with the lowest first. There are at most four, since a side makes at most two
-// edits.
+// The most new items that a case may have. Each side makes at most two edits.
+internal const max_new_items = 4
+
+// The skipped ids, with the lowest first, and one field for each of `max_new_items`.
+//
+// They're fields and not a list because a numbering is worked out for every case, and for every
+// item of one with no order, and a list would be allocated each time. The proofs also get plain
+// arithmetic where a list would need induction. Callers can name the fields, too.
 pub data Numbering {
   low: Size? = none,
   high: Size? = none,
@@ -35,6 +41,10 @@ internal fn Numbering.skipping(self, skipped: Size?) -> Numbering {
 
 internal fn Numbering.skips(self, id: Size) -> Bool {
   @low == id or @high == id or @higher == id or @highest == id
+}
+
+internal fn Numbering.skips_any_from(self, id: Int) -> Bool {
+  (@highest else @higher else @high else @low) is some(last) and last >= id
 }
 
 internal fn Numbering.base_items(self, size: Size) -> List<Item> {

@@ -7,5 +7,9 @@ test "a base has the lowest ids that aren't skipped, in whatever order those are
   expect ids.base_items(4).map(item => item.id) == wanted
   expect wanted.map(id => ids.position_of(id)) == [0, 1, 2, 3]
   for id in 0..9 { expect ids.has(4, id) == wanted.has(id) }
+  for id in 0..9 {
+    expect ids.skips_any_from(id) == skipped.any(one => one is some(new) and new >= id)
+  }
+
   expect ids.is_plain(4) == (wanted == [0, 1, 2, 3])
 }

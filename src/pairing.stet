@@ -8,9 +8,7 @@ internal fn is_allowed(size: Size, ours: Edit, theirs: Edit, is_ordered: Bool) -
   ours.fits(size, ids)
     and theirs.fits(size, ids)
     // With one edit a side, there are only ids for two new items.
-    and (ours is :two(_, _)
-      or theirs is :two(_, _)
-      or not (ids.skips(size + 2) or ids.skips(size + 3)))
+    and (ours is :two(_, _) or theirs is :two(_, _) or not ids.skips_any_from(size + 2))
     and if is_ordered {
       ids.is_plain(size) and can_pair(ours, theirs)
     } else {

@@ -3,7 +3,7 @@
 import ./cases { Case }
 import ./edits { Edit, SingleEdit }
 import ./items { first_version }
-import ./numbering { Numbering }
+import ./numbering { Numbering, max_new_items }
 import ./pairing { can_pair, numbering_for }
 
 pub data Options {
@@ -192,7 +192,7 @@ fn short_sides(size: Size) -> List<Edit> {
 fn single_edits(size: Size) -> List<SingleEdit> {
   var edits = List<SingleEdit>()
   for at in 0..=size {
-    for id in size..size + 4 { edits.push(:insert(id, at)) }
+    for id in size..size + max_new_items { edits.push(:insert(id, at)) }
     for gap in 0..=size { edits.push(:move(at, gap)) }
     edits += [:swap(at), :delete(at), :change(at, higher_version), :change(at, higher_version + 1)]
   }

@@ -14,7 +14,7 @@ internal fn Case.survivors(self) -> List<Item> {
   claim result.strictly_sorted((one, other) => one.id < other.id)
 
   var survivors = List<Item>()
-  for id in 0..@size + 4 {
+  for id in 0..@size + max_new_items {
     invariant every item: Item {
       if item.id < id and @survives(item) { survivors.has(item) }
     }

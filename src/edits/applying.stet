@@ -4,7 +4,8 @@ part of edits
 
 import ../slots { Slot, gap_slot, item_slot }
 
-// Returns the document that this edit makes of a base of this size.
+// Returns the document that this edit makes of a base of this size. The default numbering is wrong
+// for a base that skips an id, as one with no order may, so pass the case's `numbering()`.
 pub fn Edit.applied(self, size: Size, ids: Numbering = Numbering {}) -> List<Item> {
   require @fits(size, ids)
 

@@ -4,7 +4,8 @@ part of edits
 
 import ../items { letters_for }
 
-// Completes a sentence about one side, as in "ours moves A before D".
+// Completes a sentence about one side, as in "ours moves A before D". The default numbering is
+// wrong for a base that skips an id, as one with no order may, so pass the case's `numbering()`.
 pub fn Edit.description(self, size: Size, ids: Numbering = Numbering {}) -> Text {
   if self is :insert_version(id, gap, version) {
     return "inserts {Item { id, version }} {gap_description(gap, size, ids, "at")}"
