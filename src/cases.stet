@@ -2,7 +2,7 @@
 
 part cases/contradictions, cases/distances, cases/placements, cases/orders, proofs/cases
 
-import ./edits { Edit, SingleEdit, any_pair }
+import ./edits { Edit, Step, any_pair }
 import ./items { Item, first_version }
 import ./numbering { Numbering, max_new_items }
 import ./pairing { is_allowed, numbering_for }
@@ -22,6 +22,22 @@ pub fn Case.base_items(self) -> List<Item> { @numbering().base_items(@size) }
 pub fn Case.our_items(self) -> List<Item> { @ours.applied(@size, @numbering()) }
 pub fn Case.their_items(self) -> List<Item> { @theirs.applied(@size, @numbering()) }
 
+// A side's steps, with an insertion just after a replaced item put just before it, whichever side
+// replaces it. Those two gaps count as one place, and this lets them compare as equal. Gaps only
+// matter in a case with an order, whose base skips no ids.
+inline fn aligned_steps(side: Edit, other: Edit) -> (Step, Step) {
+  (first, second) = side.steps()
+  replaced = side.replaced() else other.replaced() else return (first, second)
+  (put_before(replaced, first), put_before(replaced, second))
+}
+
+fn put_before(replaced: Size, made: Step) -> Step {
+  match made {
+    :insert(id, gap, version) if gap == replaced + 1 => :insert(id, replaced, version)
+    else => made
+  }
+}
+
 fn Case.is_shared(self, id: Size) -> Bool { @ours.inserts(id) and @theirs.inserts(id) }
 
 // Whether either side inserts these two at one place, in this order.
@@ -38,7 +54,7 @@ internal fn Case.is_original(self, item: Item) -> Bool {
 internal fn Case.moves(self, id: Size) -> Bool { moves_item(@ours, id) or moves_item(@theirs, id) }
 
 fn moves_item(side: Edit, id: Size) -> Bool {
-  (first, second) = side.parts()
+  (first, second) = side.steps()
   (first is :move(moved, _) and moved == id) or (second is :move(other, _) and other == id)
 }
 

@@ -1,5 +1,6 @@
 import sim
 import tasks
+import ./edits { SingleEdit }
 import ./helpers { document }
 import ./items { items_text }
 

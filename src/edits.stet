@@ -36,20 +36,60 @@ pub type SingleEdit =
 // A side's two edits, with `:keep` for any that it doesn't make. An insertion's version is given by
 // `new_version`.
 pub fn Edit.parts(self) -> (SingleEdit, SingleEdit) {
-  match self {
-    :keep => (:keep, :keep)
-    :insert(id, gap) | :insert_version(id, gap, _) => (:insert(id, gap), :keep)
-    :delete(id) => (:delete(id), :keep)
-    :change(id, version) => (:change(id, version), :keep)
-    :move(id, gap) => (:move(id, gap), :keep)
-    :swap(id) => (:swap(id), :keep)
-    :two(first, second) => (first, second)
-  }
+  (first, second) = @steps()
+  (first.part(), second.part())
 }
 
 // The version of any item that this side inserts.
 pub fn Edit.new_version(self) -> Size {
   if self is :insert_version(_, _, version) { version } else { first_version }
+}
+
+// One of a side's edits, with all that's needed to make it. This is what the package works with.
+// Callers match on SingleEdit, so that can't be given a field for an insertion's version.
+internal type Step =
+  | keep
+  // If no version is named, the new item has the first.
+  | insert(id: Size, gap: Size, version: Size?)
+  | delete(id: Size)
+  | change(id: Size, version: Size)
+  | move(id: Size, gap: Size)
+  | swap(id: Size)
+
+// A side's two steps, with `:keep` for any that it doesn't make.
+internal inline fn Edit.steps(self) -> (Step, Step) {
+  match self {
+    :keep => (:keep, :keep)
+    :insert(id, gap) => (:insert(id, gap, none), :keep)
+    :insert_version(id, gap, version) => (:insert(id, gap, version), :keep)
+    :delete(id) => (:delete(id), :keep)
+    :change(id, version) => (:change(id, version), :keep)
+    :move(id, gap) => (:move(id, gap), :keep)
+    :swap(id) => (:swap(id), :keep)
+    :two(first, second) => (first.step(), second.step())
+  }
+}
+
+inline fn SingleEdit.step(self) -> Step {
+  match self {
+    :keep => :keep
+    :insert(id, gap) => :insert(id, gap, none)
+    :delete(id) => :delete(id)
+    :change(id, version) => :change(id, version)
+    :move(id, gap) => :move(id, gap)
+    :swap(id) => :swap(id)
+  }
+}
+
+fn Step.part(self) -> SingleEdit {
+  match self {
+    :keep => :keep
+    :insert(id, gap, _) => :insert(id, gap)
+    :delete(id) => :delete(id)
+    :change(id, version) => :change(id, version)
+    :move(id, gap) => :move(id, gap)
+    :swap(id) => :swap(id)
+  }
 }
 
 // The side that makes just this edit.
@@ -64,19 +104,18 @@ internal fn SingleEdit.alone(self) -> Edit {
   }
 }
 
-internal fn Edit.makes(self, made: SingleEdit) -> Bool {
-  (first, second) = @parts()
+internal fn Edit.makes(self, made: Step) -> Bool {
+  (first, second) = @steps()
   first == made or second == made
 }
 
-// Whether any edit of one side and any of the other pass a test.
+// Whether any of one side's steps and any of the other's pass a test.
 internal fn any_pair(
-  one: Edit,
-  other: Edit,
-  passes: pure fn(SingleEdit, SingleEdit) -> Bool,
+  one: (Step, Step),
+  other: (Step, Step),
+  passes: pure fn(Step, Step) -> Bool,
 ) -> Bool {
-  (a, b) = one.parts()
-  (c, d) = other.parts()
+  ((a, b), (c, d)) = (one, other)
   passes(a, c) or passes(a, d) or passes(b, c) or passes(b, d)
 }
 
@@ -94,31 +133,41 @@ pub fn Edit.kind(self) -> EditKind {
 }
 
 internal fn Edit.reorders(self) -> Bool {
-  (first, second) = @parts()
+  (first, second) = @steps()
   first is :move(_, _) | :swap(_) or second is :move(_, _) | :swap(_)
 }
 
 // The id of the item that this edit touches, or of the first if it touches several.
-pub fn Edit.item_id(self) -> Size? { @parts().0.item_id() }
+pub fn Edit.item_id(self) -> Size? { @steps().0.item_id() }
 
-internal fn SingleEdit.item_id(self) -> Size? {
+internal fn Step.item_id(self) -> Size? {
   match self {
     :keep => none
-    :insert(id, _) | :delete(id) | :change(id, _) | :move(id, _) | :swap(id) => id
+    :insert(id, _, _) | :delete(id) | :change(id, _) | :move(id, _) | :swap(id) => id
   }
 }
 
-internal fn SingleEdit.new_id(self) -> Size? {
+// The ids of the items that this side inserts. A case's numbering asks for these so often that it's
+// worth not making the steps.
+internal fn Edit.new_ids(self) -> (Size?, Size?) {
+  match self {
+    :insert(id, _) | :insert_version(id, _, _) => (id, none)
+    :two(first, second) => (first.new_id(), second.new_id())
+    :keep | :delete(_) | :change(_, _) | :move(_, _) | :swap(_) => (none, none)
+  }
+}
+
+fn SingleEdit.new_id(self) -> Size? {
   if self is :insert(id, _) { id } else { none }
 }
 
-internal fn SingleEdit.touches(self, id: Size) -> Bool {
+internal fn Step.touches(self, id: Size) -> Bool {
   @item_id() == id or (self is :swap(first) and id == first + 1)
 }
 
 internal fn Edit.inserts(self, id: Size) -> Bool {
-  (first, second) = @parts()
-  first.new_id() == id or second.new_id() == id
+  (first, second) = @new_ids()
+  first == id or second == id
 }
 
 // The ids of two new items that are put at one place, in their order.
@@ -139,31 +188,16 @@ internal fn Edit.replaced(self, ids: Numbering = Numbering {}) -> Size? {
   }
 }
 
-// The same edit, with any replacement put before the item that it replaces, so that two can be
-// compared. An insertion beside an item that the other side replaces is put there too. This is for
-// a base that skips no ids.
-internal fn Edit.settled(self, other: Edit = :keep) -> Edit {
-  match self {
-    :two(:insert(new, gap), :delete(id)) | :two(:delete(id), :insert(new, gap)) if gap == id + 1 =>
-      :two(:insert(new, id), :delete(id))
-    :insert(new, gap) if other.replaced() is some(id) and gap == id + 1 => :insert(new, id)
-    :insert_version(new, gap, version) if other.replaced() is some(id) and gap == id + 1 =>
-      :insert_version(new, id, version)
-    else => self
-  }
-}
-
 // Whether this edit can be made to a base of this size. The default numbering is wrong for a base
 // that skips an id, as one with no order may, so pass the case's `numbering()`.
 pub fn Edit.fits(self, size: Size, ids: Numbering = Numbering {}) -> Bool {
-  (first, second) = @parts()
+  (first, second) = @steps()
   first.fits(size, ids)
     and second.fits(size, ids)
     and (self is not :two(_, _) or go_together(first, second))
-    and (self is not :insert_version(_, _, _) or @new_version() != first_version)
 }
 
-fn go_together(one: SingleEdit, other: SingleEdit) -> Bool {
+fn go_together(one: Step, other: Step) -> Bool {
   match (one, other) {
     (:keep, _) | (_, :keep) => false
     (:move(_, _) | :swap(_), made) | (made, :move(_, _) | :swap(_)) => made is :change(_, _)
@@ -171,10 +205,13 @@ fn go_together(one: SingleEdit, other: SingleEdit) -> Bool {
   }
 }
 
-fn SingleEdit.fits(self, size: Size, ids: Numbering) -> Bool {
+fn Step.fits(self, size: Size, ids: Numbering) -> Bool {
   match self {
     :keep => true
-    :insert(id, gap) => id < size + max_new_items and not ids.has(size, id) and gap <= size
+    :insert(id, gap, version) => id < size + max_new_items
+      and not ids.has(size, id)
+      and gap <= size
+      and version != first_version
     :delete(id) => ids.has(size, id)
     :change(id, version) => ids.has(size, id) and version != first_version
     // A move passes at least two items. If it passed just one, the documents wouldn't show which of

@@ -1,6 +1,6 @@
 // Which two sides may make a case.
 
-import ./edits { Edit, SingleEdit }
+import ./edits { Edit, Step }
 import ./numbering { Numbering }
 
 internal fn is_allowed(size: Size, ours: Edit, theirs: Edit, is_ordered: Bool) -> Bool {
@@ -17,9 +17,8 @@ internal fn is_allowed(size: Size, ours: Edit, theirs: Edit, is_ordered: Bool) -
 }
 
 internal fn numbering_for(ours: Edit, theirs: Edit) -> Numbering {
-  (a, b) = ours.parts()
-  (c, d) = theirs.parts()
-  Numbering {}.skipping(a.new_id()).skipping(b.new_id()).skipping(c.new_id()).skipping(d.new_id())
+  ((a, b), (c, d)) = (ours.new_ids(), theirs.new_ids())
+  Numbering {}.skipping(a).skipping(b).skipping(c).skipping(d)
 }
 
 // Whether two sides may make a case that has an order. They may not if it would matter which of two
@@ -40,14 +39,14 @@ fn stays_clear_of(side: Edit, other: Edit) -> Bool {
   if (side, other) is (:delete(_), :swap(_)) { return true }
 
   first = swapped_by(other) else return true
-  (a, b) = side.parts()
+  (a, b) = side.steps()
   not puts_within(side, first, first + 2)
     and leaves_swap_alone(a, first)
     and leaves_swap_alone(b, first)
 }
 
 fn swapped_by(side: Edit) -> Size? {
-  match side.parts() {
+  match side.steps() {
     (:swap(id), _) | (_, :swap(id)) => id
     else => none
   }
@@ -56,14 +55,14 @@ fn swapped_by(side: Edit) -> Size? {
 // Whether a side inserts or moves an item to any gap from low to high.
 fn puts_within(side: Edit, low: Int, high: Int) -> Bool {
   if side.replaced() is some(id) { return low <= id + 1 and id <= high }
-  (first, second) = side.parts()
-  (first is :insert(_, gap) | :move(_, gap) and low <= gap <= high)
-    or (second is :insert(_, other) | :move(_, other) and low <= other <= high)
+  (first, second) = side.steps()
+  (first is :insert(_, gap, _) | :move(_, gap) and low <= gap <= high)
+    or (second is :insert(_, other, _) | :move(_, other) and low <= other <= high)
 }
 
-fn leaves_swap_alone(made: SingleEdit, first: Size) -> Bool {
+fn leaves_swap_alone(made: Step, first: Size) -> Bool {
   match made {
-    :keep | :change(_, _) | :insert(_, _) => true
+    :keep | :change(_, _) | :insert(_, _, _) => true
     :delete(id) | :move(id, _) => not (first <= id <= first + 1)
     :swap(id) => id == first or (id - first).abs() > 2
   }

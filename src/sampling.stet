@@ -5,7 +5,8 @@
 // cases always gets one, since no other case can show a missed conflict.
 
 import ./cases { Case }
-import ./edits { Edit, EditKind, SingleEdit }
+import ./edits { Edit, EditKind, Step }
+import ./items { first_version }
 import ./reports { kinds_of }
 import ./script { Options, each_case }
 import ./spreading { spread }
@@ -126,21 +127,21 @@ fn each_case_one_way_round(options: Options, visit: fn(Case)) {
   })
 }
 
-type Rank = (Int, Size, Size)
+type Rank = (Int, Size, Size, Size)
 
 // Any order would do, so long as no two sides tie.
-fn side_rank(side: Edit) -> (Rank, Rank, Size) {
-  (first, second) = side.parts()
-  (rank(first), rank(second), side.new_version())
+fn side_rank(side: Edit) -> (Rank, Rank) {
+  (first, second) = side.steps()
+  (rank(first), rank(second))
 }
 
-fn rank(made: SingleEdit) -> Rank {
+fn rank(made: Step) -> Rank {
   match made {
-    :keep => (0, 0, 0)
-    :insert(id, gap) => (1, id, gap)
-    :delete(id) => (2, id, 0)
-    :change(id, version) => (3, id, version)
-    :move(id, gap) => (4, id, gap)
-    :swap(id) => (5, id, 0)
+    :keep => (0, 0, 0, 0)
+    :insert(id, gap, version) => (1, id, gap, version else first_version)
+    :delete(id) => (2, id, 0, 0)
+    :change(id, version) => (3, id, 0, version)
+    :move(id, gap) => (4, id, gap, 0)
+    :swap(id) => (5, id, 0, 0)
   }
 }

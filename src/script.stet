@@ -1,7 +1,7 @@
 // Scripts every pair of edits to small documents. Nothing is random, so grades can be compared.
 
 import ./cases { Case }
-import ./edits { Edit, SingleEdit }
+import ./edits { Edit, SingleEdit, Step }
 import ./items { first_version }
 import ./numbering { Numbering, max_new_items }
 import ./pairing { can_pair, numbering_for }
@@ -161,11 +161,16 @@ fn each_case_of_pair<E>(
   if is_ordered and not can_pair(ours, theirs) { return }
 
   // A replacement makes the same document on either side of the old item.
-  if ours == ours.settled() and theirs == theirs.settled() {
+  if not inserts_after_replaced(ours) and not inserts_after_replaced(theirs) {
     visit(Case { size, ours, theirs, is_ordered })
   }
 
   if not is_ordered and sorted_case(size, ours, theirs) is some(case) { visit(case) }
+}
+
+// Whether a side replaces an item, and names the gap after it for the new one.
+fn inserts_after_replaced(side: Edit) -> Bool {
+  side is :two(:insert(_, gap), :delete(id)) | :two(:delete(id), :insert(_, gap)) and gap == id + 1
 }
 
 // Every side of no, one or two edits, with each id and higher version that it may need.
@@ -203,12 +208,16 @@ fn single_edits(size: Size) -> List<SingleEdit> {
 // Whether a side uses an id or a version though nobody uses the one before it. The case would only
 // repeat another under new names.
 fn is_out_of_turn(size: Size, side: Edit, other: Edit) -> Bool {
-  (first, second) = side.parts()
-  [first, second].any(made => match made {
-    :insert(id, _) => id > size and not side.inserts(id - 1) and not other.inserts(id - 1)
+  (first, second) = side.steps()
+  skips_a_turn(size, first, side, other) or skips_a_turn(size, second, side, other)
+}
+
+fn skips_a_turn(size: Size, made: Step, side: Edit, other: Edit) -> Bool {
+  match made {
+    :insert(id, _, _) => id > size and not side.inserts(id - 1) and not other.inserts(id - 1)
     :change(id, version) => version > higher_version and not other.makes(:change(id, version - 1))
     else => false
-  })
+  }
 }
 
 // Gives new items ids that sort just where they're put, and keep their order among themselves. This

@@ -31,7 +31,11 @@ internal fn Distance.rank(self) -> Int {
 // where it ends, whichever is closer to the other edit, and a swap from the nearer of its items.
 pub fn Case.distance(self) -> Distance {
   if @ours is :keep or @theirs is :keep { return :one_sided }
-  if any_pair(@ours, @theirs, (a, b) => touches_item_of(a, b) or touches_item_of(b, a)) {
+  if any_pair(
+    @ours.steps(),
+    @theirs.steps(),
+    (a, b) => touches_item_of(a, b) or touches_item_of(b, a),
+  ) {
     return :same_item
   }
 
@@ -41,7 +45,7 @@ pub fn Case.distance(self) -> Distance {
   distances.min_by(distance => distance.rank()) else panic("an edit touches a slot")
 }
 
-fn touches_item_of(made: SingleEdit, other: SingleEdit) -> Bool {
+fn touches_item_of(made: Step, other: Step) -> Bool {
   other.item_id() is some(id) and made.touches(id)
 }
 
@@ -50,14 +54,14 @@ fn touched_slots(side: Edit, ids: Numbering) -> List<Slot> {
     return [gap_slot(position), item_slot(position), gap_slot(position + 1)]
   }
 
-  (first, second) = side.parts()
+  (first, second) = side.steps()
   slots_of(first, ids) + slots_of(second, ids)
 }
 
-fn slots_of(made: SingleEdit, ids: Numbering) -> List<Slot> {
+fn slots_of(made: Step, ids: Numbering) -> List<Slot> {
   match made {
     :keep => []
-    :insert(_, gap) => [gap_slot(gap)]
+    :insert(_, gap, _) => [gap_slot(gap)]
     :delete(id) | :change(id, _) => [item_slot(ids.position_of(id))]
     :move(id, gap) => [item_slot(id), gap_slot(gap)]
     :swap(id) => [item_slot(id), item_slot(id + 1)]

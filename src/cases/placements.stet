@@ -75,24 +75,20 @@ fn Case.placement(self, id: Size) -> Placement? {
     none
   }
 
-  after_ours = placement_after_side(@ours.settled(@theirs), id, original)
-  placement_after_side(@theirs.settled(@ours), id, after_ours)
+  after_ours = placement_after_both(aligned_steps(@ours, @theirs), id, original)
+  placement_after_both(aligned_steps(@theirs, @ours), id, after_ours)
 }
 
-fn placement_after_side(side: Edit, id: Size, before: Placement?) -> Placement? {
-  (first, second) = side.parts()
-  new_version = side.new_version()
-  placement_after(second, new_version, id, placement_after(first, new_version, id, before))
+fn placement_after_both(steps: (Step, Step), id: Size, before: Placement?) -> Placement? {
+  placement_after(steps.1, id, placement_after(steps.0, id, before))
 }
 
-fn placement_after(
-  made: SingleEdit,
-  new_version: Size,
-  item_id: Size,
-  before: Placement?,
-) -> Placement? {
+fn placement_after(made: Step, item_id: Size, before: Placement?) -> Placement? {
   match made {
-    :insert(id, gap) if id == item_id => Placement { version: new_version, slot: gap_slot(gap) }
+    :insert(id, gap, version) if id == item_id => Placement {
+      version: version else first_version,
+      slot: gap_slot(gap),
+    }
     :delete(id) if id == item_id => none
     :change(id, version) if id == item_id => Placement { ..try before, version }
     :move(id, gap) if id == item_id => Placement { ..try before, slot: gap_slot(gap) }

@@ -86,25 +86,25 @@ proof fn a_right_merge_is_listed(case: Case, merged: [Item], ways: [Ties], order
 
 // One of the case's four edits, and where a merge has its item. Only an item that's inserted or
 // moved can be in a tie, so the rest of the proof is about just these.
-spec data Spot { made: SingleEdit, at: Int }
+spec data Spot { made: Step, at: Int }
 
 spec fn Spot.put(self) -> (Size, Size)? {
-  if @made is :insert(id, gap) | :move(id, gap) { (id, gap) } else { none }
+  if @made is :insert(id, gap, _) | :move(id, gap) { (id, gap) } else { none }
 }
 
 spec fn Spot.is_of(self, item: Item) -> Bool { @put() is some((id, _)) and id == item.id }
 
 spec fn Case.spots(self, merged: [Item]) -> (Spot, Spot, Spot, Spot) {
-  (a, b) = @ours.settled(@theirs).parts()
-  (c, d) = @theirs.settled(@ours).parts()
+  (a, b) = aligned_steps(@ours, @theirs)
+  (c, d) = aligned_steps(@theirs, @ours)
   (@spot(merged, a), @spot(merged, b), @spot(merged, c), @spot(merged, d))
 }
 
-spec fn Case.spot(self, merged: [Item], made: SingleEdit) -> Spot {
+spec fn Case.spot(self, merged: [Item], made: Step) -> Spot {
   Spot { made, at: merged.find(@item_for(made)) else -1 }
 }
 
-spec fn Case.item_for(self, made: SingleEdit) -> Item {
+spec fn Case.item_for(self, made: Step) -> Item {
   opaque
 
   id = made.item_id() else 0
@@ -112,12 +112,13 @@ spec fn Case.item_for(self, made: SingleEdit) -> Item {
 }
 
 spec fn Case.has_edits(self, a: Spot, b: Spot, c: Spot, d: Spot) -> Bool {
-  (a.made, b.made) == @ours.settled(@theirs).parts()
-    and (c.made, d.made) == @theirs.settled(@ours).parts()
+  (a.made, b.made) == aligned_steps(@ours, @theirs)
+    and (c.made, d.made) == aligned_steps(@theirs, @ours)
 }
 
 spec fn Case.has_spot(self, merged: [Item], spot: Spot) -> Bool {
-  (@ours.settled(@theirs).makes(spot.made) or @theirs.settled(@ours).makes(spot.made))
+  ((a, b), (c, d)) = (aligned_steps(@ours, @theirs), aligned_steps(@theirs, @ours))
+  (spot.made == a or spot.made == b or spot.made == c or spot.made == d)
     and spot == @spot(merged, spot.made)
 }
 
@@ -299,22 +300,22 @@ proof fn only_what_is_put_can_tie(
     not (puts(case.theirs, one.id) and puts(case.theirs, other.id))
 }
 
-spec fn puts(side: Edit, id: Size) -> Bool { gap_of(side, id) is not none }
+spec fn puts(side: Edit, id: Size) -> Bool { gap_of(side.steps(), id) is not none }
 
-spec fn gap_of(side: Edit, id: Size) -> Size? {
-  (first, second) = side.parts()
-  if first is :insert(put, gap) | :move(put, gap) and put == id { return gap }
-  if second is :insert(put, gap) | :move(put, gap) and put == id { gap } else { none }
+spec fn gap_of(steps: (Step, Step), id: Size) -> Size? {
+  (first, second) = steps
+  if first is :insert(put, gap, _) | :move(put, gap) and put == id { return gap }
+  if second is :insert(put, gap, _) | :move(put, gap) and put == id { gap } else { none }
 }
 
 proof fn each_survivor_has_its_slot(case: Case, item: Item) {
   require case.has_a_right_order(), case.survives(item)
 
-  claim if gap_of(case.ours.settled(case.theirs), item.id) is some(gap) {
+  claim if gap_of(aligned_steps(case.ours, case.theirs), item.id) is some(gap) {
     case.slot_of(item.id) == 2 * gap
   }
 
-  claim if gap_of(case.theirs.settled(case.ours), item.id) is some(gap) {
+  claim if gap_of(aligned_steps(case.theirs, case.ours), item.id) is some(gap) {
     case.slot_of(item.id) == 2 * gap
   }
 
