@@ -1,8 +1,8 @@
 // Scripts every pair of edits to small documents. Nothing is random, so grades can be compared.
 
 import ./cases { Case }
-import ./edits { Edit, SingleEdit, Step }
-import ./items { first_version }
+import ./contents { Contents, Difference, are_in_turn, higher_version, lower_version, rival }
+import ./edits { Edit, SingleEdit }
 import ./numbering { Numbering, max_new_items }
 import ./pairing { can_pair, numbering_for }
 
@@ -24,10 +24,6 @@ pub data Options {
   // this many or one fewer, spread through it, so a run with a limit can miss rare damage.
   max_cases_per_row: Size? = none,
 } where min_items <= max_items and if max_cases_per_row is some(limit) { limit >= 10 }
-
-// A merge may compare two versions, so each change is tried in both directions.
-const higher_version = first_version + 1
-const lower_version = first_version - 1
 
 // Calls visit with each case, starting from the smallest base, and stops if it fails. That
 // includes the cases that a limit on each row leaves out.
@@ -51,29 +47,32 @@ fn each_case_with_single_edits<E>(size: Size, is_ordered: Bool, visit: fn(Case) 
       if not can_pair(ours, theirs) { continue }
       case = Case { size, ours, theirs, is_ordered }
       visit(case)
-      if rival(ours, theirs) is some(other) {
-        // A merge may compare the two contents, so each side gets a turn at the greater.
+      if rival(size, theirs, ours, :id) is some(other) {
         visit(Case { size, ours, theirs: other, is_ordered })
         visit(Case { size, ours: other, theirs: ours, is_ordered })
       }
 
-      each_with_rival_versions(case, visit)
+      each_rival_case(case, :version, visit)
       if is_ordered { continue }
       for pair in with_sorted_ids(size, ours, theirs) {
         sorted = Case { size, ours: pair.0, theirs: pair.1, is_ordered }
         visit(sorted)
-        each_with_rival_versions(sorted, visit)
+        if pair is (:insert(id, gap), :insert(their_id, _)) and id == their_id {
+          visit(Case { ..sorted, theirs: :insert_version(id, gap, higher_version) })
+          visit(Case { ..sorted, ours: :insert_version(id, gap, higher_version) })
+        }
       }
     }
   }
 }
 
-// If both sides just insert one item, each gets a turn at a higher version of it.
-fn each_with_rival_versions<E>(case: Case, visit: fn(Case) fails E) fails E {
-  (:insert(id, gap), :insert(their_id, their_gap)) = (case.ours, case.theirs) else return
-  if id != their_id { return }
-  visit(Case { ..case, theirs: :insert_version(id, their_gap, higher_version) })
-  visit(Case { ..case, ours: :insert_version(id, gap, higher_version) })
+// Both sides draw on one list of single edits, so they would always write the same content. This
+// gives each side in turn the next id or version, since a merge may compare the two.
+fn each_rival_case<E>(case: Case, difference: Difference, visit: fn(Case) fails E) fails E {
+  Case { size, ours, theirs, .. } = case
+  if ours.item_id() != theirs.item_id() { return }
+  if rival(size, theirs, ours, difference) is some(side) { visit(Case { ..case, theirs: side }) }
+  if rival(size, ours, theirs, difference) is some(side) { visit(Case { ..case, ours: side }) }
 }
 
 fn all_edits(size: Size) -> List<Edit> {
@@ -88,17 +87,6 @@ fn all_edits(size: Size) -> List<Edit> {
   }
 
   edits.filter(made => made.fits(size))
-}
-
-// Both sides draw on one list of edits, so they would always write the same new content. Where that
-// matters, this returns their edit with content of its own.
-fn rival(ours: Edit, theirs: Edit) -> Edit? {
-  match (ours, theirs) {
-    (:insert(_, _), :insert(id, gap)) => :insert(id + 1, gap)
-    (:change(id, version), _) if theirs == ours and version == higher_version =>
-      :change(id, version + 1)
-    else => none
-  }
 }
 
 // A map may keep its entries sorted, and would then only ever see new items at its end. This
@@ -131,9 +119,11 @@ fn renumbered(made: Edit, skipped: Size) -> Edit {
 
 fn each_case_with_two_edits<E>(size: Size, is_ordered: Bool, visit: fn(Case) fails E) fails E {
   sides = all_sides(size).filter(side => is_ordered or not side.reorders())
-  for ours in sides {
-    for theirs in sides {
+  contents = sides.map(side => Contents(size, side))
+  for our_at, ours in sides {
+    for their_at, theirs in sides {
       if ours is not :two(_, _) and theirs is not :two(_, _) { continue }
+      if not are_in_turn(contents[our_at], contents[their_at]) { continue }
       each_case_of_pair(size, ours, theirs, is_ordered, visit)
     }
   }
@@ -144,6 +134,7 @@ fn each_case_with_both_ends_changed<E>(size: Size, is_ordered: Bool, visit: fn(C
     fails E {
   ends = Edit.two(:change(0, higher_version), :change(size - 1, higher_version))
   for other in short_sides(size).filter(side => is_ordered or not side.reorders()) {
+    if not are_in_turn(Contents(size, ends), Contents(size, other)) { continue }
     each_case_of_pair(size, ends, other, is_ordered, visit)
     each_case_of_pair(size, other, ends, is_ordered, visit)
   }
@@ -157,7 +148,6 @@ fn each_case_of_pair<E>(
   is_ordered: Bool,
   visit: fn(Case) fails E,
 ) fails E {
-  if is_out_of_turn(size, ours, theirs) or is_out_of_turn(size, theirs, ours) { return }
   if is_ordered and not can_pair(ours, theirs) { return }
 
   // A replacement makes the same document on either side of the old item.
@@ -203,21 +193,6 @@ fn single_edits(size: Size) -> List<SingleEdit> {
   }
 
   edits
-}
-
-// Whether a side uses an id or a version though nobody uses the one before it. The case would only
-// repeat another under new names.
-fn is_out_of_turn(size: Size, side: Edit, other: Edit) -> Bool {
-  (first, second) = side.steps()
-  skips_a_turn(size, first, side, other) or skips_a_turn(size, second, side, other)
-}
-
-fn skips_a_turn(size: Size, made: Step, side: Edit, other: Edit) -> Bool {
-  match made {
-    :insert(id, _, _) => id > size and not side.inserts(id - 1) and not other.inserts(id - 1)
-    :change(id, version) => version > higher_version and not other.makes(:change(id, version - 1))
-    else => false
-  }
 }
 
 // Gives new items ids that sort just where they're put, and keep their order among themselves. This
