@@ -70,6 +70,23 @@ internal inline fn Edit.steps(self) -> (Step, Step) {
   }
 }
 
+// The side that takes these steps.
+internal fn Edit.of(first: Step, second: Step = :keep) -> Edit {
+  require second is :keep
+    or not (first is :insert(_, _, some(_)) or second is :insert(_, _, some(_)))
+
+  if second is not :keep { return :two(first.part(), second.part()) }
+  match first {
+    :keep => :keep
+    :insert(id, gap, none) => :insert(id, gap)
+    :insert(id, gap, some(version)) => :insert_version(id, gap, version)
+    :delete(id) => :delete(id)
+    :change(id, version) => :change(id, version)
+    :move(id, gap) => :move(id, gap)
+    :swap(id) => :swap(id)
+  }
+}
+
 inline fn SingleEdit.step(self) -> Step {
   match self {
     :keep => :keep
@@ -133,8 +150,7 @@ pub fn Edit.kind(self) -> EditKind {
 }
 
 internal fn Edit.reorders(self) -> Bool {
-  (first, second) = @steps()
-  first is :move(_, _) | :swap(_) or second is :move(_, _) | :swap(_)
+  self is :move(_, _) | :swap(_) | :two(:move(_, _) | :swap(_), _) | :two(_, :move(_, _) | :swap(_))
 }
 
 // The id of the item that this edit touches, or of the first if it touches several.

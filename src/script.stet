@@ -3,8 +3,9 @@
 import ./cases { Case }
 import ./contents { Contents, Difference, are_in_turn, higher_version, lower_version, rival }
 import ./edits { Edit, SingleEdit }
-import ./numbering { Numbering, max_new_items }
-import ./pairing { can_pair, numbering_for }
+import ./numbering { max_new_items }
+import ./pairing { can_pair }
+import ./sorted_ids { with_sorted_ids }
 
 pub data Options {
   // The sizes of base document to try. A larger one lets edits be farther apart, but the number of
@@ -40,39 +41,67 @@ pub fn each_case<E>(options: Options, visit: fn(Case) fails E) fails E {
 }
 
 fn each_case_with_single_edits<E>(size: Size, is_ordered: Bool, visit: fn(Case) fails E) fails E {
-  edits = all_edits(size).filter(made => is_ordered or made.kind() != :move)
-  for ours in edits {
-    for theirs in edits {
+  sides = all_edits(size).filter(made => is_ordered or made.kind() != :move)
+  for ours in sides {
+    for theirs in sides {
       if ours is :keep and theirs is :keep { continue }
-      if not can_pair(ours, theirs) { continue }
-      case = Case { size, ours, theirs, is_ordered }
-      visit(case)
-      if rival(size, theirs, ours, :id) is some(other) {
-        visit(Case { size, ours, theirs: other, is_ordered })
-        visit(Case { size, ours: other, theirs: ours, is_ordered })
-      }
-
-      each_rival_case(case, :version, visit)
-      if is_ordered { continue }
-      for pair in with_sorted_ids(size, ours, theirs) {
-        sorted = Case { size, ours: pair.0, theirs: pair.1, is_ordered }
-        visit(sorted)
-        if pair is (:insert(id, gap), :insert(their_id, _)) and id == their_id {
-          visit(Case { ..sorted, theirs: :insert_version(id, gap, higher_version) })
-          visit(Case { ..sorted, ours: :insert_version(id, gap, higher_version) })
-        }
-      }
+      each_case_of_single_edits(size, ours, theirs, is_ordered, visit)
     }
   }
 }
 
-// Both sides draw on one list of single edits, so they would always write the same content. This
-// gives each side in turn the next id or version, since a merge may compare the two.
-fn each_rival_case<E>(case: Case, difference: Difference, visit: fn(Case) fails E) fails E {
-  Case { size, ours, theirs, .. } = case
-  if ours.item_id() != theirs.item_id() { return }
-  if rival(size, theirs, ours, difference) is some(side) { visit(Case { ..case, theirs: side }) }
-  if rival(size, ours, theirs, difference) is some(side) { visit(Case { ..case, ours: side }) }
+// Visits the cases, if any, for two sides that each make no edit or one.
+fn each_case_of_single_edits<E>(
+  size: Size,
+  ours: Edit,
+  theirs: Edit,
+  is_ordered: Bool,
+  visit: fn(Case) fails E,
+) fails E {
+  if is_ordered and not can_pair(ours, theirs) { return }
+  visit(Case { size, ours, theirs, is_ordered })
+
+  // Two edits of one item come from one list, so they would always write the same content.
+  has_rivals = ours.item_id() == theirs.item_id()
+  if has_rivals {
+    // Over the whole script, these are the pairs that `each_rival_pair` gives for ids. That they
+    // come in another order is an accident.
+    if rival(size, theirs, ours, :id) is some(other) {
+      visit(Case { size, ours, theirs: other, is_ordered })
+      visit(Case { size, ours: other, theirs: ours, is_ordered })
+    }
+
+    each_rival_pair(size, ours, theirs, :version, (one, other) => {
+      visit(Case { size, ours: one, theirs: other, is_ordered })
+    })
+  }
+
+  if is_ordered { return }
+  visit_sorted(size, ours, theirs, visit)
+  if not has_rivals { return }
+
+  // It's also an accident that versions come before ids here.
+  for difference in [Difference.version, :id] {
+    each_rival_pair(size, ours, theirs, difference, (one, other) => {
+      visit_sorted(size, one, other, visit)
+    })
+  }
+}
+
+// A merge may compare two ids or two versions, so each side gets a turn at the greater.
+fn each_rival_pair<E>(
+  size: Size,
+  ours: Edit,
+  theirs: Edit,
+  difference: Difference,
+  visit: fn(Edit, Edit) fails E,
+) fails E {
+  if rival(size, theirs, ours, difference) is some(side) { visit(ours, side) }
+  if rival(size, ours, theirs, difference) is some(side) { visit(side, theirs) }
+}
+
+fn visit_sorted<E>(size: Size, ours: Edit, theirs: Edit, visit: fn(Case) fails E) fails E {
+  if with_sorted_ids(size, ours, theirs) is some(case) { visit(case) }
 }
 
 fn all_edits(size: Size) -> List<Edit> {
@@ -89,34 +118,6 @@ fn all_edits(size: Size) -> List<Edit> {
   edits.filter(made => made.fits(size))
 }
 
-// A map may keep its entries sorted, and would then only ever see new items at its end. This
-// returns the same two edits with new ids that sort just where they're put, unless they already do.
-fn with_sorted_ids(size: Size, ours: Edit, theirs: Edit) -> List<(Edit, Edit)> {
-  match (ours, theirs) {
-    (:insert(_, gap), :insert(_, other)) if gap != other => [
-      (:insert(gap + Int(other < gap), gap), :insert(other + Int(gap < other), other)),
-    ]
-    // At one place, it's the same item, or each side gets a turn at the lesser.
-    (:insert(_, gap), :insert(_, _)) if gap < size => [
-      (:insert(gap, gap), :insert(gap, gap)),
-      (:insert(gap, gap), :insert(gap + 1, gap)),
-      (:insert(gap + 1, gap), :insert(gap, gap)),
-    ]
-    (:insert(_, gap), _) if gap < size => [(:insert(gap, gap), renumbered(theirs, gap))]
-    (_, :insert(_, gap)) if gap < size => [(renumbered(ours, gap), :insert(gap, gap))]
-    else => []
-  }
-}
-
-// The same edit of a base that skips this id.
-fn renumbered(made: Edit, skipped: Size) -> Edit {
-  match made {
-    :delete(id) if id >= skipped => :delete(id + 1)
-    :change(id, version) if id >= skipped => :change(id + 1, version)
-    else => made
-  }
-}
-
 fn each_case_with_two_edits<E>(size: Size, is_ordered: Bool, visit: fn(Case) fails E) fails E {
   sides = all_sides(size).filter(side => is_ordered or not side.reorders())
   contents = sides.map(side => Contents(size, side))
@@ -124,7 +125,7 @@ fn each_case_with_two_edits<E>(size: Size, is_ordered: Bool, visit: fn(Case) fai
     for their_at, theirs in sides {
       if ours is not :two(_, _) and theirs is not :two(_, _) { continue }
       if not are_in_turn(contents[our_at], contents[their_at]) { continue }
-      each_case_of_pair(size, ours, theirs, is_ordered, visit)
+      each_case_of_two_edits(size, ours, theirs, is_ordered, visit)
     }
   }
 }
@@ -135,13 +136,13 @@ fn each_case_with_both_ends_changed<E>(size: Size, is_ordered: Bool, visit: fn(C
   ends = Edit.two(:change(0, higher_version), :change(size - 1, higher_version))
   for other in short_sides(size).filter(side => is_ordered or not side.reorders()) {
     if not are_in_turn(Contents(size, ends), Contents(size, other)) { continue }
-    each_case_of_pair(size, ends, other, is_ordered, visit)
-    each_case_of_pair(size, other, ends, is_ordered, visit)
+    each_case_of_two_edits(size, ends, other, is_ordered, visit)
+    each_case_of_two_edits(size, other, ends, is_ordered, visit)
   }
 }
 
 // Visits the cases, if any, for two sides of which at least one makes two edits.
-fn each_case_of_pair<E>(
+fn each_case_of_two_edits<E>(
   size: Size,
   ours: Edit,
   theirs: Edit,
@@ -155,7 +156,7 @@ fn each_case_of_pair<E>(
     visit(Case { size, ours, theirs, is_ordered })
   }
 
-  if not is_ordered and sorted_case(size, ours, theirs) is some(case) { visit(case) }
+  if not is_ordered { visit_sorted(size, ours, theirs, visit) }
 }
 
 // Whether a side replaces an item, and names the gap after it for the new one.
@@ -193,50 +194,4 @@ fn single_edits(size: Size) -> List<SingleEdit> {
   }
 
   edits
-}
-
-// Gives new items ids that sort just where they're put, and keep their order among themselves. This
-// is none if no ids can do both, or if theirs already do.
-fn sorted_case(size: Size, ours: Edit, theirs: Edit) -> Case? {
-  edits = [ours.parts().0, ours.parts().1, theirs.parts().0, theirs.parts().1]
-  if not edits.any(made => made is :insert(_, gap) and gap < size) { return none }
-  if [ours, theirs].any(side => side.block() is some((first, second)) and first > second) {
-    return none
-  }
-
-  if edits.any(one => edits.any(other => sorts_wrongly(one, other))) { return none }
-
-  our_side = with_each(ours, made => with_sorted_id(made, size))
-  their_side = with_each(theirs, made => with_sorted_id(made, size))
-  ids = numbering_for(our_side, their_side)
-  Case {
-    size,
-    ours: with_each(our_side, made => with_base_ids(made, ids)),
-    theirs: with_each(their_side, made => with_base_ids(made, ids)),
-    is_ordered: false,
-  }
-}
-
-fn sorts_wrongly(one: SingleEdit, other: SingleEdit) -> Bool {
-  (one, other) is (:insert(id, gap), :insert(other_id, other_gap))
-    and id <= other_id
-    and gap > other_gap
-}
-
-// Before a new item come the base's items up to its gap, and the new items that have lower ids.
-fn with_sorted_id(made: SingleEdit, size: Size) -> SingleEdit {
-  if made is :insert(id, gap) { :insert(gap + id - size, gap) } else { made }
-}
-
-fn with_base_ids(made: SingleEdit, ids: Numbering) -> SingleEdit {
-  match made {
-    :delete(position) => :delete(ids.id_at(position))
-    :change(position, version) => :change(ids.id_at(position), version)
-    else => made
-  }
-}
-
-fn with_each(side: Edit, rewrite: fn(SingleEdit) -> SingleEdit) -> Edit {
-  (first, second) = side.parts()
-  if second is :keep { rewrite(first).alone() } else { :two(rewrite(first), rewrite(second)) }
 }
