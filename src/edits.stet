@@ -109,18 +109,6 @@ fn Step.part(self) -> SingleEdit {
   }
 }
 
-// The side that makes just this edit.
-internal fn SingleEdit.alone(self) -> Edit {
-  match self {
-    :keep => :keep
-    :insert(id, gap) => :insert(id, gap)
-    :delete(id) => :delete(id)
-    :change(id, version) => :change(id, version)
-    :move(id, gap) => :move(id, gap)
-    :swap(id) => :swap(id)
-  }
-}
-
 internal fn Edit.makes(self, made: Step) -> Bool {
   (first, second) = @steps()
   first == made or second == made

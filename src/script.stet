@@ -1,10 +1,16 @@
 // Scripts every pair of edits to small documents. Nothing is random, so grades can be compared.
+//
+// This file pairs the sides up. sides.stet lists them, contents.stet says which ids and versions go
+// together, pairing.stet which edits do, and sorted_ids.stet gives the further cases for a map.
+//
+// The order of the cases is partly an accident, but it has to stay. A report's examples are the
+// first of their kinds, and a limit on each row picks cases by their turn.
 
 import ./cases { Case }
-import ./contents { Contents, Difference, are_in_turn, higher_version, lower_version, rival }
-import ./edits { Edit, SingleEdit }
-import ./numbering { max_new_items }
+import ./contents { Contents, Difference, are_in_turn, higher_version, rival }
+import ./edits { Edit }
 import ./pairing { can_pair }
+import ./sides { short_sides_for_two_edits, sides_for_single_edits, sides_for_two_edits }
 import ./sorted_ids { with_sorted_ids }
 
 pub data Options {
@@ -17,8 +23,8 @@ pub data Options {
   // `grade_text` wants just what the builder writes, so a builder that sorts demands a sorted
   // result.
   is_ordered: Bool = true,
-  // The largest base on which a side also makes any two edits, or none to try no such cases. The
-  // limits above apply too. The number of these cases for one size grows with up to its sixth
+  // The largest base on which a side also makes any two edits, or none to try no such cases. It
+  // adds no sizes to those above. The number of these cases for one size grows with up to its sixth
   // power, so a larger base has just one such side, which changes its first item and its last.
   max_items_for_two_edits: Size? = 5,
   // The most cases to try in each row of the report, or none to try them all. A larger row gets
@@ -31,8 +37,8 @@ pub data Options {
 pub fn each_case<E>(options: Options, visit: fn(Case) fails E) fails E {
   for size in options.min_items..=options.max_items {
     each_case_with_single_edits(size, options.is_ordered, visit)
-    limit = options.max_items_for_two_edits else continue
-    if size <= limit {
+    largest = options.max_items_for_two_edits else continue
+    if size <= largest {
       each_case_with_two_edits(size, options.is_ordered, visit)
     } else if size >= 2 {
       each_case_with_both_ends_changed(size, options.is_ordered, visit)
@@ -41,7 +47,7 @@ pub fn each_case<E>(options: Options, visit: fn(Case) fails E) fails E {
 }
 
 fn each_case_with_single_edits<E>(size: Size, is_ordered: Bool, visit: fn(Case) fails E) fails E {
-  sides = all_edits(size).filter(made => is_ordered or made.kind() != :move)
+  sides = sides_for_single_edits(size, is_ordered)
   for ours in sides {
     for theirs in sides {
       if ours is :keep and theirs is :keep { continue }
@@ -104,22 +110,8 @@ fn visit_sorted<E>(size: Size, ours: Edit, theirs: Edit, visit: fn(Case) fails E
   if with_sorted_ids(size, ours, theirs) is some(case) { visit(case) }
 }
 
-fn all_edits(size: Size) -> List<Edit> {
-  var edits: List<Edit> = [:keep]
-  for gap in 0..=size { edits.push(:insert(size, gap)) }
-  for id in 0..size {
-    edits.push(:delete(id))
-    edits.push(:change(id, higher_version))
-    edits.push(:change(id, lower_version))
-    for gap in 0..=size { edits.push(:move(id, gap)) }
-    edits.push(:swap(id))
-  }
-
-  edits.filter(made => made.fits(size))
-}
-
 fn each_case_with_two_edits<E>(size: Size, is_ordered: Bool, visit: fn(Case) fails E) fails E {
-  sides = all_sides(size).filter(side => is_ordered or not side.reorders())
+  sides = sides_for_two_edits(size, is_ordered)
   contents = sides.map(side => Contents(size, side))
   for our_at, ours in sides {
     for their_at, theirs in sides {
@@ -134,7 +126,7 @@ fn each_case_with_two_edits<E>(size: Size, is_ordered: Bool, visit: fn(Case) fai
 fn each_case_with_both_ends_changed<E>(size: Size, is_ordered: Bool, visit: fn(Case) fails E)
     fails E {
   ends = Edit.two(:change(0, higher_version), :change(size - 1, higher_version))
-  for other in short_sides(size).filter(side => is_ordered or not side.reorders()) {
+  for other in short_sides_for_two_edits(size, is_ordered) {
     if not are_in_turn(Contents(size, ends), Contents(size, other)) { continue }
     each_case_of_two_edits(size, ends, other, is_ordered, visit)
     each_case_of_two_edits(size, other, ends, is_ordered, visit)
@@ -151,7 +143,7 @@ fn each_case_of_two_edits<E>(
 ) fails E {
   if is_ordered and not can_pair(ours, theirs) { return }
 
-  // A replacement makes the same document on either side of the old item.
+  // A replacement makes the same document on either side of the old item, until its id is sorted.
   if not inserts_after_replaced(ours) and not inserts_after_replaced(theirs) {
     visit(Case { size, ours, theirs, is_ordered })
   }
@@ -162,36 +154,4 @@ fn each_case_of_two_edits<E>(
 // Whether a side replaces an item, and names the gap after it for the new one.
 fn inserts_after_replaced(side: Edit) -> Bool {
   side is :two(:insert(_, gap), :delete(id)) | :two(:delete(id), :insert(_, gap)) and gap == id + 1
-}
-
-// Every side of no, one or two edits, with each id and higher version that it may need.
-fn all_sides(size: Size) -> List<Edit> {
-  singles = single_edits(size)
-  var sides = short_sides(size)
-  for first_at, first in singles {
-    for second_at, second in singles {
-      // Two edits are listed just one way, unless their order shows in the document.
-      side = Edit.two(first, second)
-      if first_at < second_at or side.block() is not none { sides.push(side) }
-    }
-  }
-
-  sides.filter(side => side.fits(size))
-}
-
-// Those of them that make no edit or one.
-fn short_sides(size: Size) -> List<Edit> {
-  [Edit.keep].list() + single_edits(size).map(made => made.alone()).filter(side => side.fits(size))
-}
-
-// These are in the base's order, which is how an example lists them. Some don't fit the base.
-fn single_edits(size: Size) -> List<SingleEdit> {
-  var edits = List<SingleEdit>()
-  for at in 0..=size {
-    for id in size..size + max_new_items { edits.push(:insert(id, at)) }
-    for gap in 0..=size { edits.push(:move(at, gap)) }
-    edits += [:swap(at), :delete(at), :change(at, higher_version), :change(at, higher_version + 1)]
-  }
-
-  edits
 }

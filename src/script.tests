@@ -1,4 +1,4 @@
-import ./edits { EditKind }
+import ./edits { EditKind, SingleEdit }
 import ./helpers { Documents, cases_for, documents_of, neighbors }
 import ./items { Item }
 
@@ -118,10 +118,22 @@ test "each size has every pair of edits just once, with or without an order" {
   expect Set.of(found.map(case => documents_of(case))) == shown and found.size == shown.size
 }
 
+// The side that makes just this edit.
+fn alone(made: SingleEdit) -> Edit {
+  match made {
+    :keep => :keep
+    :insert(id, gap) => :insert(id, gap)
+    :delete(id) => :delete(id)
+    :change(id, version) => :change(id, version)
+    :move(id, gap) => :move(id, gap)
+    :swap(id) => :swap(id)
+  }
+}
+
 // Lays out all the items of a case in each order that its insertions allow, and numbers them so.
 fn documents_with_sorted_ids(case: Case) -> List<Documents> {
   [ours, theirs] = [case.ours, case.theirs].map(made => if made.kind() == :insert {
-    made.parts().0.alone()
+    alone(made.parts().0)
   } else {
     :keep
   }) else panic("there are two sides")
@@ -215,7 +227,7 @@ fn is_unclear(size: Size, side: Side, other: Side) -> Bool {
   for part in [side.made.parts().0, side.made.parts().1] {
     :swap(first) = part else continue
     for made in [other.made.parts().0, other.made.parts().1] {
-      if is_disturbed_swap(size, :swap(first), made.alone()) { return true }
+      if is_disturbed_swap(size, :swap(first), alone(made)) { return true }
     }
 
     if other.places.any(place => place.0 == first + 1 or place.1 == first) { return true }
