@@ -40,7 +40,7 @@ pub Trial<Doc: Owned> is Shown {
     ]
 
     var lines: List<Text> = [
-      "{@verdict.title()}: {combination_title(kinds_of(case))}, {case.distance()}",
+      "{@verdict.title()}: {combination_title(combination_of(case))}, {case.distance()}",
     ]
 
     for line in unicode.format_table(versions, []).lines() { lines.push("  {line}") }
@@ -114,7 +114,7 @@ fn cells(title: Str, tally: Tally) -> List<Text> {
   ["{title}"].list() + counts.map(count => if count == 0 { "." } else { "{count}" })
 }
 
-fn combination_title(kinds: (EditKind, EditKind)) -> Text {
+fn combination_title(kinds: Combination) -> Text {
   first = kind_title(kinds.0)
   if kinds.1 is :keep { "{first} alone" } else { "{first} + {kind_title(kinds.1)}" }
 }

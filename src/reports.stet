@@ -4,6 +4,7 @@
 part printing
 
 import ./cases { Case, Distance }
+import ./combinations { Combination, combination, combination_of }
 import ./edits { EditKind }
 import ./tallies { Column, Harm, Tally, harms_in, is_counted_in }
 import ./verdicts { Answer, Verdict }
@@ -72,7 +73,7 @@ internal fn Report.record(edit self, take trial: Trial<Doc>) {
   @total.record(trial.verdict)
   @by_distance.get_or_insert(distance, Tally.new()).record(trial.verdict)
 
-  at = @find_or_add_row(kinds_of(trial.case))
+  at = @find_or_add_row(combination_of(trial.case))
   @rows[at].record(trial, distance)
 }
 
@@ -89,7 +90,7 @@ fn Row.record(edit self, take trial: Trial<Doc>, distance: Distance) {
 }
 
 // The rows are kept in the order that EditKind lists its cases.
-fn Report.find_or_add_row(edit self, kinds: (EditKind, EditKind)) -> Size {
+fn Report.find_or_add_row(edit self, kinds: Combination) -> Size {
   claim result < @rows.size and @rows[result].kinds == kinds
   claim identical(@rows, old @rows)
     or (identical(@rows.without(result), old @rows)
@@ -100,15 +101,7 @@ fn Report.find_or_add_row(edit self, kinds: (EditKind, EditKind)) -> Size {
   at
 }
 
-fn row_order(kinds: (EditKind, EditKind)) -> (Int, Int) { (Int(kinds.0), Int(kinds.1)) }
-
-internal fn kinds_of(case: Case) -> (EditKind, EditKind) {
-  combination(case.ours.kind(), case.theirs.kind())
-}
-
-fn combination(one: EditKind, other: EditKind) -> (EditKind, EditKind) {
-  if Int(one) <= Int(other) { (one, other) } else { (other, one) }
-}
+fn row_order(kinds: Combination) -> (Int, Int) { (Int(kinds.0), Int(kinds.1)) }
 
 fn is_new_problem(so_far: Tally, verdict: Verdict) -> Bool {
   match verdict {

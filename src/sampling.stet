@@ -5,19 +5,25 @@
 // cases always gets one, since no other case can show a missed conflict.
 
 import ./cases { Case }
-import ./edits { Edit, EditKind, Step }
+import ./combinations { Combination, combination_of }
+import ./edits { Edit, Step }
 import ./items { first_version }
-import ./reports { kinds_of }
 import ./script { Options, each_case }
 import ./spreading { spread }
 
 pub type Sample {
   // For each row that's over the limit, its chosen cases, one way round.
-  chosen: Map<(EditKind, EditKind), Set<Choice>>,
+  chosen: Map<Combination, Set<Choice>>,
 }
 
-// A case's size and sides.
-type Choice = (Size, Edit, Edit)
+// A case, less what all those of a run share. Unlike a Case, it's not checked when it's made.
+data Choice { size: Size, ours: Edit, theirs: Edit }
+
+fn Choice.of(case: Case) -> Choice {
+  Choice { size: case.size, ours: case.ours, theirs: case.theirs }
+}
+
+fn Choice.mirrored(self) -> Choice { Choice { ..self, ours: @theirs, theirs: @ours } }
 
 // Goes through the script once to count each row, and again to find the cases that it picked.
 pub fn Sample.new(options: Options) -> Sample {
@@ -26,51 +32,40 @@ pub fn Sample.new(options: Options) -> Sample {
   var sample = Sample { chosen: Map() }
   limit = options.max_cases_per_row else return sample
 
-  var rows = Map<(EditKind, EditKind), RowDraw>()
-  each_case_one_way_round(options, case => {
-    rows.get_or_insert(kinds_of(case), RowDraw {}).draw_for(case).by_size.increment(case.size)
-  })
-
+  var rows = counted_rows(options)
   rows.retain((_, row) => row.cases() > limit)
   if rows.is_empty() { return sample }
+
   for _, edit row in rows { row.pick(limit) }
-  each_case_one_way_round(options, case => {
-    edit row = rows.get(kinds_of(case)) else return
-    choice = (case.size, case.ours, case.theirs)
-    is_picked = row.draw_for(case).is_next_picked()
-    if is_picked {
-      sample.chosen.get_or_insert(kinds_of(case), Set()).add(choice)
-    }
-
-    if not row.has_picked_a_contradiction and case.is_contradictory() {
-      row.has_picked_a_contradiction = is_picked
-      if row.contradictions.last()?.0 != case.size { row.contradictions.push(choice) }
-    }
-  })
-
-  for kinds, row in rows {
-    if not row.has_picked_a_contradiction and not row.contradictions.is_empty() {
-      trade_for_one_of(row.contradictions, edit sample.chosen[kinds])
-    }
+  find_picked_cases(options, edit rows)
+  for kinds, edit row in rows {
+    row.include_a_contradiction()
+    sample.chosen[kinds] = row.chosen
   }
 
   sample
 }
 
-// Gives up one pair of cases for one of these pairs. Their bases are as close in size as can be, so
-// that each size keeps its share.
-fn trade_for_one_of(offered: [Choice], edit chosen: Set<Choice>) {
-  pairs = chosen.keys().filter(((_, ours, theirs)) => ours != theirs)
-  trades = pairs.flat_map(given => offered.map(taken => (given, taken)))
-  (given, taken) = trades.min_by(trade => (trade.0.0 - trade.1.0).abs())
-    else panic("pairs fill most of a row that has contradictions, so some are picked")
-  _ = chosen.swap_remove(given)
-  chosen.add(taken)
+fn counted_rows(options: Options) -> Map<Combination, RowDraw> {
+  var rows = Map<Combination, RowDraw>()
+  each_case_one_way_round(options, case => {
+    rows.get_or_insert_by(combination_of(case), () => RowDraw {}).count_case(case)
+  })
+
+  rows
+}
+
+fn find_picked_cases(options: Options, edit rows: Map<Combination, RowDraw>) {
+  each_case_one_way_round(options, case => {
+    edit row = rows.get(combination_of(case)) else return
+    row.offer(case)
+  })
 }
 
 pub fn Sample.has(self, case: Case) -> Bool {
-  chosen = @chosen.get(kinds_of(case)) else return true
-  chosen.has((case.size, case.ours, case.theirs)) or chosen.has((case.size, case.theirs, case.ours))
+  chosen = @chosen.get(combination_of(case)) else return true
+  choice = Choice.of(case)
+  chosen.has(choice) or chosen.has(choice.mirrored())
 }
 
 pub proof fn a_case_goes_with_its_mirror_image(sample: Sample, case: Case, mirrored: Case) {
@@ -84,9 +79,10 @@ pub proof fn a_case_goes_with_its_mirror_image(sample: Sample, case: Case, mirro
 data RowDraw {
   alike: Draw = Draw {},
   pairs: Draw = Draw {},
+  chosen: Set<Choice> = Set(),
   has_picked_a_contradiction: Bool = false,
   // The first on each size of base, in case none is picked.
-  contradictions: List<Choice> = [],
+  spare_contradictions: List<Choice> = [],
 }
 
 fn RowDraw.cases(self) -> Int { @alike.count() + 2 * @pairs.count() }
@@ -95,11 +91,44 @@ fn RowDraw.draw_for(self, case: Case) -> edit Draw {
   if case.ours == case.theirs { @alike } else { @pairs }
 }
 
+fn RowDraw.count_case(edit self, case: Case) { @draw_for(case).by_size.increment(case.size) }
+
 // This comes to the limit, or to one fewer if there's room for just half a pair.
 fn RowDraw.pick(edit self, limit: Size) {
   pairs = limit * @pairs.count() / @cases()
   @pairs.pick(pairs)
   @alike.pick(min(limit - 2 * pairs, @alike.count()))
+}
+
+// Cases have to be offered in the order in which they were counted.
+fn RowDraw.offer(edit self, case: Case) {
+  is_picked = @draw_for(case).is_next_picked()
+  if is_picked { @chosen.add(Choice.of(case)) }
+  @watch_for_contradictions(case, is_picked)
+}
+
+fn RowDraw.watch_for_contradictions(edit self, case: Case, is_picked: Bool) {
+  if @has_picked_a_contradiction or not case.is_contradictory() { return }
+  if is_picked {
+    @has_picked_a_contradiction = true
+  } else if @spare_contradictions.last()?.size != case.size {
+    @spare_contradictions.push(Choice.of(case))
+  }
+}
+
+data Trade { given: Choice, taken: Choice }
+
+// If no contradiction was picked, this gives up one pair of cases for a spare one. Their bases are
+// as close in size as can be, so that each size keeps its share.
+fn RowDraw.include_a_contradiction(edit self) {
+  if @has_picked_a_contradiction or @spare_contradictions.is_empty() { return }
+
+  pairs = @chosen.keys().filter(choice => choice.ours != choice.theirs)
+  trades = pairs.flat_map(given => @spare_contradictions.map(taken => Trade { given, taken }))
+  closest = trades.min_by(trade => (trade.given.size - trade.taken.size).abs())
+    else panic("pairs fill most of a row that has contradictions, so some are picked")
+  _ = @chosen.swap_remove(closest.given)
+  @chosen.add(closest.taken)
 }
 
 data Draw {
