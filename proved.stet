@@ -1,8 +1,14 @@
 // The spec's rules, as laws about the judge, with more in laws/. Their claims are worded in terms
 // of the edits and the documents, and don't use the judge's own idea of slots or contradictions.
 // The package's users can't import this file.
+//
+// To audit a promise, find its law by the name that README.md gives under "What's proved". A law is
+// a `pub proof fn`, and it says just what its `require`, `spec` and `claim` lines do. Each word in
+// those that isn't the package's own code is defined in laws/words/. The rest of a law's body, and
+// every other function here and in laws/, is only proof.
 
-part laws/sides, laws/judge, laws/documents, laws/right_merges, laws/fairness, laws/harms
+part laws/words/sides, laws/words/cases, laws/words/documents, laws/words/merges
+part laws/judge, laws/documents, laws/right_merges, laws/fairness, laws/harms
 
 import ./src/cases { Case }
 import ./src/edits { Edit, SingleEdit }
@@ -194,139 +200,4 @@ pub proof fn the_rest_is_left_alone(case: Case, merged: List<Item>) {
   }
 
   the_judge_reads_the_edits(case)
-}
-
-// The base has the lowest ids that neither side inserts.
-spec fn is_in_base(case: Case, id: Size) -> Bool {
-  not is_new(case, id) and position_in_base(case, id) < case.size
-}
-
-spec fn is_new(case: Case, id: Int) -> Bool { inserts(case.ours, id) or inserts(case.theirs, id) }
-
-spec fn position_in_base(case: Case, id: Int) -> Int {
-  opaque
-
-  (a, b) = edits_of(case.ours)
-  (c, d) = edits_of(case.theirs)
-  id
-    - Int(inserted(a) is some(new) and new < id)
-    - Int(inserted(b) is some(new) and new < id)
-    - Int(inserted(c) is some(new) and new < id and not inserts(case.ours, new))
-    - Int(inserted(d) is some(new) and new < id and not inserts(case.ours, new))
-}
-
-spec fn kept_version(case: Case, id: Size) -> Size {
-  if version_after(case.ours, id) != first_version {
-    version_after(case.ours, id)
-  } else {
-    version_after(case.theirs, id)
-  }
-}
-
-// A side wrote this item, or both left it.
-spec fn is_kept(case: Case, item: Item) -> Bool {
-  writes(case.ours, item)
-    or writes(case.theirs, item)
-    or (is_left_by(case, case.ours, item) and is_left_by(case, case.theirs, item))
-}
-
-spec fn is_untouched(case: Case, item: Item) -> Bool {
-  (a, b) = edits_of(case.ours)
-  (c, d) = edits_of(case.theirs)
-  not (touches(a, item.id) or touches(b, item.id) or touches(c, item.id) or touches(d, item.id))
-}
-
-// A swap doesn't count here, since it only changes the order of its own two items.
-spec fn stays_put(case: Case, item: Item) -> Bool {
-  is_in_base(case, item.id) and not moves(case.ours, item.id) and not moves(case.theirs, item.id)
-}
-
-spec fn is_swapped(case: Case, first: Size, second: Size) -> Bool {
-  swaps(case.ours, first, second) or swaps(case.theirs, first, second)
-}
-
-// The base's items, with first and then second put in at the gap.
-spec fn stands_after_insertions(
-  case: Case,
-  id: Size,
-  at: Int,
-  gap: Int,
-  first: Int,
-  second: Int,
-) -> Bool {
-  (id == first or id == second or is_in_base(case, id))
-    and at == position_after_insertions(case, id, gap, first, second)
-}
-
-spec fn position_after_insertions(case: Case, id: Int, gap: Int, first: Int, second: Int) -> Int {
-  if id == first { return gap }
-  if id == second { return gap + 1 }
-  position = position_in_base(case, id)
-  if position < gap { position } else { position + 2 }
-}
-
-// An edit of ours clashes with one of theirs, or the sides give one block opposite orders.
-spec fn cannot_both_hold(case: Case) -> Bool {
-  (a, b) = edits_of(case.ours)
-  (c, d) = edits_of(case.theirs)
-  clash(case, a, c)
-    or clash(case, a, d)
-    or clash(case, b, c)
-    or clash(case, b, d)
-    or (case.is_ordered
-      and (inserted(a), inserted(b)) is (some(first), some(second))
-      and is_block(case.ours, first, second)
-      and is_block(case.theirs, second, first))
-}
-
-// Two different edits of one item, unless one is about its content and the other about its place.
-// A swap doesn't clash with a deletion, since its other item may be the one that moved.
-spec fn clash(case: Case, ours: SingleEdit, theirs: SingleEdit) -> Bool {
-  if inserted(ours) is some(id)
-      and inserted(theirs) == id
-      and version_after(case.ours, id) != version_after(case.theirs, id) {
-    return true
-  }
-
-  share_an_item(ours, theirs) and ours != theirs and match (ours, theirs) {
-    (:change(_, _), :move(_, _) | :swap(_)) | (:move(_, _) | :swap(_), :change(_, _)) => false
-    (:delete(_), :swap(_)) | (:swap(_), :delete(_)) => false
-    (:insert(_, _), :insert(_, _)) => case.is_ordered and not meet_at_a_replacement(case)
-    else => true
-  }
-}
-
-spec fn share_an_item(one: SingleEdit, other: SingleEdit) -> Bool {
-  (touched(one) is some(id) and touches(other, id))
-    or (touched(other) is some(other_id) and touches(one, other_id))
-}
-
-// One side replaces an item, and the other replaces it too, or only inserts one beside it.
-spec fn meet_at_a_replacement(case: Case) -> Bool {
-  (replaced(case.ours) is some(id)
-      and (replaced(case.theirs) == id or only_inserts_beside(case.theirs, id)))
-    or (replaced(case.theirs) is some(other) and only_inserts_beside(case.ours, other))
-}
-
-spec fn has_survived(case: Case, made: SingleEdit, merged: [Item]) -> Bool {
-  match made {
-    :keep => true
-    :delete(id) => every item in merged { item.id != id }
-    :change(id, version) => merged.has(Item { id, version })
-    :insert(id, gap) | :move(id, gap) => merged.has(Item { id, version: kept_version(case, id) })
-      and (not case.is_ordered or is_at_gap(case, id, gap, merged))
-    // If one of the two is deleted, `a_deletion_settles_a_swap` gives the whole result.
-    :swap(id) => (is_before(merged, id + 1, id) or is_deleted(case, id) or is_deleted(case, id + 1))
-      and not is_before(merged, id, id + 1)
-  }
-}
-
-// The item comes after just those of the base's items that were before the gap. One that was moved
-// may be anywhere.
-spec fn is_at_gap(case: Case, id: Size, gap: Size, merged: [Item]) -> Bool {
-  every at, item in merged {
-    every neighbor_at, neighbor in merged {
-      if item.id == id and stays_put(case, neighbor) { (neighbor_at < at) == (neighbor.id < gap) }
-    }
-  }
 }

@@ -36,10 +36,6 @@ proof fn an_edit_is_shown(case: Case, side: Edit, document: [Item]) {
   }
 }
 
-spec fn is_a_side(case: Case, side: Edit) -> Bool {
-  side == :keep or side == case.ours or side == case.theirs
-}
-
 proof fn what_is_there_was_left(case: Case, side: Edit, document: [Item], at: Int) {
   require is_a_side(case, side), side.produces(case.size, case.numbering(), document)
   require 0 <= at < document.size
@@ -159,30 +155,4 @@ spec fn position_after(case: Case, side: Edit, id: Size) -> Int {
 spec fn shift(case: Case, made: SingleEdit, items: Int, last_gap: Int) -> Int {
   Int(made is :insert(_, gap) | :move(_, gap) and gap <= last_gap)
     - Int(made is :delete(id) | :move(id, _) and position_in_base(case, id) < items)
-}
-
-// The document is the case's base with this side's edits made, and with no other difference.
-spec fn shows(case: Case, side: Edit, document: [Item]) -> Bool {
-  (every item: Item { document.has(item) == is_left_by(case, side, item) })
-    and document.all_distinct(item => item.id)
-    and every at, later in document {
-      every i in 0..at { comes_before(case, side, document[i].id, later.id) }
-    }
-}
-
-spec fn is_left_by(case: Case, side: Edit, item: Item) -> Bool {
-  writes(side, item)
-    or (is_in_base(case, item.id) and item.version == first_version and not removes(side, item))
-}
-
-// An item that's put in a gap follows just the items that were before it, a block is in its own
-// order, and two that are swapped are the other way round. The rest keep their order.
-spec fn comes_before(case: Case, side: Edit, first: Size, second: Size) -> Bool {
-  match (gap_for(side, first), gap_for(side, second)) {
-    (some(gap), some(other)) => gap < other or is_block(side, first, second)
-    (some(gap), none) => gap <= position_in_base(case, second)
-    (none, some(gap)) => position_in_base(case, first) < gap
-    (none, none) =>
-      swaps(side, second, first) or (first < second and not swaps(side, first, second))
-  }
 }

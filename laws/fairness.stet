@@ -47,20 +47,6 @@ pub proof fn the_documents_settle_the_case(one: Case, other: Case) {
   a_side_is_told_by_its_document(one, other, one.theirs, other.theirs, one.their_items())
 }
 
-// The same edits, though two may be listed the other way round if they aren't a block, and a
-// replacement may be on the other side of its old item.
-spec fn is_same_side(one: Edit, other: Edit) -> Bool {
-  (:two(a, b), :two(c, d)) = (one, other) else return one == other
-  if replaced(one) is not none {
-    return replaced(one) == replaced(other)
-      and (inserted(a) else inserted(b)) == (inserted(c) else inserted(d))
-  }
-
-  is_a_block =
-    (inserted(a), inserted(b)) is (some(first), some(second)) and is_block(one, first, second)
-  one == other or (a == d and b == c and not is_a_block)
-}
-
 pub proof fn the_same_sides_have_the_same_answers(
   one: Case,
   other: Case,

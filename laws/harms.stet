@@ -253,12 +253,6 @@ pub proof fn disorder_has_its_column(
   }
 }
 
-spec fn differs_in_order(case: Case, right: [Item], merged: [Item]) -> Bool {
-  case.is_ordered and any at, later in merged {
-    any i in 0..at { is_before(right, later.id, merged[i].id) }
-  }
-}
-
 proof fn a_reversed_pair_differs(
   case: Case,
   right: [Item],
@@ -327,63 +321,4 @@ pub proof fn damage_always_has_a_column(case: Case, answer: Answer, verdict: Ver
   }
 
   contradictions_are_found(case)
-}
-
-spec fn is_a_move_dropped(case: Case, merged: [Item]) -> Bool {
-  (any item in merged {
-    is_kept(case, item)
-      and is_left_behind(case, merged, item)
-      and not passes_only_deleted_items(case, item.id)
-  })
-    or any first in merged {
-      any second in merged { is_left_unswapped(case, merged, first, second) }
-    }
-}
-
-// A move passes just two items, and the other side deletes both, so its old place is its new one.
-spec fn passes_only_deleted_items(case: Case, id: Size) -> Bool {
-  (gap_in(case, id) is some(later)
-      and later == id + 3
-      and is_deleted(case, id + 1)
-      and is_deleted(case, id + 2))
-    or (gap_in(case, id) is some(earlier)
-      and earlier == id - 2
-      and is_deleted(case, id - 1)
-      and is_deleted(case, id - 2))
-}
-
-spec fn is_deleted(case: Case, id: Int) -> Bool {
-  deletes(case.ours, id) or deletes(case.theirs, id)
-}
-
-// Each copy of a moved item is still in its old place among the wanted items that nobody moved.
-spec fn is_left_behind(case: Case, merged: [Item], item: Item) -> Bool {
-  (moves(case.ours, item.id) or moves(case.theirs, item.id)) and every at, found in merged {
-    every other_at, other in merged {
-      if found == item and is_kept(case, other) and stays_put(case, other) {
-        (other_at < at) == (other.id < item.id)
-      }
-    }
-  }
-}
-
-// Two swapped items are still in their old order, whichever copies of them are compared.
-spec fn is_left_unswapped(case: Case, merged: [Item], first: Item, second: Item) -> Bool {
-  is_swapped(case, first.id, second.id)
-    and (is_kept(case, first) and is_kept(case, second))
-    and every at, item in merged {
-      if item == first { not merged[..at].has(second) }
-    }
-}
-
-// Two wanted items that nobody moved, or swapped with each other, have changed places, whichever
-// copies of them are compared.
-spec fn have_changed_places(case: Case, merged: [Item], first: Item, second: Item) -> Bool {
-  first.id < second.id
-    and not is_swapped(case, first.id, second.id)
-    and (is_kept(case, first) and stays_put(case, first) and merged.has(first))
-    and (is_kept(case, second) and stays_put(case, second) and merged.has(second))
-    and every at, item in merged {
-      if item == second { not merged[..at].has(first) }
-    }
 }

@@ -1,6 +1,16 @@
 // Puts the judge's numbering, slots and contradictions in the laws' words, for their proofs.
+// This file has no laws. It also has the words that only proofs use, if several files share them.
 
 part of proved
+
+spec fn is_a_side(case: Case, side: Edit) -> Bool {
+  side == :keep or side == case.ours or side == case.theirs
+}
+
+// The side's document has some version of this item.
+spec fn has_id(size: Size, side: Edit, id: Size) -> Bool {
+  inserts(side, id) or (id < size and not deletes(side, id))
+}
 
 proof fn contradictions_are_found(case: Case) {
   claim case.is_contradictory() == cannot_both_hold(case)
@@ -105,10 +115,6 @@ spec fn goes_before(case: Case, first: Size, second: Size) -> Bool {
     (none, none) =>
       is_swapped(case, second, first) or (first < second and not is_swapped(case, first, second))
   }
-}
-
-spec fn gap_in(case: Case, id: Size) -> Size? {
-  gap_for(case.ours, id) else gap_for(case.theirs, id)
 }
 
 proof fn the_order_is_the_edits(case: Case, first: Item, second: Item) {

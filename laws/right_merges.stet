@@ -40,88 +40,6 @@ pub proof fn just_the_right_merges_are_correct(
   }
 }
 
-// The merge holds each wanted item once and nothing else, and keeps both sides' orders, places and
-// blocks.
-spec fn combines(case: Case, base: [Item], ours: [Item], theirs: [Item], merged: [Item]) -> Bool {
-  (every item: Item { merged.has(item) == is_wanted(base, ours, theirs, item) })
-    and merged.all_distinct(item => item)
-    and (not case.is_ordered
-      or (keeps_order(merged, ours, case.ours, case.theirs)
-        and keeps_order(merged, theirs, case.theirs, case.ours)
-        and keeps_places(case, merged)
-        and has_whole_blocks(case, merged)))
-}
-
-// Both sides kept it, or either side added it.
-spec fn is_wanted(base: [Item], ours: [Item], theirs: [Item], item: Item) -> Bool {
-  if base.has(item) {
-    ours.has(item) and theirs.has(item)
-  } else {
-    ours.has(item) or theirs.has(item)
-  }
-}
-
-// Any two of a side's items are in that side's order, unless only the other side moved one of them,
-// or swapped the two.
-spec fn keeps_order(merged: [Item], side: [Item], own: Edit, other: Edit) -> Bool {
-  every at, later in merged {
-    every i in 0..at {
-      if not is_reordered_by(other, own, later.id, merged[i].id) {
-        not is_before(side, later.id, merged[i].id)
-      }
-    }
-  }
-}
-
-spec fn is_reordered_by(other: Edit, own: Edit, first: Size, second: Size) -> Bool {
-  (moves(other, first) and not moves(own, first))
-    or (moves(other, second) and not moves(own, second))
-    or (swaps(other, first, second) and not swaps(own, first, second))
-}
-
-// Items that are put at different places are in the order of those places. With one edit a side,
-// there's no need to ask that, since an item is always left between them.
-spec fn keeps_places(case: Case, merged: [Item]) -> Bool {
-  every at, later in merged {
-    every i in 0..at {
-      if case.ours is :two(_, _) or case.theirs is :two(_, _) {
-        not is_put_earlier(case, later.id, merged[i].id)
-      }
-    }
-  }
-}
-
-// A replacement is at one place with another of the same item, or with an insertion beside it.
-spec fn is_put_earlier(case: Case, first: Size, second: Size) -> Bool {
-  (gap_in(case, first), gap_in(case, second)) is (some(gap), some(other))
-    and gap < other
-    and not meet_at_a_replacement(case)
-}
-
-// Nothing is inside a block, unless the other side inserts one of its items too.
-spec fn has_whole_blocks(case: Case, merged: [Item]) -> Bool {
-  every at, later in merged {
-    every i in 0..at {
-      if is_one_sides_block(case, merged[i].id, later.id) { i + 1 == at }
-    }
-  }
-}
-
-spec fn is_one_sides_block(case: Case, first: Size, second: Size) -> Bool {
-  (is_block(case.ours, first, second)
-      and not inserts(case.theirs, first)
-      and not inserts(case.theirs, second))
-    or (is_block(case.theirs, first, second)
-      and not inserts(case.ours, first)
-      and not inserts(case.ours, second))
-}
-
-spec fn is_before(document: [Item], first: Size, second: Size) -> Bool {
-  any at, item in document {
-    item.id == second and any i in 0..at { document[i].id == first }
-  }
-}
-
 proof fn the_wanted_items_survive(case: Case, base: [Item], ours: [Item], theirs: [Item]) {
   require not cannot_both_hold(case)
   require shows(case, :keep, base), shows(case, case.ours, ours), shows(case, case.theirs, theirs)
@@ -134,10 +52,6 @@ proof fn the_wanted_items_survive(case: Case, base: [Item], ours: [Item], theirs
 spec fn holds_the_survivors(case: Case, merged: [Item]) -> Bool {
   (every item: Item { merged.has(item) == case.survives(item) })
     and merged.all_distinct(item => item)
-}
-
-spec fn are_the_edits(case: Case, own: Edit, other: Edit) -> Bool {
-  (own == case.ours and other == case.theirs) or (own == case.theirs and other == case.ours)
 }
 
 proof fn the_judges_order_is_each_sides(
@@ -163,11 +77,6 @@ proof fn the_judges_order_is_each_sides(
     a_document_has_its_order(case, own, side, later.id, merged[i].id)
     a_sides_order_is_wanted(case, own, other, later, merged[i])
   }
-}
-
-// The side's document has some version of this item.
-spec fn has_id(size: Size, side: Edit, id: Size) -> Bool {
-  inserts(side, id) or (id < size and not deletes(side, id))
 }
 
 proof fn a_sides_order_is_wanted(case: Case, own: Edit, other: Edit, first: Item, second: Item) {

@@ -99,3 +99,23 @@ spec fn touched(made: SingleEdit) -> Size? {
 spec fn touches(made: SingleEdit, id: Size) -> Bool {
   touched(made) == some(id) or (made is :swap(first) and id == first + 1)
 }
+
+// The same edits, though two may be listed the other way round if they aren't a block, and a
+// replacement may be on the other side of its old item.
+spec fn is_same_side(one: Edit, other: Edit) -> Bool {
+  (:two(a, b), :two(c, d)) = (one, other) else return one == other
+  if replaced(one) is not none {
+    return replaced(one) == replaced(other)
+      and (inserted(a) else inserted(b)) == (inserted(c) else inserted(d))
+  }
+
+  is_a_block =
+    (inserted(a), inserted(b)) is (some(first), some(second)) and is_block(one, first, second)
+  one == other or (a == d and b == c and not is_a_block)
+}
+
+spec fn is_reordered_by(other: Edit, own: Edit, first: Size, second: Size) -> Bool {
+  (moves(other, first) and not moves(own, first))
+    or (moves(other, second) and not moves(own, second))
+    or (swaps(other, first, second) and not swaps(own, first, second))
+}
