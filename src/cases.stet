@@ -22,12 +22,13 @@ pub fn Case.base_items(self) -> List<Item> { @numbering().base_items(@size) }
 pub fn Case.our_items(self) -> List<Item> { @ours.applied(@size, @numbering()) }
 pub fn Case.their_items(self) -> List<Item> { @theirs.applied(@size, @numbering()) }
 
-// A side's steps, with an insertion just after a replaced item put just before it, whichever side
-// replaces it. Those two gaps count as one place, and this lets them compare as equal. Gaps only
-// matter in a case with an order, whose base skips no ids.
+// A side's steps, with an insertion just after a replaced item put just before it. Those two gaps
+// count as one place, for the replacement and for a lone insertion beside it, and this lets them
+// compare as equal. Gaps only matter in a case with an order, whose base skips no ids.
 inline fn aligned_steps(side: Edit, other: Edit) -> (Step, Step) {
   (first, second) = side.steps()
-  replaced = side.replaced() else other.replaced() else return (first, second)
+  replaced = (if side.kind() == :insert { other.replaced() } else { side.replaced() })
+    else return (first, second)
   (put_before(replaced, first), put_before(replaced, second))
 }
 
