@@ -40,7 +40,9 @@ pub fn grade<Doc: Owned, E>(
 
     spec scripted += 1
     if not sample.has(case) {
+      spec earlier = report
       report.leave_out_case()
+      proof counts_no_more(earlier, report, tried)  // This keeps the search short.
       return
     }
 
@@ -175,4 +177,16 @@ proof fn counts_one_more<Doc: Owned>(
   require counts_just(before, tried), after.is_one_more_than(before, case, verdict)
 
   claim counts_just(after, tried + [(case, verdict)])
+}
+
+proof fn counts_no_more<Doc: Owned>(
+  before: Report<Doc>,
+  after: Report<Doc>,
+  tried: [(Case, Verdict)],
+) {
+  require counts_just(before, tried)
+  require identical(after.total, before.total), identical(after.by_distance, before.by_distance)
+  require identical(after.rows, before.rows)
+
+  claim counts_just(after, tried)
 }

@@ -242,6 +242,10 @@ fn items_inside(case: Case, merged: [Item], block: (Size, Size)?) -> List<Damage
       and comes_first(merged, first, item)
       and comes_first(merged, item, second)
   )
+  prove every item: Item {
+    if is_inside(case, merged, item, first, second) { inside.has(item) }
+  }
+
   without_repeats(inside.map(item => Damage.split_block(item, first, second)))
 }
 
