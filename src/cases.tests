@@ -113,7 +113,7 @@ fn can_be_written(ours: Edit, theirs: Edit, is_ordered: Bool = true) -> Bool {
 expect can_be_written(:swap(2), :move(0, 5))
 expect can_be_written(:two(:swap(2), :change(2, 2)), :two(:delete(1), :delete(4)))
 
-test "the limits on a swap apply to each of a side's two edits" {
+test "the rules for a swap apply to each of a side's two edits" {
   swapping = each(Edit.swap(2), :two(:swap(2), :change(0, 2)), :two(:change(0, 2), :swap(2)))
   other = each(Edit.two(:delete(2), :change(5, 2)), :two(:change(5, 2), :insert(6, 4)))
   sim.allow_panics(2)
