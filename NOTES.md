@@ -22,54 +22,20 @@ There are none.
 9. A report that leaves cases out always says so, with the true numbers.
 
 ## Other rules
-- When one side changes an item and the other moves or swaps it, both edits have to be kept.
-  Dropping one is lost work, and a conflict is cautious.
-- Edits are contradictory if they're two edits of one item that can't both be kept: a deletion
-  against a change or a move, two different changes, two different versions of one inserted item, or
-  two different places for one moved or inserted item.
-- A conflict over two insertions at one place is cautious, since a right answer exists.
-- Text needs only a builder and a merge, since its items are found by their markers. Any other type
-  of document needs a third function, which lists its items.
-- With `grade_text`, a builder that sorts demands a sorted result, even where order doesn't matter.
-- A swap of two neighbors counts as a move. It's only paired with an edit for which it makes no
-  difference which of the two moved, or with a deletion of one of them if each is its side's only
-  edit. Then the survivor is the one that moved.
-- A swap touches both of its items, and its distance is measured from the nearer.
-- A swap is lost work whenever its two items are wanted and still in their old order, wherever they
-  are.
-- Two swapped items are among those that mark the old place of an item that the other side moved.
-- Where neither side makes two edits, each change is tried with a lower version as well as a higher
-  one. When both sides change one item, a lower is also tried against a higher, and against the same
-  lower.
-- Where order doesn't matter, each insertion is also tried with an id that sorts just where it's
-  put, among all the items of the case. At one place, each side gets a turn at the lesser id. One
-  item that the sides put at two places has no such id, and isn't tried again.
-- When an item is moved to the place where the other side inserts or moves another, either order is
-  accepted.
-- An inserted item stays where it was put, and doesn't follow a neighbor that the other side moves.
-- An edit that both sides made is applied once, and a conflict over it is cautious.
-- A change that's silently undone counts as both lost and resurrected.
-- A version of an item that none of the three documents has counts as corrupted, and never as
-  resurrected. A removed item that's back twice counts only as resurrected.
-- Order, and whether a move was made, are judged among the wanted items only.
-- A move's distance from the other edit is measured from whichever of its ends is closer.
-- Where order doesn't matter, distances refer to the order in which items were given to the builder.
-- A combination that no case has, such as a move in a base of one item, has no row.
-- Items that are put at different places keep the order of those places, even if all that was
-  between them is deleted. One item that's put at two such places is still a contradiction.
+- An item that's inserted or moved stays where it was put, and doesn't follow a neighbor that the
+  other side moves. If the other side puts a different item there too, either may come first.
+- Order, and whether a move was made, are judged among the wanted items only. A moved item's old
+  place is marked by those that nobody moved, which include two that were swapped.
 - A block is only split by an item that the other side puts at its place. A moved item that's left
   in its old place, inside a block, is just lost work.
+- A combination that no case has, such as a move in a base of one item, has no row.
 - Where order doesn't matter, a replacement is paired with any side. The builder is given the same
   items whichever side of the old item it's on, so that's one case, and it's measured from both.
 - Where order doesn't matter, two new items with sorted ids are only put at one place in their
   sorted order. The opposite order is tried with the greatest ids.
 - An example lists a side's two edits in the base's order, and a replacement as an insertion before
   the deleted item.
-- On a base that's too large for two edits, the side that changes both ends always writes version 2.
-  The other side's change of an end is tried with version 2 and with 3.
-- A case in which neither side makes two edits has ids for just two new items.
 - In a row that's over the limit, the cases in which both sides make the same edits get their share
-  apart from the rest. It's rounded up, so a row that has any tries at least one.
-- A size of base can be off its share of a row by a pair of cases or two, so it may get none.
-- If a row's sample has no contradictory case, one of its cases gives way to one, both ways round.
-  That's on a base of the same size if there's one to be had, and otherwise of the nearest.
+  apart from the rest, rounded up. A size of base can be off its share by a pair of cases or two, so
+  it may get none. If no contradictory case is picked, one case gives way to one, both ways round,
+  on a base of the same size or else of the nearest.
