@@ -113,8 +113,6 @@ pub proof fn rival_versions_are_reported(case: Case, ours: Item, theirs: Item, a
   claim judge(case, answer) is :damaged(found) and found.has(:missed_conflict)
 
   the_documents_show_the_edits(case)
-  a_side_fits(case, case.ours)
-  a_side_fits(case, case.theirs)
   prove writes(case.ours, ours), writes(case.theirs, theirs)
   contradictions_are_reported(case, answer)
 }

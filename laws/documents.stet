@@ -68,6 +68,7 @@ proof fn what_was_left_is_there(case: Case, side: Edit, document: [Item], item: 
   the_numbering_is_the_bases(case, item.id)
   if touched(edits_of(side).0) is some(id) { the_numbering_is_the_bases(case, id) }
   if touched(edits_of(side).1) is some(id) { the_numbering_is_the_bases(case, id) }
+  a_side_fits(case, side)  // This keeps the search for the bounds of `at` short.
   what_is_there_was_left(case, side, document, at)
   positions_follow_the_edits(case, side, item, document[at])
 }

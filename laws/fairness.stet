@@ -149,14 +149,14 @@ proof fn an_item_fares_alike(one: Case, other: Case, item: Item) {
   an_ordered_base_skips_no_id(one, item.id)
   an_ordered_base_skips_no_id(other, item.id)
   what_is_kept_survives(one, item)
-  what_is_kept_survives(other, item)
+  what_is_kept_survives(other, item)  // So in both cases, just what's kept survives.
   contradictions_are_found(one)
   contradictions_are_found(other)
   prove one.survives(item) == other.survives(item),
     slot_for(one, item.id) == slot_for(other, item.id)
   if one.survives(item) {
     each_item_has_its_slot(one, item)
-    each_item_has_its_slot(other, item)
+    each_item_has_its_slot(other, item)  // So it has that same slot in both.
   }
 }
 
@@ -202,6 +202,7 @@ pub proof fn the_items_settle_what_is_correct(
     the_judge_reads_the_edits(other)
     prove every item: Item { one.survives(item) == other.survives(item) }
     if answer is :clean(merged) {
+      // With no order, only the items can be wrong.
       prove keeps_blocks(one, merged),
         keeps_blocks(other, merged),
         is_in_order(one, merged),
@@ -273,7 +274,7 @@ proof fn a_side_is_told_by_its_document(
   prove every id: Size {
     is_plainly_numbered(case, id) and is_plainly_numbered(other_case, id)
   } by {
-    an_ordered_base_skips_no_id(case, id)
+    an_ordered_base_skips_no_id(case, id)        // This base skips no id.
     an_ordered_base_skips_no_id(other_case, id)  // Nor does the other.
   }
 
@@ -282,7 +283,7 @@ proof fn a_side_is_told_by_its_document(
     every second: Size { order_alike(case.size, one, other, first, second) }
   } by {
     a_document_has_its_order(case, one, document, first, second)
-    a_document_has_its_order(other_case, other, document, first, second)
+    a_document_has_its_order(other_case, other, document, first, second)  // It's the same order.
   }
 
   a_side_is_told_by_its_order(case.size, one, other)

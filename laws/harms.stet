@@ -236,6 +236,7 @@ pub proof fn disorder_has_its_column(
       }
     } by {
       if damage is :misordered(first, second) {
+        // Every right merge has these two the other way round.
         a_reversed_pair_differs(case, right, merged, first, second)
       }
 

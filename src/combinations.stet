@@ -1,5 +1,4 @@
-// The combination of edits that a case is of. A report has a row for each, and a limit applies to
-// each.
+// Sorts cases into rows by their combination of edits, both for a report and for a sample.
 
 import ./cases { Case }
 import ./edits { EditKind }

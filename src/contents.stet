@@ -37,9 +37,11 @@ fn needed_for(size: Size, item: Item?, written: [Item?]) -> Item? {
   if written.has(before) { none } else { before }
 }
 
+// What has to be written for this to be in turn. The first new item needs nothing, and nor does a
+// change to the lower or the higher version.
 fn turn_before(size: Size, item: Item) -> Item? {
-  first_free_version = if item.id < size { higher_version } else { first_version }
-  if item.version > first_free_version { return Item { ..item, version: item.version - 1 } }
+  last_free_version = if item.id < size { higher_version } else { first_version }
+  if item.version > last_free_version { return Item { ..item, version: item.version - 1 } }
   if item.id > size { Item { id: item.id - 1 } } else { none }
 }
 

@@ -16,7 +16,7 @@ pub type Sample {
   chosen: Map<Combination, Set<Choice>>,
 }
 
-// A case, less what all those of a run share. Unlike a Case, it's not checked when it's made.
+// A case's size and sides. Unlike a Case, it isn't checked each time that one is made.
 data Choice { size: Size, ours: Edit, theirs: Edit }
 
 fn Choice.of(case: Case) -> Choice {

@@ -7,7 +7,7 @@ import ./numbering { Numbering }
 
 // Takes sides whose new ids count up from the size, and numbers all the items again so that each
 // new one sorts where it's put, and they keep their order among themselves. This is none if no ids
-// can do both, or if theirs already do.
+// can do both, or if the given ones already do.
 internal fn with_sorted_ids(size: Size, ours: Edit, theirs: Edit) -> Case? {
   if not inserts_before_end(size, ours) and not inserts_before_end(size, theirs) { return none }
   if has_unsorted_block(ours) or has_unsorted_block(theirs) { return none }
@@ -17,6 +17,8 @@ internal fn with_sorted_ids(size: Size, ours: Edit, theirs: Edit) -> Case? {
   var ids = Numbering {}
   for made in steps {
     :insert(id, gap, _) = made else continue
+
+    // Ids can't both keep their order and follow the gaps, if a lower one is in a later gap.
     if steps.any(other => other is :insert(later, its_gap, _) and id <= later and gap > its_gap) {
       return none
     }
