@@ -158,8 +158,8 @@ These are about how the items that were read from a result are judged:
   ([a_deletion_settles_a_swap](proved.stet)).
 - If it's called correct, no item is gone that nobody deleted, nothing that was deleted or
   overwritten is back, and no item appears twice ([a_pass_hides_no_harm](proved.stet)). Items that
-  nobody touched are unchanged, and those of the base that nobody moved or swapped keep any order
-  that the document has ([the_rest_is_left_alone](proved.stet)).
+  nobody touched are unchanged, and those of the base that nobody moved or swapped are in their old
+  order, if the document has an order ([the_rest_is_left_alone](proved.stet)).
 - When the sides just insert two different items at one place, both orders are called correct
   ([either_order_is_accepted](proved.stet)).
 - If the edits are contradictory, any answer but a conflict is called a missed conflict
@@ -313,7 +313,8 @@ same place as this one.
 ### A right merge
 
 A side's two new items at one place are a *block*. If any edit of ours contradicts any of theirs, or
-the sides give one block opposite orders where order matters, only a conflict is right.
+the sides give one block opposite orders where order matters, the case is contradictory, and only a
+conflict is right.
 
 Otherwise an item is *wanted* if both sides kept it or either added it, where each version counts as
 an item of its own. A right merge has each wanted item once and nothing else. So an edit that both
