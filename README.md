@@ -202,7 +202,8 @@ that runs a program.
 - A run tries just the cases that the finer rules give, both ways round, and refuses those that they
   rule out. That's tested on bases of up to 8 items, or 5 with any two edits.
 - Each case counts under the right row and distance, and each example is the smallest.
-- An item inside [a block](#a-right-merge) counts as Misordered when the result has other damage too.
+- An item inside [a block](#a-right-merge) counts as Misordered when the result has other damage
+  too.
 - A run finishes without `Unreadable` when the builder and the reader are sound.
 - A run with a limit tries its sample both ways round, and does all that
   [the rules for a limit](#a-limit-on-each-row) say.

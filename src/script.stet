@@ -67,8 +67,8 @@ fn each_case_of_single_edits<E>(
   if is_ordered and not can_pair(ours, theirs) { return }
   visit(Case { size, ours, theirs, is_ordered })
 
-  // Two edits of one item come from one list, so they would always write the same content.
-  has_rivals = ours.item_id() == theirs.item_id()
+  // Both sides draw on one list, so like edits of one item would always write the same content.
+  has_rivals = ours.kind() == theirs.kind() and ours.item_id() == theirs.item_id()
   if has_rivals {
     // Over the whole script, these are the pairs that `each_rival_pair` gives for ids. That they
     // come in another order is an accident.
